@@ -1,0 +1,140 @@
+// Polyhedral cones, and the double description method, which keeps a cone's generators up to date
+// as constraints are added one at a time.
+
+import ../exact/vector { Vector }
+import ./frame { Frame, echelon_basis }
+import ./incidence { Incidence, first_indexes }
+
+// Both frames are minimal and canonical, so equal cones are `==`. The width is the size of each
+// vector.
+pub type Cone {
+  pub readonly width: Size,
+  pub readonly constraints: Frame,
+  pub readonly generators: Frame,
+}
+
+// Returns the cone that holds only the origin.
+pub fn Cone.origin(width: Size) -> Cone {
+  axes = List.filled_by(width, axis => Vector.unit(width, axis))
+  Cone { width, constraints: Frame { lines: axes }, generators: Frame {} }
+}
+
+// Returns the part of this cone that also meets these constraints.
+pub fn Cone.cut(self, constraints: Frame) -> Cone {
+  // This also sorts the rows. In a random order, the cones along the way can be exponentially
+  // larger than the answer, as they are for a cube's corners.
+  added = constraints.canonical()
+  var draft = Draft.of(self)
+  for equality in added.lines {
+    draft.cut(equality)
+    draft.cut(equality.neg())
+  }
+
+  for inequality in added.rays { draft.cut(inequality) }
+  draft.minimize()
+  Cone {
+    width: @width,
+    constraints: draft.constraints.canonical(),
+    generators: draft.generators.canonical(),
+  }
+}
+
+// Returns the smallest cone that holds this one and these generators.
+pub fn Cone.extend(self, generators: Frame) -> Cone { @polar().cut(generators).polar() }
+
+// The polar cone's constraints are this one's generators, and the other way around.
+fn Cone.polar(take self) -> Cone {
+  Cone { width: @width, constraints: @generators, generators: @constraints }
+}
+
+// A cone that's being cut. Its generators are always minimal, and its equalities are always a basis
+// of all those that hold. Some of its inequalities may be redundant.
+type Draft {
+  width: Size,
+  constraints: Frame,
+  generators: Frame,
+  incidence: Incidence,
+  last_minimal_row_count: Size,
+}
+
+fn Draft.of(cone: Cone) -> Draft {
+  rows = cone.constraints.rays
+  rays = cone.generators.rays
+  var incidence = Incidence { row_count: 0, rows_of_ray: List.filled(rays.size, []) }
+  for row in rows { incidence.add_row(rays.map(ray => row.dot(ray).sign())) }
+  Draft {
+    width: cone.width,
+    constraints: cone.constraints,
+    generators: cone.generators,
+    incidence,
+    last_minimal_row_count: rows.size,
+  }
+}
+
+// Keeps the part of the cone where `row.dot(x) <= 0`.
+fn Draft.cut(edit self, row: Vector) {
+  if @generators.lines.find_where(line => not row.dot(line).is_zero()) is some(at) {
+    @cut_line(row, at)
+  } else {
+    @cut_rays(row)
+  }
+}
+
+// The row crosses the line at this position. Half of that line is left, and every other generator
+// can slide along it onto the row.
+fn Draft.cut_line(edit self, row: Vector, at: Size) {
+  line = @generators.lines.remove(at)
+  height = row.dot(line)
+  @generators.lines = @generators.lines.map(other => other.slide(row.dot(other), line, height))
+  @generators.rays = @generators.rays.map(ray => ray.slide(row.dot(ray), line, height))
+  @incidence.add_row(List.filled(@generators.rays.size, 0))
+
+  @generators.rays.push(if height.sign() < 0 { line } else { line.neg() })
+  @incidence.rows_of_ray.push(first_indexes(@constraints.rays.size))
+  @constraints.rays.push(row)
+}
+
+// The row crosses no line. The rays beyond it give way to those where it crosses the cone's edges.
+fn Draft.cut_rays(edit self, row: Vector) {
+  var sides = @generators.rays.map(ray => row.dot(ray).sign())
+  if not sides.has(1) { return }
+
+  rank = @width - @constraints.lines.size - @generators.lines.size
+  for edge in @incidence.crossing_edges(sides, rank) {
+    @generators.rays.push(crossing(row, @generators.rays[edge.outer], @generators.rays[edge.inner]))
+    @incidence.rows_of_ray.push(@incidence.rows_of_edge(edge))
+    sides.push(0)
+  }
+
+  @constraints.rays.push(row)
+  @incidence.add_row(sides)
+  for ray, side in reverse sides {
+    if side > 0 {
+      _ = @generators.rays.swap_remove(ray)
+      _ = @incidence.rows_of_ray.swap_remove(ray)
+    }
+  }
+
+  // A cone that has lost a dimension has new equalities, which the next cut's rank depends on.
+  // Otherwise, minimizing only keeps rows that have become redundant from piling up.
+  is_flattened = not sides.has(-1)
+  if is_flattened or @constraints.rays.size > 2 * @last_minimal_row_count { @minimize() }
+}
+
+// Returns the ray between these two that lies on the row.
+fn crossing(row: Vector, outer: Vector, inner: Vector) -> Vector {
+  outer.slide(row.dot(outer), inner, row.dot(inner))
+}
+
+// Makes an equality of each inequality that the whole cone lies on, and drops the redundant ones.
+fn Draft.minimize(edit self) {
+  flat = @constraints.rays.filter(row => @generators.rays.all(ray => row.dot(ray).is_zero()))
+  facets = @incidence.facet_rows()
+  @constraints = Frame {
+    lines: echelon_basis(@constraints.lines + flat),
+    rays: facets.map(row => @constraints.rays[row]),
+  }
+
+  @incidence.keep_rows(facets)
+  @last_minimal_row_count = facets.size
+}

@@ -1,0 +1,38 @@
+fn vectors(rows: [[Int; 3]]) -> List<Vector> { rows.map(row => Vector(row)) }
+
+fn cut_space(rows: [[Int; 3]]) -> Cone { Cone.origin(3).polar().cut(Frame { rays: vectors(rows) }) }
+
+test "the cone over a square converts in both directions" {
+  sides = [[-1, 0, 0], [0, -1, 0], [0, 1, -1], [1, 0, -1]]
+  corners = [[0, 0, 1], [0, 1, 1], [1, 0, 1], [1, 1, 1]]
+  cone = cut_space(sides)
+  expect cone.constraints == Frame { rays: vectors(sides) }
+  expect cone.generators == Frame { rays: vectors(corners) }
+  expect Cone.origin(3).extend(cone.generators) == cone
+  expect cone.cut(Frame { rays: vectors([[1, 1, -2], [1, 0, -5], [0, 0, 0]]) }) == cone
+  expect cone.extend(Frame { rays: vectors([[1, 1, 2], [1, 0, 2], [0, 0, 0]]) }) == cone
+}
+
+test "inequalities that together leave no room become equalities" {
+  cone = cut_space([[-1, 0, 0], [0, -1, 0], [1, 1, 0]])
+  expect cone.constraints == Frame { lines: vectors([[1, 0, 0], [0, 1, 0]]) }
+  expect cone.generators == Frame { lines: vectors([[0, 0, 1]]) }
+}
+
+test "rays that together go both ways become lines" {
+  cone =
+    Cone.origin(3).extend(Frame { rays: vectors([[1, 0, 0], [0, 1, 0], [-1, -1, 0], [4, 5, 6]]) })
+  expect cone.generators
+    == Frame { lines: vectors([[1, 0, 0], [0, 1, 0]]), rays: vectors([[0, 0, 1]]) }
+  expect cone.constraints == Frame { rays: vectors([[0, 0, -1]]) }
+}
+
+test "the order of cuts doesn't matter, and each description gives the other" (
+  rows: List<[Int; 3]>,
+) {
+  cone = cut_space(rows)
+  var stepwise = cut_space([])
+  for row in rows { stepwise = stepwise.cut(Frame { rays: [Vector(row)] }) }
+  expect stepwise == cone
+  expect Cone.origin(3).extend(cone.generators) == cone
+}
