@@ -24,9 +24,8 @@ pub fn Frame.canonical(self) -> Frame {
 pub fn echelon_basis(lines: [Vector]) -> List<Vector> {
   var basis = List<Vector>()
   for line in lines {
-    rest = reduce(line, basis)
-    pivot = rest.pivot() else continue
-    added = if rest.entries[pivot].sign() < 0 { rest.neg() } else { rest }
+    added = reduce(line, basis).with_positive_pivot()
+    if added.pivot() is none { continue }
     basis = basis.map(earlier => eliminate(earlier, added))
     basis.push(added)
   }

@@ -22,6 +22,11 @@ pub fn Vector.pivot(self) -> Size? { @entries.find_where(entry => not entry.is_z
 
 pub fn Vector.neg(self) -> Vector { Vector { entries: @entries.map(entry => entry.neg()) } }
 
+// Returns this vector or its opposite. That picks one way to write a line or an equality.
+pub fn Vector.with_positive_pivot(self) -> Vector {
+  if @pivot() is some(at) and @entries[at].sign() < 0 { @neg() } else { self }
+}
+
 pub fn Vector.dot(self, other: Vector) -> Number {
   require @entries.size == other.entries.size
 

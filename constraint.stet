@@ -1,0 +1,100 @@
+// Linear inequalities and equalities with integer coefficients.
+
+import big { Integer }
+import ./coordinates { DimensionMismatch, Point, check_dimensions }
+import ./exact/vector { Vector }
+
+// How the sum of a constraint's terms compares with its bound.
+pub type Relation = at_most | equal
+
+// A linear limit, such as 2x + 3y <= 12. Common factors are divided out, so that one is `==` to
+// 4x + 6y <= 24.
+pub type Constraint {
+  // The coefficients and then the negated bound, so that the row's dot product with a point is
+  // positive if the point is over the bound.
+  internal row: Vector,
+  internal is_equality: Bool,
+} where row.entries.size > 0
+
+Constraint is Equal
+
+// Returns the limit `coefficients[0] * x0 + coefficients[1] * x1 + … <= bound`.
+pub fn Constraint.at_most(coefficients: [Int], bound: Int) -> Constraint {
+  Constraint.from_ints(coefficients, :at_most, bound)
+}
+
+// The same with `>=`. It's stored as an `at_most`, with both sides negated.
+pub fn Constraint.at_least(coefficients: [Int], bound: Int) -> Constraint {
+  Constraint { row: Constraint.at_most(coefficients, bound).row.neg(), is_equality: false }
+}
+
+// The same with `=`.
+pub fn Constraint.equal(coefficients: [Int], bound: Int) -> Constraint {
+  Constraint.from_ints(coefficients, :equal, bound)
+}
+
+fn Constraint.from_ints(coefficients: [Int], relation: Relation, bound: Int) -> Constraint {
+  Constraint.from_big(coefficients.map(n => Integer.from_int(n)), relation, Integer.from_int(bound))
+}
+
+// Makes a constraint from numbers of any size.
+pub fn Constraint.from_big(
+  coefficients: [Integer],
+  relation: Relation,
+  bound: Integer,
+) -> Constraint {
+  row = Vector.from_big(coefficients + [bound.neg()]).primitive()
+  match relation {
+    :at_most => Constraint { row, is_equality: false }
+    :equal => Constraint { row: row.with_positive_pivot(), is_equality: true }
+  }
+}
+
+pub fn Constraint.dimensions(self) -> Size { @row.entries.size - 1 }
+
+pub fn Constraint.coefficients(self) -> List<Integer> {
+  @row.entries[..@dimensions()].map(n => n.to_big())
+}
+
+pub fn Constraint.relation(self) -> Relation {
+  if @is_equality { :equal } else { :at_most }
+}
+
+pub fn Constraint.bound(self) -> Integer { @row.entries[@dimensions()].neg().to_big() }
+
+pub fn Constraint.is_met_by(self, point: Point) -> Bool fails DimensionMismatch {
+  check_dimensions(@dimensions(), point.dimensions())
+  excess = @row.dot(point.vector).sign()
+  if @is_equality { excess == 0 } else { excess <= 0 }
+}
+
+// Writes the constraint with a name for each quantity, as in "2*tables + chairs <= 12".
+pub fn Constraint.text_with(self, names: [Str]) -> Text fails DimensionMismatch {
+  check_dimensions(@dimensions(), names.size)
+  @format(axis => names[axis])
+}
+
+// A constraint prints as "2*x0 - x1 <= 12".
+pub Constraint is Shown {
+  fn text(self) -> Text { @format(axis => "x{axis}") }
+}
+
+fn Constraint.format(self, name_of: fn(Size) -> Text) -> Text {
+  // "x >= 1" is easier to read than "-x <= -1".
+  coefficients = @coefficients()
+  is_flipped = coefficients.first_where(n => not n.is_zero()) is some(first) and first.negative
+  var terms = ""
+  for axis, coefficient in coefficients {
+    if coefficient.is_zero() { continue }
+    if not terms.is_empty() {
+      terms.add(if coefficient.negative == is_flipped { " + " } else { " - " })
+    }
+
+    if coefficient.magnitude.to_u64() != 1 { terms.add("{coefficient.magnitude}*") }
+    terms.add(name_of(axis))
+  }
+
+  if terms.is_empty() { terms = "0" }
+  if @is_equality { return "{terms} = {@bound()}" }
+  if is_flipped { "{terms} >= {@bound().neg()}" } else { "{terms} <= {@bound()}" }
+}
