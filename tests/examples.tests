@@ -1,0 +1,82 @@
+// Small cases that were worked out by hand.
+
+import polyhedra { Constraint, DimensionMismatch, Direction, Point, Polyhedron }
+
+fn polygon(corners: [[Int; 2]], rays: [[Int; 2]] = [], lines: [[Int; 2]] = []) -> Polyhedron {
+  Polyhedron.from_generators(
+    2,
+    corners.map(corner => Point(corner)),
+    rays.map(ray => Direction(ray)),
+    lines.map(line => Direction(line)),
+  )
+}
+
+fn generators(region: Polyhedron) -> Text { "{region.points()} {region.rays()} {region.lines()}" }
+
+test "inequalities give exact corners, and the redundant ones are dropped" {
+  triangle = Polyhedron.from_constraints(2, [
+    Constraint.at_least([1, 0], 0),
+    Constraint.at_least([0, 1], 0),
+    Constraint.at_most([2, 1], 5),
+    Constraint.at_most([4, 2], 10),
+    Constraint.at_most([0, 1], 5),
+    Constraint.at_most([0, 0], 1),
+  ])
+
+  expect "{triangle}" == "\{x0 >= 0, x1 >= 0, 2*x0 + x1 <= 5}"
+  expect generators(triangle) == "[(0, 0), (0, 5), (5/2, 0)] [] []"
+  expect triangle.is_bounded() and not triangle.is_empty()
+}
+
+test "a flat region reports an equality" {
+  segment = polygon([[0, 1], [1, 2], [3, 4]])
+  expect "{segment}" == "\{x0 - x1 = -1, x1 >= 1, x1 <= 4}"
+  expect generators(segment) == "[(0, 1), (3, 4)] [] []"
+  expect "{polygon([[2, 3]])}" == "\{x0 = 2, x1 = 3}"
+}
+
+test "an unbounded region has rays or lines" {
+  wedge = polygon([[1, 1]], rays: [[2, 0], [1, 1], [5, 1]])
+  expect "{wedge}" == "\{x0 - x1 >= 0, x1 >= 1}"
+  expect generators(wedge) == "[(1, 1)] [(1, 0), (1, 1)] []"
+
+  half_plane = Polyhedron.from_constraints(2, [Constraint.at_most([1, 1], 3)])
+  expect generators(half_plane) == "[(0, 3)] [(0, -1)] [(1, -1)]"
+  expect not wedge.is_bounded() and not half_plane.is_bounded()
+}
+
+test "the whole space has no constraints" {
+  expect polygon([[7, 7]], rays: [[1, 0], [0, 1], [-1, -1]]) == Polyhedron.universe(2)
+  expect "{Polyhedron.universe(each(0..3))}" == "\{}"
+}
+
+test "an empty region keeps no directions" {
+  nothing =
+    Polyhedron.from_constraints(2, [Constraint.at_most([1, 0], 0), Constraint.at_least([1, 0], 1)])
+  expect nothing == Polyhedron.empty(2) and nothing.is_empty() and nothing.is_bounded()
+  expect "{nothing}" == "\{0 <= -1}" and generators(nothing) == "[] [] []"
+  expect polygon([], rays: [[1, 0]], lines: [[0, 1]]) == nothing
+}
+
+test "a space of no dimensions has one point" {
+  expect generators(Polyhedron.universe(0)) == "[()] [] []"
+  expect Polyhedron.from_constraints(0, [Constraint.equal([], 1)]) == Polyhedron.empty(0)
+}
+
+test "a region is the same key however it was made" {
+  seen = Set.of([polygon([[5, 5]], lines: [[-2, -2]])])
+  expect seen.has(Polyhedron.from_constraints(2, [Constraint.equal([1, -1], 0)]))
+  expect not seen.has(Polyhedron.from_constraints(2, [Constraint.equal([1, -1], 1)]))
+}
+
+test "a description with the wrong number of dimensions is refused" {
+  (point, direction) = (Point([1]), Direction([1]))
+  expect Polyhedron.from_constraints(2, [Constraint.equal([1], 1)]) fails DimensionMismatch {
+    expected: 2,
+    found: 1,
+  }
+
+  expect Polyhedron.from_generators(2, [point]) fails DimensionMismatch { .. }
+  expect Polyhedron.from_generators(2, [], rays: [direction]) fails DimensionMismatch { .. }
+  expect Polyhedron.from_generators(2, [], lines: [direction]) fails DimensionMismatch { .. }
+}
