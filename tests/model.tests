@@ -1,0 +1,161 @@
+// A slow, plain model of regions, which calls nothing in the package. A region is just a list of
+// limits. Each operation is written as its definition, with extra variables that Fourier-Motzkin
+// elimination then removes.
+
+import big { Integer }
+import bitset { BitSet }
+
+// The limit `terms . x <= bound`, or `=`.
+pub data Limit { terms: List<Integer>, bound: Integer, is_equality: Bool = false }
+
+pub data Region { dimensions: Size, limits: List<Limit> }
+
+// The point `coordinates / weight` if the weight is positive, and a ray if it's 0.
+pub data Generator { coordinates: List<Integer>, weight: Integer }
+
+pub const zero = Integer.from_int(0)
+const one = Integer.from_int(1)
+
+pub fn negated(numbers: [Integer]) -> List<Integer> { numbers.map(n => n.neg()) }
+
+fn zeros(size: Size) -> List<Integer> { List.filled(size, zero) }
+
+fn unit(size: Size, at: Size) -> List<Integer> {
+  List.filled_by(size, i => if i == at { one } else { zero })
+}
+
+// The points that are sums of nonnegative multiples of the generators, with a total weight of 1.
+pub fn generated_by(dimensions: Size, generators: [Generator]) -> Region {
+  size = dimensions + generators.size
+  weights = zeros(dimensions) + generators.map(generator => generator.weight)
+  var limits: List<Limit> = [Limit { terms: weights, bound: one, is_equality: true }]
+  for axis in 0..dimensions {
+    terms = unit(dimensions, axis) + generators.map(generator => generator.coordinates[axis].neg())
+    limits.push(Limit { terms, bound: zero, is_equality: true })
+  }
+
+  for multiple in dimensions..size {
+    limits.push(Limit { terms: negated(unit(size, multiple)), bound: zero })
+  }
+
+  Region { dimensions: size, limits }.shadow(dimensions)
+}
+
+pub fn Region.is_empty(self) -> Bool { @find_point() is none }
+
+// A point x breaks a limit exactly when some multiple t * x, with t >= 1, exceeds t times the bound
+// by 1 or more.
+pub fn Region.implies(self, limit: Limit) -> Bool {
+  size = @dimensions + 1
+  scaled = @limits.map(own => Limit { ..own, terms: own.terms + [own.bound.neg()], bound: zero })
+    + [Limit { terms: negated(unit(size, @dimensions)), bound: one.neg() }]
+  excess = limit.terms + [limit.bound.neg()]
+  above = Limit { terms: negated(excess), bound: one.neg() }
+  below = Limit { terms: excess, bound: one.neg() }
+  Region { dimensions: size, limits: scaled + [above] }.is_empty()
+    and (not limit.is_equality or Region { dimensions: size, limits: scaled + [below] }.is_empty())
+}
+
+pub fn Region.contains(self, other: Region) -> Bool { @limits.all(limit => other.implies(limit)) }
+
+pub fn Region.is_same_as(self, other: Region) -> Bool {
+  @dimensions == other.dimensions and @contains(other) and other.contains(self)
+}
+
+// Seidel's method. If a point meets the earlier limits and breaks the next, then any path from it
+// to a solution crosses that limit's boundary, so it's enough to search there.
+fn Region.find_point(self) -> Generator? {
+  var point = Generator { coordinates: zeros(@dimensions), weight: one }
+  for i, limit in @limits {
+    if limit.is_met_by(point) { continue }
+    axis = try limit.terms.find_where(term => not term.is_zero())
+    on_boundary = @limits[..i].map(earlier => cancel(earlier, limit, axis))
+    found = try Region { dimensions: @dimensions, limits: on_boundary }.find_point()
+
+    // That search left this axis at 0, and the boundary says what it should be.
+    term = limit.terms[axis]
+    point = Generator {
+      coordinates: found.coordinates.map(n => n.mul(term.abs())),
+      weight: found.weight.mul(term.abs()),
+    }
+
+    point.coordinates[axis] = limit.excess(found).mul_int(-term.sign())
+  }
+
+  point
+}
+
+fn Limit.excess(self, point: Generator) -> Integer {
+  var total = @bound.mul(point.weight).neg()
+  for axis, term in @terms { total = total.add(term.mul(point.coordinates[axis])) }
+  total
+}
+
+fn Limit.is_met_by(self, point: Generator) -> Bool {
+  if @is_equality { @excess(point).is_zero() } else { @excess(point).sign() <= 0 }
+}
+
+// A sum of the original inequalities at these positions, and of any equalities.
+data Derived { limit: Limit, sources: BitSet }
+
+// The values that the first few variables can take.
+fn Region.shadow(self, dimensions: Size) -> Region {
+  var rows =
+    List.filled_by(@limits.size, i => Derived { limit: @limits[i], sources: BitSet.of([i]) })
+  for axis in dimensions..@dimensions { rows = eliminate(rows, axis) }
+  Region {
+    dimensions,
+    limits: rows.map(row => Limit { ..row.limit, terms: row.limit.terms[..dimensions] }),
+  }
+}
+
+// Substitutes an equality for the variable, or else adds each upper limit on it to each lower one.
+// By Chernikov's rule, a sum is redundant if it has all the sources of another.
+fn eliminate(rows: [Derived], axis: Size) -> List<Derived> {
+  if rows.find_where(row => row.limit.is_equality and not row.limit.terms[axis].is_zero())
+      is some(at) {
+    others = rows[..at] + rows[at + 1..]
+    return others.map(row => Derived { ..row, limit: cancel(row.limit, rows[at].limit, axis) })
+  }
+
+  var kept = rows.filter(row => row.limit.terms[axis].is_zero())
+  lower_rows = rows.filter(row => row.limit.terms[axis].sign() < 0)
+  for upper in rows.filter(row => row.limit.terms[axis].sign() > 0) {
+    for lower in lower_rows {
+      var sources = copy upper.sources
+      sources.add_all(lower.sources)
+      if kept.any(row => sources.has_all(row.sources)) { continue }
+      kept.retain(row => not row.sources.has_all(sources))
+      kept.push(Derived { limit: cancel(upper.limit, lower.limit, axis), sources })
+    }
+  }
+
+  kept
+}
+
+// Adds the multiple of `other` that removes a variable from the limit.
+fn cancel(limit: Limit, other: Limit, axis: Size) -> Limit {
+  a = other.terms[axis].abs()
+  b = limit.terms[axis].mul_int(-other.terms[axis].sign())
+  terms = List.filled_by(limit.terms.size, i => a.mul(limit.terms[i]).add(b.mul(other.terms[i])))
+  bound = a.mul(limit.bound).add(b.mul(other.bound))
+  var common = bound.magnitude
+  for term in terms { common = common.gcd(term.magnitude) }
+  Limit {
+    ..limit,
+    terms: terms.map(term => without_factor(term, common)),
+    bound: without_factor(bound, common),
+  }
+}
+
+// The factor is 0 only if the number is.
+fn without_factor(n: Integer, factor: big.Nat) -> Integer {
+  n.div_rem_truncated(factor.to_integer())?.quotient else zero
+}
+
+test "the model tells a point from nothing" {
+  point = generated_by(1, [Generator { coordinates: [one], weight: one }])
+  nothing = generated_by(1, [])
+  expect not point.is_empty() and nothing.is_empty()
+  expect point.contains(nothing) and not nothing.contains(point)
+}

@@ -1,0 +1,45 @@
+// The rules in NOTES.md, tried on random regions and judged by the model.
+
+import polyhedra { Polyhedron }
+import random
+import ./model { Limit, Region, negated }
+import ./samples { generators_of, region_of, sample }
+
+// Expects both descriptions to be exactly the model's region, to be minimal and to be canonical.
+fn expect_region(actual: Polyhedron, expected: Region) {
+  dimensions = actual.dimensions()
+  constraints = actual.constraints()
+  described = region_of(dimensions, constraints)
+  expect described.is_same_as(expected)
+  expect actual.is_empty() == expected.is_empty()
+  for i, limit in constraints {
+    expect not described.contains(region_of(dimensions, constraints[..i] + constraints[i + 1..]))
+    if limit.relation() == :at_most and not actual.is_empty() {
+      // Otherwise it should have been reported as an equality.
+      expect not described.implies(Limit {
+        terms: negated(limit.coefficients()),
+        bound: limit.bound().neg(),
+      })
+    }
+  }
+
+  generators = generators_of(actual)
+  expect model.generated_by(dimensions, generators).is_same_as(described)
+  expect actual.is_bounded() == generators.all(generator => not generator.weight.is_zero())
+  for i in 0..generators.size {
+    expect not model.generated_by(dimensions, generators[..i] + generators[i + 1..])
+      .contains(described)
+  }
+
+  expect Polyhedron.from_constraints(dimensions, constraints) == actual
+  expect Polyhedron.from_generators(dimensions, actual.points(), actual.rays(), actual.lines())
+    == actual
+}
+
+test "both descriptions are the region that was asked for, with nothing redundant" (seed: u64) {
+  var rng = random.new(seed)
+  for dimensions in 0..=4 {
+    region = sample(edit rng, dimensions, 7)
+    expect_region(region.actual, region.expected)
+  }
+}
