@@ -131,6 +131,19 @@ pub fn Polyhedron.is_bounded(self) -> Bool {
   @cone.generators.lines.is_empty() and @cone.generators.rays.all(is_point)
 }
 
+// Returns the points that are in both regions.
+pub fn Polyhedron.intersection(self, other: Polyhedron) -> Polyhedron fails DimensionMismatch {
+  check_dimensions(@dimensions(), other.dimensions())
+  Polyhedron.of_cone(@cone.cut(other.cone.constraints))
+}
+
+// Returns the smallest region that contains both. A region includes its boundary, so the hull of a
+// line and a point beside it is the whole strip between them.
+pub fn Polyhedron.hull(self, other: Polyhedron) -> Polyhedron fails DimensionMismatch {
+  check_dimensions(@dimensions(), other.dimensions())
+  Polyhedron { cone: @cone.extend(other.cone.generators) }
+}
+
 // A region prints as its constraints, as in "{x0 >= 0, 2*x0 + x1 <= 5}".
 pub Polyhedron is Shown {
   fn text(self) -> Text { "\{{@constraints().map(limit => "{limit}").join(", ")}}" }

@@ -80,3 +80,25 @@ test "a description with the wrong number of dimensions is refused" {
   expect Polyhedron.from_generators(2, [], rays: [direction]) fails DimensionMismatch { .. }
   expect Polyhedron.from_generators(2, [], lines: [direction]) fails DimensionMismatch { .. }
 }
+
+test "regions that only touch meet in a flat one" {
+  triangle = polygon([[0, 0], [2, 0], [0, 2]])
+  expect triangle.intersection(polygon([[1, 1], [3, -1], [3, 3]])) == polygon([[1, 1], [2, 0]])
+  expect triangle.intersection(polygon([[2, 0], [3, 0], [3, 1]])) == polygon([[2, 0]])
+}
+
+test "parallel rays don't meet" {
+  expect polygon([[0, 0]], rays: [[1, 0]]).intersection(polygon([[0, 1]], rays: [[1, 0]]))
+    == Polyhedron.empty(2)
+}
+
+test "the hull of a line and a point is a closed strip" {
+  expect "{polygon([[0, 0]], lines: [[1, 0]]).hull(polygon([[5, 1]]))}" == "\{x1 >= 0, x1 <= 1}"
+}
+
+test "regions with different numbers of dimensions can't be combined" {
+  plane = each(Polyhedron.empty(2), Polyhedron.universe(2))
+  space = each(Polyhedron.empty(3), Polyhedron.universe(3))
+  expect plane.intersection(space) fails DimensionMismatch { expected: 2, found: 3 }
+  expect plane.hull(space) fails DimensionMismatch { .. }
+}

@@ -41,6 +41,36 @@ pub fn generated_by(dimensions: Size, generators: [Generator]) -> Region {
   Region { dimensions: size, limits }.shadow(dimensions)
 }
 
+pub fn Region.intersection(self, other: Region) -> Region {
+  Region { dimensions: @dimensions, limits: @limits + other.limits }
+}
+
+// Each x for which, with some t from 0 to 1, some y is in t * self and x - y is in (1 - t) * other.
+pub fn Region.hull(self, other: Region) -> Region {
+  if @is_empty() { return other }
+  if other.is_empty() { return self }
+
+  size = 2 * @dimensions + 1
+  t = unit(size, size - 1)
+  var limits: List<Limit> = [
+    Limit { terms: negated(t), bound: zero },
+    Limit { terms: t, bound: one },
+  ]
+  for limit in @limits {
+    limits.push(Limit {
+      ..limit,
+      terms: zeros(@dimensions) + limit.terms + [limit.bound.neg()],
+      bound: zero,
+    })
+  }
+
+  for limit in other.limits {
+    limits.push(Limit { ..limit, terms: limit.terms + negated(limit.terms) + [limit.bound] })
+  }
+
+  Region { dimensions: size, limits }.shadow(@dimensions)
+}
+
 pub fn Region.is_empty(self) -> Bool { @find_point() is none }
 
 // A point x breaks a limit exactly when some multiple t * x, with t >= 1, exceeds t times the bound

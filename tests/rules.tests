@@ -43,3 +43,19 @@ test "both descriptions are the region that was asked for, with nothing redundan
     expect_region(region.actual, region.expected)
   }
 }
+
+test "an intersection is exact" (seed: u64) {
+  var rng = random.new(seed)
+  for dimensions in 0..=3 {
+    (a, b) = (sample(edit rng, dimensions, 6), sample(edit rng, dimensions, 6))
+    expect_region(a.actual.intersection(b.actual), a.expected.intersection(b.expected))
+  }
+}
+
+test "a hull is exact" (seed: u64) {
+  var rng = random.new(seed)
+  for dimensions in 0..=3 {
+    (a, b) = (sample(edit rng, dimensions, 6), sample(edit rng, dimensions, 6))
+    expect_region(a.actual.hull(b.actual), a.expected.hull(b.expected))
+  }
+}
