@@ -16,7 +16,8 @@ import ./cone/cone { Cone }
 import ./cone/frame { Frame }
 import ./constraint
 import ./coordinates { check_dimensions, is_direction, is_point }
-import ./exact/vector { Vector }
+import ./exact/number { Number }
+import ./exact/vector { Vector, weighted_sum }
 
 pub type Constraint = constraint.Constraint
 pub type Relation = constraint.Relation
@@ -34,6 +35,9 @@ pub type Polyhedron {
 } where cone.width > 0
 
 Polyhedron is Equal
+
+// The answer to `a.contains(b)`. A point that's missed is in b, and outside a.
+pub type Containment = yes | misses(Point)
 
 // Returns the region that has no points.
 pub fn Polyhedron.empty(dimensions: Size) -> Polyhedron {
@@ -129,6 +133,36 @@ pub fn Polyhedron.is_empty(self) -> Bool { @cone.generators.rays.is_empty() }
 // Returns true if the region has no rays or lines.
 pub fn Polyhedron.is_bounded(self) -> Bool {
   @cone.generators.lines.is_empty() and @cone.generators.rays.all(is_point)
+}
+
+// Returns true if the point is inside the region or on its boundary.
+pub fn Polyhedron.has(self, point: Point) -> Bool fails DimensionMismatch {
+  check_dimensions(@dimensions(), point.dimensions())
+  @cone.constraints.broken_row(point.vector) is none
+}
+
+// Says whether every point of `other` is in this region, and if not, gives one that isn't.
+pub fn Polyhedron.contains(self, other: Polyhedron) -> Containment fails DimensionMismatch {
+  check_dimensions(@dimensions(), other.dimensions())
+  generators = other.cone.generators
+  start = generators.rays.first_where(is_point) else return :yes
+  for generator in generators.as_rays() {
+    row = @cone.constraints.broken_row(generator) else continue
+    vector = if is_point(generator) { generator } else { walk_past(row, start, generator) }
+    return :misses(Point { vector })
+  }
+
+  :yes
+}
+
+// Goes from a point, in a direction that heads across the row, until it's on the far side.
+fn walk_past(row: Vector, start: Vector, direction: Vector) -> Vector {
+  height = row.dot(start)
+  if height.sign() > 0 { return start }
+
+  // The row's dot product with this sum comes to `slope`, which is positive.
+  slope = row.dot(direction)
+  weighted_sum(slope, start, Number(1).add(height.neg()), direction).primitive()
 }
 
 // Returns the points that are in both regions.

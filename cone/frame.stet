@@ -8,6 +8,21 @@ import ../exact/vector { Vector }
 // convert in either direction.
 pub data Frame { lines: List<Vector> = [], rays: List<Vector> = [] }
 
+// Returns the rays, and then each line as two opposite rays.
+pub fn Frame.as_rays(self) -> List<Vector> { @rays + @lines + @lines.map(line => line.neg()) }
+
+// Reads the frame as constraints. If the vector breaks one, this returns a row whose dot product is
+// positive with the vector, and with nothing that meets them all.
+pub fn Frame.broken_row(self, vector: Vector) -> Vector? {
+  for line in @lines {
+    side = line.dot(vector).sign()
+    if side > 0 { return line }
+    if side < 0 { return line.neg() }
+  }
+
+  @rays.first_where(ray => ray.dot(vector).sign() > 0)
+}
+
 // Returns a frame for the same cone. If two frames for one cone have no redundant rays, and none
 // that should be lines, then their canonical forms are equal.
 pub fn Frame.canonical(self) -> Frame {

@@ -101,4 +101,29 @@ test "regions with different numbers of dimensions can't be combined" {
   space = each(Polyhedron.empty(3), Polyhedron.universe(3))
   expect plane.intersection(space) fails DimensionMismatch { expected: 2, found: 3 }
   expect plane.hull(space) fails DimensionMismatch { .. }
+  expect plane.contains(space) fails DimensionMismatch { .. }
+  expect plane.has(Point([1, 2, 3])) fails DimensionMismatch { .. }
+}
+
+test "a region that sticks out gives a point outside" {
+  triangle = polygon([[0, 0], [4, 0], [0, 4]])
+  expect triangle.contains(polygon([[1, 1], [2, 2]])) == :yes
+  expect triangle.contains(polygon([[1, 1], [3, 2]])) == :misses(Point([3, 2]))
+  expect triangle.contains(polygon([[1, 1]], rays: [[1, 1]])) == :misses(Point.fraction([5, 5], 2))
+  expect triangle.contains(Polyhedron.empty(2)) == :yes
+  expect Polyhedron.empty(2).contains(triangle) == :misses(Point([0, 0]))
+}
+
+test "half of a line misses the other half" {
+  way = each(1, -1)
+  half = polygon([[0, 0]], rays: [[way, 0]])
+  expect half.contains(polygon([[0, 0]], lines: [[1, 0]])) == :misses(Point([-way, 0]))
+}
+
+test "a gap that no float could hold is still seen" {
+  n = Int.max_value()
+  smaller = Polyhedron.from_constraints(1, [Constraint.at_most([n - 1], n - 2)])
+  larger = Polyhedron.from_constraints(1, [Constraint.at_most([n], n - 1)])
+  expect larger.contains(smaller) == :yes
+  expect smaller.contains(larger) == :misses(Point.fraction([n - 1], n))
 }

@@ -71,6 +71,8 @@ pub fn Region.hull(self, other: Region) -> Region {
   Region { dimensions: size, limits }.shadow(@dimensions)
 }
 
+pub fn Region.has(self, point: Generator) -> Bool { @limits.all(limit => limit.is_met_by(point)) }
+
 pub fn Region.is_empty(self) -> Bool { @find_point() is none }
 
 // A point x breaks a limit exactly when some multiple t * x, with t >= 1, exceeds t times the bound

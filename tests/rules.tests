@@ -3,7 +3,7 @@
 import polyhedra { Polyhedron }
 import random
 import ./model { Limit, Region, negated }
-import ./samples { generators_of, region_of, sample }
+import ./samples { generator_of, generators_of, region_of, sample }
 
 // Expects both descriptions to be exactly the model's region, to be minimal and to be canonical.
 fn expect_region(actual: Polyhedron, expected: Region) {
@@ -57,5 +57,34 @@ test "a hull is exact" (seed: u64) {
   for dimensions in 0..=3 {
     (a, b) = (sample(edit rng, dimensions, 6), sample(edit rng, dimensions, 6))
     expect_region(a.actual.hull(b.actual), a.expected.hull(b.expected))
+  }
+}
+
+test "containment is exact, and a point that's missed is in just the second region" (seed: u64) {
+  var rng = random.new(seed)
+  for dimensions in 0..=4 {
+    (a, b) = (sample(edit rng, dimensions, 6), sample(edit rng, dimensions, 6))
+    match a.actual.contains(b.actual) {
+      :yes => expect a.expected.contains(b.expected)
+      :misses(point) =>
+        expect b.expected.has(generator_of(point)) and not a.expected.has(generator_of(point))
+    }
+
+    expect (a.actual == b.actual) == a.expected.is_same_as(b.expected)
+    for point in b.actual.points() {
+      expect a.actual.has(point) == a.expected.has(generator_of(point))
+    }
+  }
+}
+
+test "a region's corners miss some point of it exactly when it's unbounded" (seed: u64) {
+  var rng = random.new(seed)
+  for dimensions in 0..=4 {
+    region = sample(edit rng, dimensions, 6)
+    corners = Polyhedron.from_generators(dimensions, region.actual.points())
+    match corners.contains(region.actual) {
+      :yes => expect region.actual.is_bounded()
+      :misses(point) => expect region.expected.has(generator_of(point)) and not corners.has(point)
+    }
   }
 }

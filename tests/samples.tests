@@ -74,12 +74,15 @@ pub fn region_of(dimensions: Size, constraints: [Constraint]) -> Region {
   Region { dimensions, limits: constraints.map(limit_of) }
 }
 
+pub fn generator_of(point: Point) -> Generator {
+  Generator { coordinates: point.numerators(), weight: point.denominator() }
+}
+
 // Each line becomes two rays.
 pub fn generators_of(region: Polyhedron) -> List<Generator> {
   lines = region.lines().map(line => line.components())
   rays = region.rays().map(ray => ray.components()) + lines + lines.map(line => negated(line))
-  region.points()
-      .map(point => Generator { coordinates: point.numerators(), weight: point.denominator() })
+  region.points().map(generator_of)
     + rays.map(coordinates => Generator { coordinates, weight: zero })
 }
 
