@@ -15,7 +15,7 @@ pub module
 import ./cone/cone { Cone }
 import ./cone/frame { Frame }
 import ./constraint
-import ./coordinates { check_dimensions, is_direction, is_point }
+import ./coordinates { check_dimensions, farthest, is_direction, is_point }
 import ./exact/number { Number }
 import ./exact/vector { Vector, weighted_sum }
 
@@ -176,6 +176,33 @@ pub fn Polyhedron.intersection(self, other: Polyhedron) -> Polyhedron fails Dime
 pub fn Polyhedron.hull(self, other: Polyhedron) -> Polyhedron fails DimensionMismatch {
   check_dimensions(@dimensions(), other.dimensions())
   Polyhedron { cone: @cone.extend(other.cone.generators) }
+}
+
+// Returns the Minkowski sum, which is every point of this region added to every point of the other.
+pub fn Polyhedron.sum(self, other: Polyhedron) -> Polyhedron fails DimensionMismatch {
+  check_dimensions(@dimensions(), other.dimensions())
+  (ours, theirs) = (@points(), other.points())
+  if ours.is_empty() or theirs.is_empty() { return Polyhedron.empty(@dimensions()) }
+
+  // Few pairs of corners add up to a corner. So this starts with one pair, and each round adds the
+  // pair that reaches farthest beyond each side, until none is beyond any.
+  start = [ours[0].add(theirs[0])]
+  var total = Polyhedron.from_generators(
+    @dimensions(),
+    start,
+    @rays() + other.rays(),
+    @lines() + other.lines(),
+  )
+  loop {
+    var beyond = Frame {}
+    for row in total.cone.constraints.as_rays() {
+      point = farthest(ours, row).add(farthest(theirs, row))
+      if row.dot(point.vector).sign() > 0 { beyond.rays.push(point.vector) }
+    }
+
+    if beyond.rays.is_empty() { return total }
+    total = Polyhedron { cone: total.cone.extend(beyond) }
+  }
 }
 
 // A region prints as its constraints, as in "{x0 >= 0, 2*x0 + x1 <= 5}".

@@ -101,6 +101,7 @@ test "regions with different numbers of dimensions can't be combined" {
   space = each(Polyhedron.empty(3), Polyhedron.universe(3))
   expect plane.intersection(space) fails DimensionMismatch { expected: 2, found: 3 }
   expect plane.hull(space) fails DimensionMismatch { .. }
+  expect plane.sum(space) fails DimensionMismatch { .. }
   expect plane.contains(space) fails DimensionMismatch { .. }
   expect plane.has(Point([1, 2, 3])) fails DimensionMismatch { .. }
 }
@@ -126,4 +127,12 @@ test "a gap that no float could hold is still seen" {
   larger = Polyhedron.from_constraints(1, [Constraint.at_most([n], n - 1)])
   expect larger.contains(smaller) == :yes
   expect smaller.contains(larger) == :misses(Point.fraction([n - 1], n))
+}
+
+test "a triangle plus its mirror image is a hexagon" {
+  triangle = polygon([[0, 0], [1, 0], [0, 1]])
+  hexagon = polygon([[1, 0], [0, 1], [-1, 1], [-1, 0], [0, -1], [1, -1]])
+  expect triangle.sum(polygon([[0, 0], [-1, 0], [0, -1]])) == hexagon
+  expect triangle.sum(polygon([[5, 7]])) == polygon([[5, 7], [6, 7], [5, 8]])
+  expect Polyhedron.universe(2).sum(Polyhedron.empty(2)).is_empty()
 }

@@ -71,6 +71,13 @@ pub fn Region.hull(self, other: Region) -> Region {
   Region { dimensions: size, limits }.shadow(@dimensions)
 }
 
+// Each x for which some y is in self and x - y is in other.
+pub fn Region.sum(self, other: Region) -> Region {
+  limits = @limits.map(limit => Limit { ..limit, terms: zeros(@dimensions) + limit.terms })
+    + other.limits.map(limit => Limit { ..limit, terms: limit.terms + negated(limit.terms) })
+  Region { dimensions: 2 * @dimensions, limits }.shadow(@dimensions)
+}
+
 pub fn Region.has(self, point: Generator) -> Bool { @limits.all(limit => limit.is_met_by(point)) }
 
 pub fn Region.is_empty(self) -> Bool { @find_point() is none }

@@ -88,3 +88,11 @@ test "a region's corners miss some point of it exactly when it's unbounded" (see
     }
   }
 }
+
+test "a sum is exact" (seed: u64) {
+  var rng = random.new(seed)
+  for dimensions in 0..=3 {
+    (a, b) = (sample(edit rng, dimensions, 5), sample(edit rng, dimensions, 5))
+    expect_region(a.actual.sum(b.actual), a.expected.sum(b.expected))
+  }
+}
