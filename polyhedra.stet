@@ -39,6 +39,15 @@ Polyhedron is Equal
 // The answer to `a.contains(b)`. A point that's missed is in b, and outside a.
 pub type Containment = yes | misses(Point)
 
+// An axis was named that's negative, or isn't below the number of dimensions.
+pub data NoSuchAxis { axis: Int, dimensions: Size }
+
+pub NoSuchAxis is Shown {
+  fn text(self) -> Text {
+    "there's no axis {@axis} in {@dimensions.with_noun("dimension", "dimensions")}"
+  }
+}
+
 // Returns the region that has no points.
 pub fn Polyhedron.empty(dimensions: Size) -> Polyhedron {
   Polyhedron { cone: Cone.origin(dimensions + 1) }
@@ -203,6 +212,33 @@ pub fn Polyhedron.sum(self, other: Polyhedron) -> Polyhedron fails DimensionMism
     if beyond.rays.is_empty() { return total }
     total = Polyhedron { cone: total.cone.extend(beyond) }
   }
+}
+
+// Returns the region's shadow on these axes, which are numbered from 0. It has one dimension for
+// each, in the order given, so `project([2, 0])` holds each (z, x) for which some (x, y, z) is in
+// the region.
+pub fn Polyhedron.project(self, axes: [Int]) -> Polyhedron fails NoSuchAxis {
+  kept = @checked_axes(axes) + [@dimensions()]
+  shadow = Frame {
+    lines: @cone.generators.lines.map(line => line.select(kept)),
+    rays: @cone.generators.rays.map(ray => ray.select(kept)),
+  }
+
+  Polyhedron.generated_by(axes.size, shadow)
+}
+
+// Projects these axes away but keeps their places, so that they can have any values.
+pub fn Polyhedron.forget(self, axes: [Int]) -> Polyhedron fails NoSuchAxis {
+  lines = @checked_axes(axes).map(axis => Vector.unit(@cone.width, axis))
+  Polyhedron.of_cone(@cone.extend(Frame { lines }))
+}
+
+fn Polyhedron.checked_axes(self, axes: [Int]) -> List<Size> {
+  for axis in axes {
+    if axis < 0 or axis >= @dimensions() { fail NoSuchAxis { axis, dimensions: @dimensions() } }
+  }
+
+  axes.map(axis => Size(axis))
 }
 
 // A region prints as its constraints, as in "{x0 >= 0, 2*x0 + x1 <= 5}".

@@ -20,6 +20,11 @@ pub fn Vector.unit(size: Size, axis: Size) -> Vector {
 // Returns the position of the first entry that isn't 0.
 pub fn Vector.pivot(self) -> Size? { @entries.find_where(entry => not entry.is_zero()) }
 
+// Returns the entries at these positions.
+pub fn Vector.select(self, positions: [Size]) -> Vector {
+  Vector { entries: positions.map(at => @entries[at]) }
+}
+
 pub fn Vector.neg(self) -> Vector { Vector { entries: @entries.map(entry => entry.neg()) } }
 
 // Returns this vector or its opposite. That picks one way to write a line or an equality.

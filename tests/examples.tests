@@ -1,6 +1,6 @@
 // Small cases that were worked out by hand.
 
-import polyhedra { Constraint, DimensionMismatch, Direction, Point, Polyhedron }
+import polyhedra { Constraint, DimensionMismatch, Direction, NoSuchAxis, Point, Polyhedron }
 
 fn polygon(corners: [[Int; 2]], rays: [[Int; 2]] = [], lines: [[Int; 2]] = []) -> Polyhedron {
   Polyhedron.from_generators(
@@ -135,4 +135,22 @@ test "a triangle plus its mirror image is a hexagon" {
   expect triangle.sum(polygon([[0, 0], [-1, 0], [0, -1]])) == hexagon
   expect triangle.sum(polygon([[5, 7]])) == polygon([[5, 7], [6, 7], [5, 8]])
   expect Polyhedron.universe(2).sum(Polyhedron.empty(2)).is_empty()
+}
+
+test "a projection keeps what the lost quantity implied about the others" {
+  chain = Polyhedron.from_constraints(3, [
+    Constraint.at_most([1, -2, 0], 0),
+    Constraint.at_most([0, 3, -1], 1),
+  ])
+  expect "{chain.project([0, 2])}" == "\{3*x0 - 2*x1 <= 2}"
+  expect "{chain.project([2, 0])}" == "\{2*x0 - 3*x1 >= -2}"
+  expect "{chain.forget([1])}" == "\{3*x0 - 2*x2 <= 2}"
+  expect "{chain.project([1, 1])}" == "\{x0 - x1 = 0}"
+  expect chain.project([]) == Polyhedron.universe(0)
+}
+
+test "an axis that doesn't exist is refused" {
+  axis = each(Int.min_value(), -1, 2, Int.max_value())
+  expect Polyhedron.universe(2).project([0, axis]) fails NoSuchAxis { .. }
+  expect Polyhedron.empty(2).forget([axis]) fails NoSuchAxis { .. }
 }

@@ -78,6 +78,18 @@ pub fn Region.sum(self, other: Region) -> Region {
   Region { dimensions: 2 * @dimensions, limits }.shadow(@dimensions)
 }
 
+// Each x for which some y is in self, with x[i] = y[sources[i]] wherever that names an axis.
+pub fn Region.rearranged(self, sources: [Size?]) -> Region {
+  var limits = @limits.map(limit => Limit { ..limit, terms: zeros(sources.size) + limit.terms })
+  for i, source in sources {
+    axis = source else continue
+    terms = unit(sources.size, i) + negated(unit(@dimensions, axis))
+    limits.push(Limit { terms, bound: zero, is_equality: true })
+  }
+
+  Region { dimensions: sources.size + @dimensions, limits }.shadow(sources.size)
+}
+
 pub fn Region.has(self, point: Generator) -> Bool { @limits.all(limit => limit.is_met_by(point)) }
 
 pub fn Region.is_empty(self) -> Bool { @find_point() is none }

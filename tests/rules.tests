@@ -96,3 +96,18 @@ test "a sum is exact" (seed: u64) {
     expect_region(a.actual.sum(b.actual), a.expected.sum(b.expected))
   }
 }
+
+test "a projection is exact" (seed: u64) {
+  var rng = random.new(seed)
+  for dimensions in 1..=4 {
+    region = sample(edit rng, dimensions, 7)
+    axes = List.filled_by(rng.below(dimensions + 1), _ => rng.below(dimensions))
+    expect_region(
+      region.actual.project(axes),
+      region.expected.rearranged(axes.map(axis => Size.of(axis))),
+    )
+
+    remembered = List<Size?>.filled_by(dimensions, axis => if axes.has(axis) { none } else { axis })
+    expect_region(region.actual.forget(axes), region.expected.rearranged(remembered))
+  }
+}
