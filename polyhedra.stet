@@ -69,7 +69,7 @@ pub fn Polyhedron.from_constraints(dimensions: Size, limits: [Constraint]) -> Po
     if limit.is_equality { rows.lines.push(limit.row) } else { rows.rays.push(limit.row) }
   }
 
-  Polyhedron.of_cone(Polyhedron.universe(dimensions).cone.cut(rows))
+  Polyhedron.constrained_by(dimensions, rows)
 }
 
 // Returns the smallest region that has these points, and goes on forever along each ray and both
@@ -88,6 +88,10 @@ pub fn Polyhedron.from_generators(
   }
 
   Polyhedron.generated_by(dimensions, generators)
+}
+
+fn Polyhedron.constrained_by(dimensions: Size, rows: Frame) -> Polyhedron {
+  Polyhedron.of_cone(Polyhedron.universe(dimensions).cone.cut(rows))
 }
 
 fn Polyhedron.generated_by(dimensions: Size, generators: Frame) -> Polyhedron {
@@ -239,6 +243,31 @@ fn Polyhedron.checked_axes(self, axes: [Int]) -> List<Size> {
   }
 
   axes.map(axis => Size(axis))
+}
+
+// Returns a region that contains this one and `next`, without the limits that moved between them.
+// However `next` is chosen, repeating `region = region.widen(next)` only changes the region
+// finitely often, since each change makes it less flat or leaves it fewer inequalities.
+pub fn Polyhedron.widen(self, next: Polyhedron) -> Polyhedron fails DimensionMismatch {
+  grown = @hull(next)
+  if @is_empty() { return grown }
+
+  // A flat region's limits can be written in many ways, and only some of those may still hold. So
+  // this picks from the grown region's limits: those that run along a whole side of this one, or
+  // along all of it.
+  var faces = Set.of(@facets().map(row => @contacts(row)))
+  faces.add(List.filled(@cone.generators.rays.size, true))
+  stable = Frame {
+    lines: grown.cone.constraints.lines,
+    rays: grown.facets().filter(row => faces.has(@contacts(row))),
+  }
+
+  Polyhedron.constrained_by(@dimensions(), stable)
+}
+
+// Says, for each point and ray, whether it lies on this row.
+fn Polyhedron.contacts(self, row: Vector) -> List<Bool> {
+  @cone.generators.rays.map(ray => row.dot(ray).is_zero())
 }
 
 // A region prints as its constraints, as in "{x0 >= 0, 2*x0 + x1 <= 5}".

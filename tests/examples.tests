@@ -102,6 +102,7 @@ test "regions with different numbers of dimensions can't be combined" {
   expect plane.intersection(space) fails DimensionMismatch { expected: 2, found: 3 }
   expect plane.hull(space) fails DimensionMismatch { .. }
   expect plane.sum(space) fails DimensionMismatch { .. }
+  expect plane.widen(space) fails DimensionMismatch { .. }
   expect plane.contains(space) fails DimensionMismatch { .. }
   expect plane.has(Point([1, 2, 3])) fails DimensionMismatch { .. }
 }
@@ -153,4 +154,19 @@ test "an axis that doesn't exist is refused" {
   axis = each(Int.min_value(), -1, 2, Int.max_value())
   expect Polyhedron.universe(2).project([0, axis]) fails NoSuchAxis { .. }
   expect Polyhedron.empty(2).forget([axis]) fails NoSuchAxis { .. }
+}
+
+test "widening drops just the limit that moved" {
+  square = polygon([[0, 0], [1, 0], [0, 1], [1, 1]])
+  expect "{square.widen(square.sum(polygon([[1, 0]])))}" == "\{x0 >= 0, x1 >= 0, x1 <= 1}"
+}
+
+test "widening keeps a limit that a flat region met without stating it" {
+  segment = polygon([[0, 0], [1, 0]])
+  expect "{segment.widen(polygon([[2, 0], [2, 2]]))}" == "\{x0 - x1 >= 0, x1 >= 0}"
+}
+
+test "widening drops a limit that only runs parallel to an old ray" {
+  ray = polygon([[0, 0]], rays: [[1, 0]])
+  expect "{ray.widen(polygon([[0, 1]]))}" == "\{x0 >= 0, x1 >= 0}"
 }

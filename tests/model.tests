@@ -90,6 +90,32 @@ pub fn Region.rearranged(self, sources: [Size?]) -> Region {
   Region { dimensions: sources.size + @dimensions, limits }.shadow(sources.size)
 }
 
+// Halbwachs's definition: the old inequalities that still hold, and the new ones that could replace
+// an old one without changing the old region. That has to be inside `grown`, with no redundant
+// limits.
+pub fn Region.widen(self, grown: Region) -> Region {
+  if @is_empty() { return grown }
+
+  before = @inequalities()
+  replacements = grown.inequalities().filter(limit => {
+    before.any(replaced => {
+      limits = before.filter(other => other != replaced) + [limit]
+      @contains(Region { dimensions: @dimensions, limits })
+    })
+  })
+
+  Region {
+    dimensions: @dimensions,
+    limits: before.filter(limit => grown.implies(limit)) + replacements,
+  }
+}
+
+fn Region.inequalities(self) -> List<Limit> {
+  equalities = @limits.filter(limit => limit.is_equality)
+  @limits.map(limit => Limit { ..limit, is_equality: false })
+    + equalities.map(limit => Limit { terms: negated(limit.terms), bound: limit.bound.neg() })
+}
+
 pub fn Region.has(self, point: Generator) -> Bool { @limits.all(limit => limit.is_met_by(point)) }
 
 pub fn Region.is_empty(self) -> Bool { @find_point() is none }

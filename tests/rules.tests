@@ -1,9 +1,10 @@
 // The rules in NOTES.md, tried on random regions and judged by the model.
 
-import polyhedra { Polyhedron }
+import big { Integer }
+import polyhedra { Point, Polyhedron }
 import random
 import ./model { Limit, Region, negated }
-import ./samples { generator_of, generators_of, region_of, sample }
+import ./samples { generator_of, generators_of, numbers, region_of, sample }
 
 // Expects both descriptions to be exactly the model's region, to be minimal and to be canonical.
 fn expect_region(actual: Polyhedron, expected: Region) {
@@ -109,5 +110,41 @@ test "a projection is exact" (seed: u64) {
 
     remembered = List<Size?>.filled_by(dimensions, axis => if axes.has(axis) { none } else { axis })
     expect_region(region.actual.forget(axes), region.expected.rearranged(remembered))
+  }
+}
+
+test "widening follows the textbook, and loses no point" (seed: u64) {
+  var rng = random.new(seed)
+  for dimensions in 0..=3 {
+    (a, b) = (sample(edit rng, dimensions, 6), sample(edit rng, dimensions, 2))
+    before = region_of(dimensions, a.actual.constraints())
+    expected = before.widen(region_of(dimensions, a.actual.hull(b.actual).constraints()))
+    expect_region(a.actual.widen(b.actual), expected)
+    expect expected.contains(a.expected) and expected.contains(b.expected)
+  }
+}
+
+// This can't keep getting smaller forever.
+fn room_to_grow(region: Polyhedron) -> (Bool, Int, Int) {
+  constraints = region.constraints()
+  (region.is_empty(), constraints.count(limit => limit.relation() == :equal), constraints.size)
+}
+
+test "each widening either changes nothing or comes closer to settling" (seed: u64) {
+  var rng = random.new(seed)
+  for dimensions in 1..=4 {
+    var region = sample(edit rng, dimensions, 8).actual
+    for step in 1..=8 {
+      point = Point.from_big(numbers(edit rng, dimensions, step), Integer.from_int(3))
+      widened = region.widen(Polyhedron.from_generators(dimensions, [point]))
+      expect widened.has(point) and widened.contains(region) == :yes
+      if region.has(point) {
+        expect widened == region
+      } else {
+        expect room_to_grow(widened) < room_to_grow(region)
+      }
+
+      region = widened
+    }
   }
 }
