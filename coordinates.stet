@@ -5,7 +5,7 @@
 
 import big { Integer }
 import ./exact/number { Number }
-import ./exact/vector { Vector, weighted_sum }
+import ./exact/vector { Vector }
 
 // Two things that were used together have different numbers of dimensions.
 pub data DimensionMismatch { expected: Size, found: Size }
@@ -58,35 +58,13 @@ pub fn Point.numerators(self) -> List<Integer> {
 }
 
 // Returns the coordinates' least common denominator, which is positive.
-pub fn Point.denominator(self) -> Integer { @weight().to_big() }
-
-fn Point.weight(self) -> read Number { @vector.entries[@dimensions()] }
-
-internal fn Point.add(self, other: Point) -> Point {
-  var sum = weighted_sum(other.weight(), @vector, @weight(), other.vector)
-  sum.entries[@dimensions()] = @weight().mul(other.weight())
-  Point { vector: sum.primitive() }
-}
-
-// Returns a point that's farthest beyond a constraint's row, or else least far inside it.
-internal fn farthest(points: [Point], row: Vector) -> Point {
-  require points.size > 0
-
-  var best = 0, best_height = row.dot(points[0].vector)
-  for at, point in points {
-    height = row.dot(point.vector)
-    if best_height.mul(point.weight()).is_less_than(height.mul(points[best].weight())) {
-      (best, best_height) = (at, height)
-    }
-  }
-
-  points[best]
-}
+pub fn Point.denominator(self) -> Integer { @vector.entries[@dimensions()].to_big() }
 
 // A point prints as "(1/2, -3)".
 pub Point is Shown {
   fn text(self) -> Text {
-    coordinates = @vector.entries[..@dimensions()].map(n => fraction_text(n, @weight()))
+    denominator = @vector.entries[@dimensions()]
+    coordinates = @vector.entries[..@dimensions()].map(n => fraction_text(n, denominator))
     "({coordinates.join(", ")})"
   }
 }

@@ -15,7 +15,7 @@ pub module
 import ./cone/cone { Cone }
 import ./cone/frame { Frame }
 import ./constraint
-import ./coordinates { check_dimensions, farthest, is_direction, is_point }
+import ./coordinates { check_dimensions, is_direction, is_point }
 import ./exact/number { Number }
 import ./exact/vector { Vector, weighted_sum }
 
@@ -194,28 +194,14 @@ pub fn Polyhedron.hull(self, other: Polyhedron) -> Polyhedron fails DimensionMis
 // Returns the Minkowski sum, which is every point of this region added to every point of the other.
 pub fn Polyhedron.sum(self, other: Polyhedron) -> Polyhedron fails DimensionMismatch {
   check_dimensions(@dimensions(), other.dimensions())
-  (ours, theirs) = (@points(), other.points())
-  if ours.is_empty() or theirs.is_empty() { return Polyhedron.empty(@dimensions()) }
 
-  // Few pairs of corners add up to a corner. So this starts with one pair, and each round adds the
-  // pair that reaches farthest beyond each side, until none is beyond any.
-  start = [ours[0].add(theirs[0])]
-  var total = Polyhedron.from_generators(
-    @dimensions(),
-    start,
-    @rays() + other.rays(),
-    @lines() + other.lines(),
-  )
-  loop {
-    var beyond = Frame {}
-    for row in total.cone.constraints.as_rays() {
-      point = farthest(ours, row).add(farthest(theirs, row))
-      if row.dot(point.vector).sign() > 0 { beyond.rays.push(point.vector) }
-    }
-
-    if beyond.rays.is_empty() { return total }
-    total = Polyhedron { cone: total.cone.extend(beyond) }
-  }
+  // The Cayley trick avoids trying every pair of corners. Each region gets a denominator of its
+  // own, so the two generate each (a + b, a's denominator, b's), and the sum is where those are
+  // equal.
+  ours = @cone.generators.map(vector => vector.with_zero_at(@cone.width))
+  theirs = other.cone.generators.map(vector => vector.with_zero_at(@dimensions()))
+  both = Frame { lines: ours.lines + theirs.lines, rays: ours.rays + theirs.rays }
+  Polyhedron.of_cone(Cone.origin(@cone.width + 1).extend(both).diagonal())
 }
 
 // Returns the region's shadow on these axes, which are numbered from 0. It has one dimension for
@@ -223,12 +209,7 @@ pub fn Polyhedron.sum(self, other: Polyhedron) -> Polyhedron fails DimensionMism
 // the region.
 pub fn Polyhedron.project(self, axes: [Int]) -> Polyhedron fails NoSuchAxis {
   kept = @checked_axes(axes) + [@dimensions()]
-  shadow = Frame {
-    lines: @cone.generators.lines.map(line => line.select(kept)),
-    rays: @cone.generators.rays.map(ray => ray.select(kept)),
-  }
-
-  Polyhedron.generated_by(axes.size, shadow)
+  Polyhedron.generated_by(axes.size, @cone.generators.map(vector => vector.select(kept)))
 }
 
 // Projects these axes away but keeps their places, so that they can have any values.

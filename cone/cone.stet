@@ -42,6 +42,18 @@ pub fn Cone.cut(self, constraints: Frame) -> Cone {
 // Returns the smallest cone that holds this one and these generators.
 pub fn Cone.extend(self, generators: Frame) -> Cone { @polar().cut(generators).polar() }
 
+// Returns the part of the cone where the last two coordinates are equal, with one in place of both.
+pub fn Cone.diagonal(self) -> Cone {
+  require @width >= 2
+
+  section = @cut(Frame { lines: [Vector(List.filled(@width - 2, 0) + [1, -1])] })
+  Cone {
+    width: @width - 1,
+    constraints: section.constraints.map(row => row.with_last_two_added()).canonical(),
+    generators: section.generators.map(generator => generator.without_last()).canonical(),
+  }
+}
+
 // The polar cone's constraints are this one's generators, and the other way around.
 fn Cone.polar(take self) -> Cone {
   Cone { width: @width, constraints: @generators, generators: @constraints }

@@ -8,6 +8,10 @@ import ../exact/vector { Vector }
 // convert in either direction.
 pub data Frame { lines: List<Vector> = [], rays: List<Vector> = [] }
 
+pub fn Frame.map(self, change: fn(Vector) -> Vector) -> Frame {
+  Frame { lines: @lines.map(change), rays: @rays.map(change) }
+}
+
 // Returns the rays, and then each line as two opposite rays.
 pub fn Frame.as_rays(self) -> List<Vector> { @rays + @lines + @lines.map(line => line.neg()) }
 

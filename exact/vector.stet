@@ -25,6 +25,19 @@ pub fn Vector.select(self, positions: [Size]) -> Vector {
   Vector { entries: positions.map(at => @entries[at]) }
 }
 
+// Inserts a 0 at this position.
+pub fn Vector.with_zero_at(self, at: Size) -> Vector {
+  Vector { entries: @entries[..at] + [Number(0)] + @entries[at..] }
+}
+
+pub fn Vector.without_last(self) -> Vector { Vector { entries: @entries[..@entries.size - 1] } }
+
+// Replaces the last two entries with their sum.
+pub fn Vector.with_last_two_added(self) -> Vector {
+  at = @entries.size - 2
+  Vector { entries: @entries[..at] + [@entries[at].add(@entries[at + 1])] }
+}
+
 pub fn Vector.neg(self) -> Vector { Vector { entries: @entries.map(entry => entry.neg()) } }
 
 // Returns this vector or its opposite. That picks one way to write a line or an equality.
