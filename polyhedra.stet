@@ -181,14 +181,14 @@ fn walk_past(row: Vector, start: Vector, direction: Vector) -> Vector {
 // Returns the points that are in both regions.
 pub fn Polyhedron.intersection(self, other: Polyhedron) -> Polyhedron fails DimensionMismatch {
   check_dimensions(@dimensions(), other.dimensions())
-  Polyhedron.of_cone(@cone.cut(other.cone.constraints))
+  Polyhedron.of_cone(@cone.intersection(other.cone))
 }
 
 // Returns the smallest region that contains both. A region includes its boundary, so the hull of a
 // line and a point beside it is the whole strip between them.
 pub fn Polyhedron.hull(self, other: Polyhedron) -> Polyhedron fails DimensionMismatch {
   check_dimensions(@dimensions(), other.dimensions())
-  Polyhedron { cone: @cone.extend(other.cone.generators) }
+  Polyhedron.of_cone(@cone.hull(other.cone))
 }
 
 // Returns the Minkowski sum, which is every point of this region added to every point of the other.
@@ -231,7 +231,7 @@ fn Polyhedron.checked_axes(self, axes: [Int]) -> List<Size> {
 // finitely often, since each change makes it less flat or leaves it fewer inequalities.
 pub fn Polyhedron.widen(self, next: Polyhedron) -> Polyhedron fails DimensionMismatch {
   grown = @hull(next)
-  if @is_empty() { return grown }
+  if @is_empty() or grown == self { return grown }
 
   // A flat region's limits can be written in many ways, and only some of those may still hold. So
   // this picks from the grown region's limits: those that run along a whole side of this one, or

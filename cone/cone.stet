@@ -42,6 +42,17 @@ pub fn Cone.cut(self, constraints: Frame) -> Cone {
 // Returns the smallest cone that holds this one and these generators.
 pub fn Cone.extend(self, generators: Frame) -> Cone { @polar().cut(generators).polar() }
 
+pub fn Cone.intersection(self, other: Cone) -> Cone {
+  // Each added constraint costs a cut, so it's faster to start from the cone that has more.
+  if @constraints.rays.size >= other.constraints.rays.size {
+    @cut(other.constraints)
+  } else {
+    other.cut(@constraints)
+  }
+}
+
+pub fn Cone.hull(self, other: Cone) -> Cone { @polar().intersection(other.polar()).polar() }
+
 // Returns the part of the cone where the last two coordinates are equal, with one in place of both.
 pub fn Cone.diagonal(self) -> Cone {
   require @width >= 2

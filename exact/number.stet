@@ -2,6 +2,7 @@
 // small, and a big.Integer would allocate for every sum and product.
 
 import big { Integer }
+import hint
 
 // Each value has only one form, so `==` compares values.
 pub type Number = small(i128) | large(Box<Large>)
@@ -50,23 +51,34 @@ pub fn Number.is_less_than(self, other: Number) -> Bool {
   @to_big().compare(other.to_big()) < 0
 }
 
-pub fn Number.add(self, other: Number) -> Number {
+pub inline fn Number.add(self, other: Number) -> Number {
   claim result.value() == @value() + other.value()
 
   if self is :small(a) and other is :small(b) and a.checked_add(b) is some(sum) {
     return :small(sum)
   }
 
+  @add_large(other)
+}
+
+// The slow paths are kept apart, so that the fast ones are small enough to inline.
+fn Number.add_large(self, other: Number) -> Number {
+  hint.no_inline()
   Number.from_big(@to_big().add(other.to_big()))
 }
 
-pub fn Number.mul(self, other: Number) -> Number {
+pub inline fn Number.mul(self, other: Number) -> Number {
   claim result.value() == @value() * other.value()
 
   if self is :small(a) and other is :small(b) and a.checked_mul(b) is some(product) {
     return :small(product)
   }
 
+  @mul_large(other)
+}
+
+fn Number.mul_large(self, other: Number) -> Number {
+  hint.no_inline()
   Number.from_big(@to_big().mul(other.to_big()))
 }
 
