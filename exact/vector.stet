@@ -1,7 +1,9 @@
 // Vectors of exact integers. Only a vector's direction matters to a cone, so none needs fractions.
 
 import big { Integer }
-import ./number { Number }
+import ./number { Number, sign_of }
+
+part vector_lemmas
 
 pub data Vector { entries: List<Number> }
 
@@ -18,7 +20,15 @@ pub fn Vector.unit(size: Size, axis: Size) -> Vector {
 }
 
 // Returns the position of the first entry that isn't 0.
-pub fn Vector.pivot(self) -> Size? { @entries.find_where(entry => not entry.is_zero()) }
+pub fn Vector.pivot(self) -> Size? {
+  claim if result is none {
+    every x: Vector { product(self, x) == 0 }
+  } by {
+    zero_has_no_product(self)
+  }
+
+  @entries.find_where(entry => not entry.is_zero())
+}
 
 // Returns the entries at these positions.
 pub fn Vector.select(self, positions: [Size]) -> Vector {
@@ -38,32 +48,54 @@ pub fn Vector.with_last_two_added(self) -> Vector {
   Vector { entries: @entries[..at] + [@entries[at].add(@entries[at + 1])] }
 }
 
-pub fn Vector.neg(self) -> Vector { Vector { entries: @entries.map(entry => entry.neg()) } }
+pub fn Vector.neg(self) -> Vector {
+  claim every x: Vector { product(result, x) == -product(self, x) }
+
+  opposite = Vector { entries: @entries.map(entry => entry.neg()) }
+  proof product_is_linear(opposite, -1, self, 0, self)
+  opposite
+}
 
 // Returns this vector or its opposite. That picks one way to write a line or an equality.
 pub fn Vector.with_positive_pivot(self) -> Vector {
+  claim every x: Vector { (product(result, x) == 0) == (product(self, x) == 0) }
+
   if @pivot() is some(at) and @entries[at].sign() < 0 { @neg() } else { self }
 }
 
 pub fn Vector.dot(self, other: Vector) -> Number {
   require @entries.size == other.entries.size
+  claim result.value() == product(self, other)
 
   var total = Number(0)
-  for i, entry in @entries { total = total.add(entry.mul(other.entries[i])) }
+  for i, entry in @entries {
+    invariant total.value() == partial_product(self, other, i)
+
+    total = total.add(entry.mul(other.entries[i]))
+  }
+
   total
 }
 
 // Returns a * u + b * v.
 pub fn weighted_sum(a: Number, u: Vector, b: Number, v: Vector) -> Vector {
   require u.entries.size == v.entries.size
+  claim every x: Vector {
+    product(result, x) == a.value() * product(u, x) + b.value() * product(v, x)
+  }
 
-  Vector {
+  sum = Vector {
     entries: List.filled_by(u.entries.size, i => a.mul(u.entries[i]).add(b.mul(v.entries[i]))),
   }
+
+  proof product_is_linear(sum, a.value(), u, b.value(), v)
+  sum
 }
 
 // Returns the shortest vector of integers that points the same way.
 pub fn Vector.primitive(take self) -> Vector {
+  claim every x: Vector { side(result, x) == side(old self, x) }
+
   var divisor = Number(0)
   for i in 0..@entries.size {
     divisor = divisor.gcd(@entries[i])
@@ -71,13 +103,33 @@ pub fn Vector.primitive(take self) -> Vector {
   }
 
   if divisor.is_zero() { return self }
-  Vector { entries: @entries.map(entry => entry.div_exact(divisor)) }
+  shorter = Vector { entries: @entries.map(entry => entry.div_exact(divisor)) }
+  proof product_is_linear(self, divisor.value(), shorter, 0, shorter)
+  shorter
 }
 
 // Moves this vector along `line`, in either direction, until some linear function of it is 0.
 // `height` and `line_height` are that function's values at the two.
 pub fn Vector.slide(self, height: Number, line: Vector, line_height: Number) -> Vector {
   require not line_height.is_zero()
+
+  // It lands on that function's hyperplane, and crosses none that the line lies on.
+  claim every x: Vector {
+    if product(self, x) == height.value() and product(line, x) == line_height.value() {
+      product(result, x) == 0
+    }
+  }
+
+  claim every x: Vector {
+    if product(line, x) == 0 { side(result, x) == side(self, x) }
+  }
+
+  // If the two are on opposite sides, it lands between them.
+  claim if line_height.value() < 0 < height.value() {
+    every x: Vector {
+      if product(self, x) <= 0 and product(line, x) <= 0 { product(result, x) <= 0 }
+    }
+  }
 
   if height.is_zero() { return self }
   sum = if line_height.sign() > 0 {
@@ -99,3 +151,19 @@ pub fn Vector.is_before(self, other: Vector) -> Bool {
 
   false
 }
+
+// The dot product, for claims. It allows any two sizes, so that no proof has to keep track of them.
+pub spec fn product(u: Vector, v: Vector) -> Int {
+  opaque
+
+  partial_product(u, v, min(u.entries.size, v.entries.size))
+}
+
+spec fn partial_product(u: Vector, v: Vector, count: Int) -> Int {
+  require 0 <= count <= min(u.entries.size, v.entries.size)
+
+  if count == 0 { return 0 }
+  partial_product(u, v, count - 1) + u.entries[count - 1].value() * v.entries[count - 1].value()
+}
+
+pub spec fn side(u: Vector, v: Vector) -> Int { sign_of(product(u, v)) }

@@ -1,0 +1,59 @@
+// The laws of the dot product.
+
+part of vector
+
+pub proof fn product_is_symmetric() {
+  claim every u: Vector {
+    every v: Vector { product(u, v) == product(v, u) }
+  }
+
+  prove every u: Vector {
+    every v: Vector { product(u, v) == product(v, u) }
+  } by {
+    partial_product_is_symmetric(u, v, min(u.entries.size, v.entries.size))
+  }
+}
+
+proof fn partial_product_is_symmetric(u: Vector, v: Vector, count: Int) {
+  require 0 <= count <= min(u.entries.size, v.entries.size)
+  claim partial_product(u, v, count) == partial_product(v, u, count)
+}
+
+// Whether w is a * u + b * v.
+spec fn is_weighted_sum(w: Vector, a: Int, u: Vector, b: Int, v: Vector) -> Bool {
+  w.entries.size == u.entries.size
+    and w.entries.size == v.entries.size
+    and every i in 0..w.entries.size {
+      w.entries[i].value() == a * u.entries[i].value() + b * v.entries[i].value()
+    }
+}
+
+proof fn product_is_linear(w: Vector, a: Int, u: Vector, b: Int, v: Vector) {
+  require is_weighted_sum(w, a, u, b, v)
+  claim every x: Vector { product(w, x) == a * product(u, x) + b * product(v, x) } by {
+    partial_product_is_linear(w, a, u, b, v, x, min(w.entries.size, x.entries.size))
+  }
+}
+
+proof fn partial_product_is_linear(
+  w: Vector,
+  a: Int,
+  u: Vector,
+  b: Int,
+  v: Vector,
+  x: Vector,
+  count: Int,
+) {
+  require is_weighted_sum(w, a, u, b, v), 0 <= count <= min(w.entries.size, x.entries.size)
+  claim partial_product(w, x, count)
+    == a * partial_product(u, x, count) + b * partial_product(v, x, count)
+
+  if count > 0 { partial_product_is_linear(w, a, u, b, v, x, count - 1) }
+}
+
+proof fn zero_has_no_product(u: Vector) {
+  require every entry in u.entries { entry.value() == 0 }
+  claim every x: Vector { product(u, x) == 0 }
+
+  product_is_linear(u, 0, u, 0, u)
+}
