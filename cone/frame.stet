@@ -1,6 +1,6 @@
 // One description of a cone, and the canonical way to write it.
 
-import ../exact/vector { Vector }
+import ../exact/vector { Vector, product, side }
 
 // As generators, a frame stands for the sums of any multiples of its lines and nonnegative
 // multiples of its rays. As constraints, it stands for each x that has `line.dot(x) == 0` for all
@@ -18,6 +18,13 @@ pub fn Frame.as_rays(self) -> List<Vector> { @rays + @lines + @lines.map(line =>
 // Reads the frame as constraints. If the vector breaks one, this returns a row whose dot product is
 // positive with the vector, and with nothing that meets them all.
 pub fn Frame.broken_row(self, vector: Vector) -> Vector? {
+  claim (result is none) == @allows(vector)
+  claim if result is some(row) {
+    product(row, vector) > 0 and every x: Vector {
+      if @allows(x) { product(row, x) <= 0 }
+    }
+  }
+
   for line in @lines {
     side = line.dot(vector).sign()
     if side > 0 { return line }
@@ -30,19 +37,47 @@ pub fn Frame.broken_row(self, vector: Vector) -> Vector? {
 // Returns a frame for the same cone. If two frames for one cone have no redundant rays, and none
 // that should be lines, then their canonical forms are equal.
 pub fn Frame.canonical(self) -> Frame {
+  claim every x: Vector { result.allows(x) == @allows(x) }
+  claim every x: Vector { result.allows_line(x) == @allows_line(x) }
+
   lines = echelon_basis(@lines)
-  var rays = @rays.map(ray => reduce(ray, lines))
-  rays.retain(ray => ray.pivot() is not none)
-  rays.sort_with((a, b) => a.is_before(b))
-  rays.dedup()
-  Frame { lines, rays }
+  reduced = @rays.map(ray => reduce(ray, lines))
+  prove every x: Vector {
+    if is_orthogonal(lines, x) {
+      every i in 0..@rays.size { side(reduced[i], x) == side(@rays[i], x) }
+    }
+  }
+
+  prove every x: Vector { Frame { lines, rays: reduced }.allows(x) == @allows(x) }
+  prove every x: Vector {
+    Frame { lines, rays: reduced }.allows_line(x) == @allows_line(x)
+  }
+
+  Frame { lines, rays: tidied(reduced) }
+}
+
+// Sorts rays, and drops repeats and zeros.
+fn tidied(rays: [Vector]) -> List<Vector> {
+  claim every ray in result { rays.has(ray) }
+  claim every ray in rays {
+    result.has(ray) or every x: Vector { product(ray, x) == 0 }
+  }
+
+  var kept = rays.filter(ray => ray.pivot() is not none)
+  kept.sort_with((a, b) => a.is_before(b))
+  kept.dedup()
+  kept
 }
 
 // Returns the basis in reduced row echelon form of the space that these lines span. Each of its
 // vectors is primitive, with a positive pivot.
 pub fn echelon_basis(lines: [Vector]) -> List<Vector> {
+  claim every x: Vector { is_orthogonal(result, x) == is_orthogonal(lines, x) }
+
   var basis = List<Vector>()
-  for line in lines {
+  for at, line in lines {
+    invariant every x: Vector { is_orthogonal(basis, x) == is_orthogonal(lines[..at], x) }
+
     added = reduce(line, basis).with_positive_pivot()
     if added.pivot() is none { continue }
     basis = basis.map(earlier => eliminate(earlier, added))
@@ -54,6 +89,10 @@ pub fn echelon_basis(lines: [Vector]) -> List<Vector> {
 }
 
 fn reduce(vector: Vector, basis: [Vector]) -> Vector {
+  claim every x: Vector {
+    if is_orthogonal(basis, x) { side(result, x) == side(vector, x) }
+  }
+
   var rest = vector.primitive()
   for line in basis { rest = eliminate(rest, line) }
   rest
@@ -61,6 +100,30 @@ fn reduce(vector: Vector, basis: [Vector]) -> Vector {
 
 // Moves a vector along a line until it's 0 at the line's pivot.
 fn eliminate(vector: Vector, line: Vector) -> Vector {
+  claim every x: Vector {
+    if product(line, x) == 0 { side(result, x) == side(vector, x) }
+  }
+
   pivot = line.pivot() else panic("a basis has no zero vector")
   vector.slide(vector.entries[pivot], line, line.entries[pivot])
+}
+
+// Whether x meets the frame, read as constraints. For a frame of generators, this says that they
+// all meet the inequality x.
+pub spec fn Frame.allows(self, x: Vector) -> Bool {
+  is_orthogonal(@lines, x) and every ray in @rays { product(ray, x) <= 0 }
+}
+
+// Whether it allows both x and its opposite.
+pub spec fn Frame.allows_line(self, x: Vector) -> Bool {
+  is_orthogonal(@lines, x) and is_orthogonal(@rays, x)
+}
+
+pub spec fn Frame.allows_all(self, generators: Frame) -> Bool {
+  (every ray in generators.rays { @allows(ray) })
+    and every line in generators.lines { @allows_line(line) }
+}
+
+pub spec fn is_orthogonal(vectors: [Vector], x: Vector) -> Bool {
+  every vector in vectors { product(vector, x) == 0 }
 }
