@@ -1,8 +1,8 @@
 // Polyhedral cones, and the double description method, which keeps a cone's generators up to date
 // as constraints are added one at a time.
 
-import ../exact/vector { Vector }
-import ./frame { Frame, echelon_basis }
+import ../exact/vector { Vector, product, product_is_symmetric, side }
+import ./frame { Frame, allowing_is_mutual, is_orthogonal, echelon_basis }
 import ./incidence { Incidence, first_indexes }
 
 // Both frames are minimal and canonical, so equal cones are `==`. The width is the size of each
@@ -12,6 +12,7 @@ pub type Cone {
   pub readonly constraints: Frame,
   pub readonly generators: Frame,
 }
+  claim @constraints.allows_all(@generators)
 
 // Returns the cone that holds only the origin.
 pub fn Cone.origin(width: Size) -> Cone {
@@ -19,30 +20,62 @@ pub fn Cone.origin(width: Size) -> Cone {
   Cone { width, constraints: Frame { lines: axes }, generators: Frame {} }
 }
 
+fn Cone.of_minimal(width: Size, constraints: Frame, generators: Frame) -> Cone {
+  proved require constraints.allows_all(generators)
+  claim result.generators.allows_as_much_as(generators)
+
+  canonical = generators.canonical()
+  proof allowing_is_mutual(constraints, generators)
+  proof allowing_is_mutual(constraints, canonical)
+  Cone { width, constraints: constraints.canonical(), generators: canonical }
+}
+
 // Returns the part of this cone that also meets these constraints.
 pub fn Cone.cut(self, constraints: Frame) -> Cone {
+  claim @constraints.allows_all(result.generators) and constraints.allows_all(result.generators)
+
   // This also sorts the rows. In a random order, the cones along the way can be exponentially
   // larger than the answer, as they are for a cube's corners.
   added = constraints.canonical()
   var draft = Draft.of(self)
-  for equality in added.lines {
+  spec start = draft
+  proof allowing_is_mutual(@constraints, @generators)
+  for at, equality in added.lines {
+    invariant draft.is_cut_from(start, Frame { lines: added.lines[..at] })
+
     draft.cut(equality)
     draft.cut(equality.neg())
   }
 
-  for inequality in added.rays { draft.cut(inequality) }
-  draft.minimize()
-  Cone {
-    width: @width,
-    constraints: draft.constraints.canonical(),
-    generators: draft.generators.canonical(),
+  for at, inequality in added.rays {
+    invariant draft.is_cut_from(start, Frame { ..added, rays: added.rays[..at] })
+
+    draft.cut(inequality)
   }
+
+  draft.minimize()
+  prove draft.is_cut_from(start, added)
+  proof allowing_is_mutual(draft.constraints, draft.generators)
+  cone = Cone.of_minimal(@width, draft.constraints, draft.generators)
+  proof allowing_is_mutual(@constraints, cone.generators)
+  proof allowing_is_mutual(added, cone.generators)
+  cone
 }
 
 // Returns the smallest cone that holds this one and these generators.
-pub fn Cone.extend(self, generators: Frame) -> Cone { @polar().cut(generators).polar() }
+pub fn Cone.extend(self, generators: Frame) -> Cone {
+  claim result.constraints.allows_all(@generators) and result.constraints.allows_all(generators)
+
+  cone = (copy self).polar().cut(generators).polar()
+  proof allowing_is_mutual(cone.constraints, @generators)
+  proof allowing_is_mutual(cone.constraints, generators)
+  cone
+}
 
 pub fn Cone.intersection(self, other: Cone) -> Cone {
+  claim @constraints.allows_all(result.generators)
+    and other.constraints.allows_all(result.generators)
+
   // Each added constraint costs a cut, so it's faster to start from the cone that has more.
   if @constraints.rays.size >= other.constraints.rays.size {
     @cut(other.constraints)
@@ -51,22 +84,32 @@ pub fn Cone.intersection(self, other: Cone) -> Cone {
   }
 }
 
-pub fn Cone.hull(self, other: Cone) -> Cone { @polar().intersection(other.polar()).polar() }
+pub fn Cone.hull(self, other: Cone) -> Cone {
+  claim result.constraints.allows_all(@generators)
+    and result.constraints.allows_all(other.generators)
+
+  if @generators.rays.size >= other.generators.rays.size {
+    @extend(other.generators)
+  } else {
+    other.extend(@generators)
+  }
+}
 
 // Returns the part of the cone where the last two coordinates are equal, with one in place of both.
 pub fn Cone.diagonal(self) -> Cone {
   require @width >= 2
 
   section = @cut(Frame { lines: [Vector(List.filled(@width - 2, 0) + [1, -1])] })
-  Cone {
-    width: @width - 1,
-    constraints: section.constraints.map(row => row.with_last_two_added()).canonical(),
-    generators: section.generators.map(generator => generator.without_last()).canonical(),
-  }
+  Cone.of_minimal(
+    @width - 1,
+    section.constraints.map(row => row.with_last_two_added(@width)),
+    section.generators.map(generator => generator.with_last_two_merged(@width)),
+  )
 }
 
 // The polar cone's constraints are this one's generators, and the other way around.
 fn Cone.polar(take self) -> Cone {
+  proof allowing_is_mutual(@constraints, @generators)
   Cone { width: @width, constraints: @generators, generators: @constraints }
 }
 
@@ -84,7 +127,7 @@ fn Draft.of(cone: Cone) -> Draft {
   rows = cone.constraints.rays
   rays = cone.generators.rays
   var incidence = Incidence { row_count: 0, rows_of_ray: List.filled(rays.size, []) }
-  for row in rows { incidence.add_row(rays.map(ray => row.dot(ray).sign())) }
+  for row in rows { incidence.add_row(rays.map(ray => ray.dot(row).sign())) }
   Draft {
     width: cone.width,
     constraints: cone.constraints,
@@ -94,9 +137,13 @@ fn Draft.of(cone: Cone) -> Draft {
   }
 }
 
-// Keeps the part of the cone where `row.dot(x) <= 0`.
+// Keeps the part of the cone where `x.dot(row) <= 0`.
 fn Draft.cut(edit self, row: Vector) {
-  if @generators.lines.find_where(line => not row.dot(line).is_zero()) is some(at) {
+  proved require @is_consistent()
+  claim @is_cut_from(old self, Frame { rays: [row] })
+
+  proof product_is_symmetric()
+  if @generators.lines.find_where(line => not line.dot(row).is_zero()) is some(at) {
     @cut_line(row, at)
   } else {
     @cut_rays(row)
@@ -106,10 +153,15 @@ fn Draft.cut(edit self, row: Vector) {
 // The row crosses the line at this position. Half of that line is left, and every other generator
 // can slide along it onto the row.
 fn Draft.cut_line(edit self, row: Vector, at: Size) {
+  proved require @is_consistent()
+  proved require at < @generators.lines.size and product(@generators.lines[at], row) != 0
+  claim @is_cut_from(old self, Frame { rays: [row] })
+
+  proof product_is_symmetric()
   line = @generators.lines.remove(at)
-  height = row.dot(line)
-  @generators.lines = @generators.lines.map(other => other.slide(row.dot(other), line, height))
-  @generators.rays = @generators.rays.map(ray => ray.slide(row.dot(ray), line, height))
+  height = line.dot(row)
+  @generators.lines = @generators.lines.map(other => other.slide(other.dot(row), line, height))
+  @generators.rays = @generators.rays.map(ray => ray.slide(ray.dot(row), line, height))
   @incidence.add_row(List.filled(@generators.rays.size, 0))
 
   @generators.rays.push(if height.sign() < 0 { line } else { line.neg() })
@@ -119,11 +171,18 @@ fn Draft.cut_line(edit self, row: Vector, at: Size) {
 
 // The row crosses no line. The rays beyond it give way to those where it crosses the cone's edges.
 fn Draft.cut_rays(edit self, row: Vector) {
-  var sides = @generators.rays.map(ray => row.dot(ray).sign())
+  proved require @is_consistent() and is_orthogonal(@generators.lines, row)
+  claim @is_cut_from(old self, Frame { rays: [row] })
+
+  var sides = @generators.rays.map(ray => ray.dot(row).sign())
   if not sides.has(1) { return }
 
   rank = @width - @constraints.lines.size - @generators.lines.size
+  spec first_sides = sides
   for edge in @incidence.crossing_edges(sides, rank) {
+    invariant are_sides(sides, @generators.rays, row) and first_sides.is_prefix_of(sides)
+    invariant @generators.allows_as_much_as(old @generators)
+
     @generators.rays.push(crossing(row, @generators.rays[edge.outer], @generators.rays[edge.inner]))
     @incidence.rows_of_ray.push(@incidence.rows_of_edge(edge))
     sides.push(0)
@@ -131,8 +190,15 @@ fn Draft.cut_rays(edit self, row: Vector) {
 
   @constraints.rays.push(row)
   @incidence.add_row(sides)
-  for ray, side in reverse sides {
-    if side > 0 {
+  for ray in reverse 0..sides.size {
+    invariant ray <= @generators.rays.size
+    invariant every i, kept in @generators.rays {
+      if i < ray { sides[i] == side(kept, row) } else { side(kept, row) <= 0 }
+    }
+
+    invariant @generators.allows_as_much_as(old @generators)
+
+    if sides[ray] > 0 {
       _ = @generators.rays.swap_remove(ray)
       _ = @incidence.rows_of_ray.swap_remove(ray)
     }
@@ -146,18 +212,39 @@ fn Draft.cut_rays(edit self, row: Vector) {
 
 // Returns the ray between these two that lies on the row.
 fn crossing(row: Vector, outer: Vector, inner: Vector) -> Vector {
-  outer.slide(row.dot(outer), inner, row.dot(inner))
+  outer.slide(outer.dot(row), inner, inner.dot(row))
 }
 
 // Makes an equality of each inequality that the whole cone lies on, and drops the redundant ones.
 fn Draft.minimize(edit self) {
-  flat = @constraints.rays.filter(row => @generators.rays.all(ray => row.dot(ray).is_zero()))
+  proved require @is_consistent()
+  claim @is_consistent() and @generators == old @generators
+
+  proof product_is_symmetric()
+  proof allowing_is_mutual(@constraints, @generators)
+  flat = @constraints.rays.filter(row => @generators.rays.all(ray => ray.dot(row).is_zero()))
   facets = @incidence.facet_rows()
   @constraints = Frame {
     lines: echelon_basis(@constraints.lines + flat),
     rays: facets.map(row => @constraints.rays[row]),
   }
 
+  prove @constraints.allows_all(@generators)
+  proof allowing_is_mutual(@constraints, @generators)
   @incidence.keep_rows(facets)
   @last_minimal_row_count = facets.size
+}
+
+spec fn Draft.is_consistent(self) -> Bool { @generators.allows_all(@constraints) }
+
+// Whether the generators meet the draft's own constraints, the added ones, and any that they met
+// before.
+spec fn Draft.is_cut_from(self, before: Draft, added: Frame) -> Bool {
+  @is_consistent()
+    and @generators.allows_as_much_as(before.generators)
+    and @generators.allows_all(added)
+}
+
+spec fn are_sides(sides: [Int], rays: [Vector], row: Vector) -> Bool {
+  sides.size == rays.size and every i, ray in rays { sides[i] == side(ray, row) }
 }

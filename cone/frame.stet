@@ -1,6 +1,6 @@
 // One description of a cone, and the canonical way to write it.
 
-import ../exact/vector { Vector, product, side }
+import ../exact/vector { Vector, product, product_is_symmetric, side }
 
 // As generators, a frame stands for the sums of any multiples of its lines and nonnegative
 // multiples of its rays. As constraints, it stands for each x that has `line.dot(x) == 0` for all
@@ -124,6 +124,21 @@ pub spec fn Frame.allows_all(self, generators: Frame) -> Bool {
     and every line in generators.lines { @allows_line(line) }
 }
 
+pub spec fn Frame.allows_as_much_as(self, other: Frame) -> Bool {
+  (every x: Vector {
+    if other.allows(x) { @allows(x) }
+  })
+    and every x: Vector {
+      if other.allows_line(x) { @allows_line(x) }
+    }
+}
+
 pub spec fn is_orthogonal(vectors: [Vector], x: Vector) -> Bool {
   every vector in vectors { product(vector, x) == 0 }
+}
+
+pub proof fn allowing_is_mutual(a: Frame, b: Frame) {
+  claim a.allows_all(b) == b.allows_all(a)
+
+  product_is_symmetric()
 }

@@ -41,6 +41,12 @@ pub fn Incidence.rows_of_edge(self, edge: Edge) -> Indexes {
 // Returns the edges from a ray whose side is positive to one whose side is negative. `rank` is the
 // cone's dimension, not counting its lines.
 pub fn Incidence.crossing_edges(self, sides: [Int], rank: Int) -> List<Edge> {
+  claim every edge in result {
+    edge.outer < sides.size
+      and edge.inner < sides.size
+      and sides[edge.inner] < 0 < sides[edge.outer]
+  }
+
   var is_wanted = List.filled(@row_count, false)
   for ray, side in sides {
     if side > 0 {

@@ -40,12 +40,20 @@ pub fn Vector.with_zero_at(self, at: Size) -> Vector {
   Vector { entries: @entries[..at] + [Number(0)] + @entries[at..] }
 }
 
-pub fn Vector.without_last(self) -> Vector { Vector { entries: @entries[..@entries.size - 1] } }
+// Replaces the last two entries, which are equal, with one.
+pub fn Vector.with_last_two_merged(self, size: Size) -> Vector {
+  require @entries.size == size, size >= 2, @entries[size - 2] == @entries[size - 1]
+  claim is_merged(result, self, size)
+
+  Vector { entries: @entries[..size - 1] }
+}
 
 // Replaces the last two entries with their sum.
-pub fn Vector.with_last_two_added(self) -> Vector {
-  at = @entries.size - 2
-  Vector { entries: @entries[..at] + [@entries[at].add(@entries[at + 1])] }
+pub fn Vector.with_last_two_added(self, size: Size) -> Vector {
+  require @entries.size == size, size >= 2
+  claim is_added(result, self, size)
+
+  Vector { entries: @entries[..size - 2] + [@entries[size - 2].add(@entries[size - 1])] }
 }
 
 pub fn Vector.neg(self) -> Vector {
@@ -167,3 +175,19 @@ spec fn partial_product(u: Vector, v: Vector, count: Int) -> Int {
 }
 
 pub spec fn side(u: Vector, v: Vector) -> Int { sign_of(product(u, v)) }
+
+pub spec fn is_merged(short: Vector, long: Vector, size: Int) -> Bool {
+  long.entries.size == size
+    and size >= 2
+    and long.entries[size - 2] == long.entries[size - 1]
+    and short.entries == long.entries[..size - 1]
+}
+
+pub spec fn is_added(short: Vector, long: Vector, size: Int) -> Bool {
+  long.entries.size == size
+    and size >= 2
+    and short.entries.size == size - 1
+    and short.entries[..size - 2] == long.entries[..size - 2]
+    and short.entries[size - 2].value()
+      == long.entries[size - 2].value() + long.entries[size - 1].value()
+}

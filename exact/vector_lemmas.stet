@@ -57,3 +57,20 @@ proof fn zero_has_no_product(u: Vector) {
 
   product_is_linear(u, 0, u, 0, u)
 }
+
+pub proof fn merging_keeps_products(
+  short_row: Vector,
+  row: Vector,
+  short_x: Vector,
+  x: Vector,
+  size: Int,
+) {
+  require is_added(short_row, row, size), is_merged(short_x, x, size)
+
+  about is_added(short_row, row, size), is_merged(short_x, x, size)
+  claim product(short_row, short_x) == product(row, x)
+
+  prove every count in 0..=size - 2 {
+    partial_product(short_row, short_x, count) == partial_product(row, x, count)
+  }
+}
