@@ -17,7 +17,7 @@ import ./cone/frame { Frame }
 import ./constraint
 import ./coordinates { check_dimensions, is_direction, is_point }
 import ./exact/number { Number }
-import ./exact/vector { Vector, weighted_sum }
+import ./exact/vector { Vector, product, product_is_symmetric, weighted_sum }
 
 pub type Constraint = constraint.Constraint
 pub type Relation = constraint.Relation
@@ -32,7 +32,7 @@ pub type Polyhedron {
   // The region is the slice of this cone where the last coordinate is 1. No generator has a
   // negative last coordinate, and an empty region's cone has no generators at all.
   cone: Cone,
-} where cone.width > 0
+} where cone.width > 0 and (has_point(cone.generators) or cone.generators == Frame {})
 
 Polyhedron is Equal
 
@@ -63,8 +63,17 @@ pub fn Polyhedron.universe(dimensions: Size) -> Polyhedron {
 // Returns the region whose points meet all these constraints.
 pub fn Polyhedron.from_constraints(dimensions: Size, limits: [Constraint]) -> Polyhedron
     fails DimensionMismatch {
+  claim fails == limits.any(limit => limit.dimensions() != dimensions)
+  claim if succeeds {
+    every limit in limits { result.stays_within(limit) }
+  }
+
   var rows = Frame {}
-  for limit in limits {
+  for at, limit in limits {
+    invariant every done in limits[..at] {
+      if done.is_equality { rows.lines.has(done.row) } else { rows.rays.has(done.row) }
+    }
+
     check_dimensions(dimensions, limit.dimensions())
     if limit.is_equality { rows.lines.push(limit.row) } else { rows.rays.push(limit.row) }
   }
@@ -80,6 +89,15 @@ pub fn Polyhedron.from_generators(
   rays: [Direction] = [],
   lines: [Direction] = [],
 ) -> Polyhedron fails DimensionMismatch {
+  claim fails
+    == (points.any(point => point.dimensions() != dimensions)
+      or (rays + lines).any(direction => direction.dimensions() != dimensions))
+  claim if succeeds and points.size > 0 {
+    (every point in points { result.holds(point) })
+      and (every ray in rays { result.cone.constraints.allows(ray.vector) })
+      and every line in lines { result.cone.constraints.allows_line(line.vector) }
+  }
+
   for point in points { check_dimensions(dimensions, point.dimensions()) }
   for direction in rays + lines { check_dimensions(dimensions, direction.dimensions()) }
   generators = Frame {
@@ -91,19 +109,22 @@ pub fn Polyhedron.from_generators(
 }
 
 fn Polyhedron.constrained_by(dimensions: Size, rows: Frame) -> Polyhedron {
+  claim rows.allows_all(result.cone.generators)
+
   Polyhedron.of_cone(Polyhedron.universe(dimensions).cone.cut(rows))
 }
 
 fn Polyhedron.generated_by(dimensions: Size, generators: Frame) -> Polyhedron {
-  Polyhedron.of_cone(Cone.origin(dimensions + 1).extend(generators))
+  if not has_point(generators) { return Polyhedron.empty(dimensions) }
+  Polyhedron { cone: Cone.origin(dimensions + 1).extend(generators) }
 }
 
 // A cone that has only directions never reaches the slice.
 fn Polyhedron.of_cone(take cone: Cone) -> Polyhedron {
-  Polyhedron {
-    cone: if cone.generators.rays.any(is_point) { cone } else { Cone.origin(cone.width) },
-  }
+  Polyhedron { cone: if has_point(cone.generators) { cone } else { Cone.origin(cone.width) } }
 }
+
+fn has_point(generators: Frame) -> Bool { generators.rays.any(is_point) }
 
 // Returns how many coordinates a point has, even if the region is flat.
 pub fn Polyhedron.dimensions(self) -> Size { @cone.width - 1 }
@@ -111,6 +132,8 @@ pub fn Polyhedron.dimensions(self) -> Size { @cone.width - 1 }
 // Returns the region's equalities and then its inequalities. None follows from the others, and no
 // inequality could be an equality. An empty region has the one constraint `0 <= -1`.
 pub fn Polyhedron.constraints(self) -> List<Constraint> {
+  claim every limit in result { @stays_within(limit) }
+
   if @is_empty() {
     return [Constraint.at_most(List.filled(@dimensions(), 0), -1)]
   }
@@ -150,12 +173,19 @@ pub fn Polyhedron.is_bounded(self) -> Bool {
 
 // Returns true if the point is inside the region or on its boundary.
 pub fn Polyhedron.has(self, point: Point) -> Bool fails DimensionMismatch {
+  claim fails == (point.dimensions() != @dimensions())
+  claim if succeeds { result == @holds(point) }
+
   check_dimensions(@dimensions(), point.dimensions())
   @cone.constraints.broken_row(point.vector) is none
 }
 
 // Says whether every point of `other` is in this region, and if not, gives one that isn't.
 pub fn Polyhedron.contains(self, other: Polyhedron) -> Containment fails DimensionMismatch {
+  claim fails == (other.dimensions() != @dimensions())
+  claim if succeeds { (result is :yes) == @covers(other) }
+  claim if succeeds and result is :misses(point) { other.holds(point) and not @holds(point) }
+
   check_dimensions(@dimensions(), other.dimensions())
   generators = other.cone.generators
   start = generators.rays.first_where(is_point) else return :yes
@@ -170,6 +200,19 @@ pub fn Polyhedron.contains(self, other: Polyhedron) -> Containment fails Dimensi
 
 // Goes from a point, in a direction that heads across the row, until it's on the far side.
 fn walk_past(row: Vector, start: Vector, direction: Vector) -> Vector {
+  proved require product(row, direction) > 0
+  claim product(row, result) > 0
+
+  // It stays on, or inside, any row that the point and the direction both do.
+  claim every x: Vector {
+    if product(x, start) == 0 and product(x, direction) == 0 { product(x, result) == 0 }
+  }
+
+  claim every x: Vector {
+    if product(x, start) <= 0 and product(x, direction) <= 0 { product(x, result) <= 0 }
+  }
+
+  proof product_is_symmetric()
   height = row.dot(start)
   if height.sign() > 0 { return start }
 
@@ -180,6 +223,9 @@ fn walk_past(row: Vector, start: Vector, direction: Vector) -> Vector {
 
 // Returns the points that are in both regions.
 pub fn Polyhedron.intersection(self, other: Polyhedron) -> Polyhedron fails DimensionMismatch {
+  claim fails == (other.dimensions() != @dimensions())
+  claim if succeeds { @covers(result) and other.covers(result) }
+
   check_dimensions(@dimensions(), other.dimensions())
   Polyhedron.of_cone(@cone.intersection(other.cone))
 }
@@ -187,8 +233,11 @@ pub fn Polyhedron.intersection(self, other: Polyhedron) -> Polyhedron fails Dime
 // Returns the smallest region that contains both. A region includes its boundary, so the hull of a
 // line and a point beside it is the whole strip between them.
 pub fn Polyhedron.hull(self, other: Polyhedron) -> Polyhedron fails DimensionMismatch {
+  claim fails == (other.dimensions() != @dimensions())
+  claim if succeeds { result.covers(self) and result.covers(other) }
+
   check_dimensions(@dimensions(), other.dimensions())
-  Polyhedron.of_cone(@cone.hull(other.cone))
+  Polyhedron { cone: @cone.hull(other.cone) }
 }
 
 // Returns the Minkowski sum, which is every point of this region added to every point of the other.
@@ -254,4 +303,22 @@ fn Polyhedron.contacts(self, row: Vector) -> List<Bool> {
 // A region prints as its constraints, as in "{x0 >= 0, 2*x0 + x1 <= 5}".
 pub Polyhedron is Shown {
   fn text(self) -> Text { "\{{@constraints().map(limit => "{limit}").join(", ")}}" }
+}
+
+// The claims above are written in these terms.
+
+// Whether the point meets all of the region's constraints.
+pub spec fn Polyhedron.holds(self, point: Point) -> Bool { @cone.constraints.allows(point.vector) }
+
+// Whether all of the other region's points, rays and lines meet this one's constraints.
+pub spec fn Polyhedron.covers(self, other: Polyhedron) -> Bool {
+  @cone.constraints.allows_all(other.cone.generators)
+}
+
+// Whether all of the region's points, rays and lines meet the constraint.
+pub spec fn Polyhedron.stays_within(self, limit: Constraint) -> Bool {
+  (every line in @cone.generators.lines { product(limit.row, line) == 0 })
+    and every ray in @cone.generators.rays {
+      if limit.is_equality { product(limit.row, ray) == 0 } else { product(limit.row, ray) <= 0 }
+    }
 }

@@ -13,7 +13,21 @@ pub fn Frame.map(self, change: fn(Vector) -> Vector) -> Frame {
 }
 
 // Returns the rays, and then each line as two opposite rays.
-pub fn Frame.as_rays(self) -> List<Vector> { @rays + @lines + @lines.map(line => line.neg()) }
+pub fn Frame.as_rays(self) -> List<Vector> {
+  claim every rows: Frame {
+    rows.allows_all(self) == every ray in result { rows.allows(ray) }
+  }
+
+  opposites = @lines.map(line => line.neg())
+  proof product_is_symmetric()
+  prove every rows: Frame {
+    every i, line in @lines {
+      rows.allows_line(line) == (rows.allows(line) and rows.allows(opposites[i]))
+    }
+  }
+
+  @rays + @lines + opposites
+}
 
 // Reads the frame as constraints. If the vector breaks one, this returns a row whose dot product is
 // positive with the vector, and with nothing that meets them all.
