@@ -148,3 +148,22 @@ test "each widening either changes nothing or comes closer to settling" (seed: u
     }
   }
 }
+
+// These are too large for the model. But each corner of a cube is a corner of any hull of some of
+// them, and many lie on each side, which is the hardest case for telling edges from diagonals.
+test "some of a cube's corners come back from their inequalities" (seed: u64) {
+  var rng = random.new(seed)
+  dimensions = 4 + rng.below(3)
+  corners =
+    List.filled_by(1 + rng.below(24), _ => Point(List.filled_by(dimensions, _ => rng.below(2))))
+  region = Polyhedron.from_generators(dimensions, corners)
+  expect Set.of(region.points()) == Set.of(corners)
+  expect Polyhedron.from_constraints(dimensions, region.constraints()) == region
+
+  var stepwise = Polyhedron.empty(dimensions)
+  for corner in corners {
+    stepwise = stepwise.hull(Polyhedron.from_generators(dimensions, [corner]))
+  }
+
+  expect stepwise == region
+}
