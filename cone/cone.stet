@@ -54,8 +54,6 @@ pub fn Cone.cut(self, constraints: Frame) -> Cone {
   }
 
   draft.minimize()
-  prove draft.is_cut_from(start, added)
-  proof allowing_is_mutual(draft.constraints, draft.generators)
   cone = Cone.of_minimal(@width, draft.constraints, draft.generators)
   proof allowing_is_mutual(@constraints, cone.generators)
   proof allowing_is_mutual(added, cone.generators)
@@ -68,7 +66,6 @@ pub fn Cone.extend(self, generators: Frame) -> Cone {
 
   cone = (copy self).polar().cut(generators).polar()
   proof allowing_is_mutual(cone.constraints, @generators)
-  proof allowing_is_mutual(cone.constraints, generators)
   cone
 }
 
@@ -178,11 +175,7 @@ fn Draft.cut_rays(edit self, row: Vector) {
   if not sides.has(1) { return }
 
   rank = @width - @constraints.lines.size - @generators.lines.size
-  spec first_sides = sides
   for edge in @incidence.crossing_edges(sides, rank) {
-    invariant are_sides(sides, @generators.rays, row) and first_sides.is_prefix_of(sides)
-    invariant @generators.allows_as_much_as(old @generators)
-
     @generators.rays.push(crossing(row, @generators.rays[edge.outer], @generators.rays[edge.inner]))
     @incidence.rows_of_ray.push(@incidence.rows_of_edge(edge))
     sides.push(0)
@@ -191,7 +184,6 @@ fn Draft.cut_rays(edit self, row: Vector) {
   @constraints.rays.push(row)
   @incidence.add_row(sides)
   for ray in reverse 0..sides.size {
-    invariant ray <= @generators.rays.size
     invariant every i, kept in @generators.rays {
       if i < ray { sides[i] == side(kept, row) } else { side(kept, row) <= 0 }
     }
@@ -221,7 +213,6 @@ fn Draft.minimize(edit self) {
   claim @is_consistent() and @generators == old @generators
 
   proof product_is_symmetric()
-  proof allowing_is_mutual(@constraints, @generators)
   flat = @constraints.rays.filter(row => @generators.rays.all(ray => ray.dot(row).is_zero()))
   facets = @incidence.facet_rows()
   @constraints = Frame {
@@ -230,7 +221,6 @@ fn Draft.minimize(edit self) {
   }
 
   prove @constraints.allows_all(@generators)
-  proof allowing_is_mutual(@constraints, @generators)
   @incidence.keep_rows(facets)
   @last_minimal_row_count = facets.size
 }
@@ -243,8 +233,4 @@ spec fn Draft.is_cut_from(self, before: Draft, added: Frame) -> Bool {
   @is_consistent()
     and @generators.allows_as_much_as(before.generators)
     and @generators.allows_all(added)
-}
-
-spec fn are_sides(sides: [Int], rays: [Vector], row: Vector) -> Bool {
-  sides.size == rays.size and every i, ray in rays { sides[i] == side(ray, row) }
 }

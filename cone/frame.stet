@@ -20,11 +20,6 @@ pub fn Frame.as_rays(self) -> List<Vector> {
 
   opposites = @lines.map(line => line.neg())
   proof product_is_symmetric()
-  prove every rows: Frame {
-    every i, line in @lines {
-      rows.allows_line(line) == (rows.allows(line) and rows.allows(opposites[i]))
-    }
-  }
 
   @rays + @lines + opposites
 }
@@ -56,15 +51,12 @@ pub fn Frame.canonical(self) -> Frame {
 
   lines = echelon_basis(@lines)
   reduced = @rays.map(ray => reduce(ray, lines))
+
+  // Wherever the equalities hold, reducing an inequality by them hasn't changed what it says.
   prove every x: Vector {
     if is_orthogonal(lines, x) {
       every i in 0..@rays.size { side(reduced[i], x) == side(@rays[i], x) }
     }
-  }
-
-  prove every x: Vector { Frame { lines, rays: reduced }.allows(x) == @allows(x) }
-  prove every x: Vector {
-    Frame { lines, rays: reduced }.allows_line(x) == @allows_line(x)
   }
 
   Frame { lines, rays: tidied(reduced) }

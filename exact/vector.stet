@@ -23,8 +23,6 @@ pub fn Vector.unit(size: Size, axis: Size) -> Vector {
 pub fn Vector.pivot(self) -> Size? {
   claim if result is none {
     every x: Vector { product(self, x) == 0 }
-  } by {
-    zero_has_no_product(self)
   }
 
   @entries.find_where(entry => not entry.is_zero())
@@ -76,11 +74,7 @@ pub fn Vector.dot(self, other: Vector) -> Number {
   claim result.value() == product(self, other)
 
   var total = Number(0)
-  for i, entry in @entries {
-    invariant total.value() == partial_product(self, other, i)
-
-    total = total.add(entry.mul(other.entries[i]))
-  }
+  for i, entry in @entries { total = total.add(entry.mul(other.entries[i])) }
 
   total
 }

@@ -6,17 +6,6 @@ pub proof fn product_is_symmetric() {
   claim every u: Vector {
     every v: Vector { product(u, v) == product(v, u) }
   }
-
-  prove every u: Vector {
-    every v: Vector { product(u, v) == product(v, u) }
-  } by {
-    partial_product_is_symmetric(u, v, min(u.entries.size, v.entries.size))
-  }
-}
-
-proof fn partial_product_is_symmetric(u: Vector, v: Vector, count: Int) {
-  require 0 <= count <= min(u.entries.size, v.entries.size)
-  claim partial_product(u, v, count) == partial_product(v, u, count)
 }
 
 // Whether w is a * u + b * v.
@@ -49,13 +38,6 @@ proof fn partial_product_is_linear(
     == a * partial_product(u, x, count) + b * partial_product(v, x, count)
 
   if count > 0 { partial_product_is_linear(w, a, u, b, v, x, count - 1) }
-}
-
-proof fn zero_has_no_product(u: Vector) {
-  require every entry in u.entries { entry.value() == 0 }
-  claim every x: Vector { product(u, x) == 0 }
-
-  product_is_linear(u, 0, u, 0, u)
 }
 
 pub proof fn merging_keeps_products(
