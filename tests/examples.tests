@@ -170,3 +170,7 @@ test "widening drops a limit that only runs parallel to an old ray" {
   ray = polygon([[0, 0]], rays: [[1, 0]])
   expect "{ray.widen(polygon([[0, 1]]))}" == "\{x0 >= 0, x1 >= 0}"
 }
+
+expect "{DimensionMismatch { expected: 2, found: 3 }}" == "expected 2 dimensions, but found 3"
+expect "{NoSuchAxis { axis: 1, dimensions: 1 }}" == "there's no axis 1 in 1 dimension"
+expect "{polyhedra.ZeroDenominator {}}" == "a point's denominator can't be 0"
