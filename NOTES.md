@@ -13,3 +13,15 @@
 5. Widening never loses a point of either region, and a calculation that keeps widening always settles.
 6. No number is ever rounded or overflows, however large it grows.
 7. Two regions are equal exactly when they have the same points, however each was made.
+
+## Other rules that a user would notice
+- An empty region reports the one constraint `0 <= -1` and no generators. It counts as bounded, and every region of as many dimensions contains it.
+- Rays or lines with no point make an empty region. A direction of all zeros adds nothing.
+- A flat region reports equalities, and not pairs of inequalities. Each is solved for its first quantity, which then appears in no other constraint.
+- A region that has lines has no true corners, so `points()` gives one point of each of its smallest faces.
+- Common factors are divided out of constraints, points and directions. An `at_least` reads back as an `at_most`, with both sides negated.
+- A hull includes its boundary, so that of a line and a point beside it is a closed strip.
+- `project` keeps the axes in the order given, and an axis may be named twice. A region may have 0 dimensions.
+- `a.widen(next)` doesn't need `next` to contain `a`, since it takes their hull first.
+- A point that `contains` gives isn't always a corner, or the nearest one outside.
+- A point with a denominator of 0 is refused with `ZeroDenominator`.
