@@ -2,7 +2,6 @@
 // small, and a big.Integer would allocate for every sum and product.
 
 import big { Integer }
-import hint
 
 // Each value has only one form, so `==` compares values.
 pub type Number = small(i128) | large(Box<Large>)
@@ -63,7 +62,6 @@ pub inline fn Number.add(self, other: Number) -> Number {
 
 // The slow paths are kept apart, so that the fast ones are small enough to inline.
 fn Number.add_large(self, other: Number) -> Number {
-  hint.no_inline()
   Number.from_big(@to_big().add(other.to_big()))
 }
 
@@ -78,7 +76,6 @@ pub inline fn Number.mul(self, other: Number) -> Number {
 }
 
 fn Number.mul_large(self, other: Number) -> Number {
-  hint.no_inline()
   Number.from_big(@to_big().mul(other.to_big()))
 }
 
