@@ -150,6 +150,15 @@ test "a projection keeps what the lost quantity implied about the others" {
   expect chain.project([]) == Polyhedron.universe(0)
 }
 
+test "a projection can have more axes than the region" {
+  triangle = polygon([[0, 0], [2, 0], [0, 1]])
+  doubled = triangle.project([1, 1, 0, 0])
+  expect "{doubled}" == "\{x0 - x1 = 0, x2 - x3 = 0, x1 >= 0, x3 >= 0, 2*x1 + x3 <= 2}"
+  expect generators(doubled) == "[(0, 0, 0, 0), (0, 0, 2, 2), (1, 1, 0, 0)] [] []"
+  expect triangle.forget([1, 1, 1]) == polygon([[0, 0], [2, 0]], lines: [[0, 1]])
+  expect Polyhedron.empty(2).project([1, 1, 0, 0]) == Polyhedron.empty(4)
+}
+
 test "an axis that doesn't exist is refused" {
   axis = each(Int.min_value(), -1, 2, Int.max_value())
   expect Polyhedron.universe(2).project([0, axis]) fails NoSuchAxis { .. }

@@ -102,7 +102,7 @@ test "a projection is exact" (seed: u64) {
   var rng = random.new(seed)
   for dimensions in 1..=4 {
     region = sample(edit rng, dimensions, 7)
-    axes = List.filled_by(rng.below(dimensions + 1), _ => rng.below(dimensions))
+    axes = List.filled_by(rng.below(dimensions + 4), _ => rng.below(dimensions))
     expect_region(
       region.actual.project(axes),
       region.expected.rearranged(axes.map(axis => Size.of(axis))),
