@@ -23,3 +23,24 @@ test "the wrong number of coordinates or names is refused" {
   expect limit.is_met_by(Point([1])) fails DimensionMismatch { expected: 2, found: 1 }
   expect limit.text_with(["a", "b", "c"]) fails DimensionMismatch { expected: 2, found: 3 }
 }
+
+// Each is just past a size at which a number could be cut short. 2^64 + 1 and 2^128 + 1 would then
+// read as 1, which isn't printed.
+test "a number of any size is printed and read back in full" {
+  digits = each(
+    "9223372036854775808",
+    "18446744073709551616",
+    "18446744073709551617",
+    "170141183460469231731687303715884105728",
+    "340282366920938463463374607431768211457",
+    "1" + "0".repeat(100),
+  )
+  n = Integer.parse_decimal(digits) else panic("these are digits")
+  one = Integer.from_int(1)
+  limit = Constraint.from_big([n, one, n.neg()], :at_most, n)
+  expect limit.coefficients() == [n, one, n.neg()] and limit.bound() == n
+  expect "{limit}" == "{digits}*x0 + x1 - {digits}*x2 <= {digits}"
+  expect limit.text_with(["a", "b", "c"]) == "{digits}*a + b - {digits}*c <= {digits}"
+  expect "{Constraint.from_big([n.neg(), one], :at_most, n)}" == "{digits}*x0 - x1 >= -{digits}"
+  expect "{Constraint.from_big([one.neg(), n], :equal, n)}" == "x0 - {digits}*x1 = -{digits}"
+}

@@ -16,3 +16,16 @@ test "a direction has no length" {
   expect direction == Direction([-3, 6]) and direction != Direction([2, -4])
   expect Direction.from_big(direction.components()) == direction
 }
+
+test "coordinates of any size are printed and read back in full" {
+  (one, two) = (Integer.from_int(1), Integer.from_int(2))
+  n = one.shl(each(63, 64, 127, 128, 300)).add_int(1)
+  point = Point.from_big([n.mul(n).neg(), two], n)
+  expect point.numerators() == [n.mul(n).neg(), two] and point.denominator() == n
+  expect "{point}" == "(-{n}, 2/{n})"
+  expect "{Point.from_big([n], two)}" == "({n}/2)"
+
+  direction = Direction.from_big([n.mul(n), n.neg()])
+  expect direction.components() == [n, one.neg()]
+  expect "{direction}" == "({n}, -1)"
+}
