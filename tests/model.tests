@@ -140,13 +140,14 @@ pub fn Region.is_same_as(self, other: Region) -> Bool {
 }
 
 // Seidel's method. If a point meets the earlier limits and breaks the next, then any path from it
-// to a solution crosses that limit's boundary, so it's enough to search there.
+// to a solution crosses that limit's boundary, so it's enough to search there. A limit is left out
+// until some point breaks it, which keeps the search short in many dimensions.
 fn Region.find_point(self) -> Generator? {
   var point = Generator { coordinates: zeros(@dimensions), weight: one }
-  for i, limit in @limits {
-    if limit.is_met_by(point) { continue }
+  var earlier = List<Limit>()
+  while @limits.first_where(next => not next.is_met_by(point)) is some(limit) {
     axis = try limit.terms.find_where(term => not term.is_zero())
-    on_boundary = @limits[..i].map(earlier => cancel(earlier, limit, axis))
+    on_boundary = earlier.map(other => cancel(other, limit, axis))
     found = try Region { dimensions: @dimensions, limits: on_boundary }.find_point()
 
     // That search left this axis at 0, and the boundary says what it should be.
@@ -157,6 +158,7 @@ fn Region.find_point(self) -> Generator? {
     }
 
     point.coordinates[axis] = limit.excess(found).mul_int(-term.sign())
+    earlier.push(limit)
   }
 
   point

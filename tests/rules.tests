@@ -47,7 +47,7 @@ test "both descriptions are the region that was asked for, with nothing redundan
 
 test "an intersection is exact" (seed: u64) {
   var rng = random.new(seed)
-  for dimensions in 0..=3 {
+  for dimensions in 0..=4 {
     (a, b) = (sample(edit rng, dimensions, 6), sample(edit rng, dimensions, 6))
     expect_region(a.actual.intersection(b.actual), a.expected.intersection(b.expected))
   }
@@ -55,7 +55,7 @@ test "an intersection is exact" (seed: u64) {
 
 test "a hull is exact" (seed: u64) {
   var rng = random.new(seed)
-  for dimensions in 0..=3 {
+  for dimensions in 0..=4 {
     (a, b) = (sample(edit rng, dimensions, 6), sample(edit rng, dimensions, 6))
     expect_region(a.actual.hull(b.actual), a.expected.hull(b.expected))
   }
@@ -92,7 +92,7 @@ test "a region's corners miss some point of it exactly when it's unbounded" (see
 
 test "a sum is exact" (seed: u64) {
   var rng = random.new(seed)
-  for dimensions in 0..=3 {
+  for dimensions in 0..=4 {
     (a, b) = (sample(edit rng, dimensions, 5), sample(edit rng, dimensions, 5))
     expect_region(a.actual.sum(b.actual), a.expected.sum(b.expected))
   }
@@ -115,7 +115,7 @@ test "a projection is exact" (seed: u64) {
 
 test "widening follows the textbook, and loses no point" (seed: u64) {
   var rng = random.new(seed)
-  for dimensions in 0..=3 {
+  for dimensions in 0..=4 {
     (a, b) = (sample(edit rng, dimensions, 6), sample(edit rng, dimensions, 2))
     before = region_of(dimensions, a.actual.constraints())
     expected = before.widen(region_of(dimensions, a.actual.hull(b.actual).constraints()))
@@ -132,9 +132,9 @@ fn room_to_grow(region: Polyhedron) -> (Bool, Int, Int) {
 
 test "each widening either changes nothing or comes closer to settling" (seed: u64) {
   var rng = random.new(seed)
-  for dimensions in 1..=4 {
+  for dimensions in 1..=8 {
     var region = sample(edit rng, dimensions, 8).actual
-    for step in 1..=8 {
+    for step in 1..=12 {
       point = Point.from_big(numbers(edit rng, dimensions, step), Integer.from_int(3))
       widened = region.widen(Polyhedron.from_generators(dimensions, [point]))
       expect widened.has(point) and widened.contains(region) == :yes

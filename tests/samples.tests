@@ -58,8 +58,12 @@ fn generated(edit rng: Rng, dimensions: Size, count: Size, range: Int) -> Sample
   }
 }
 
+// However long the list, only about four are drawn and the rest are 0. A verifier's limits are like
+// that, and it keeps coincidences common in many dimensions.
 pub fn numbers(edit rng: Rng, count: Size, range: Int) -> List<Integer> {
-  List.filled_by(count, _ => Integer.from_int(rng.below(2 * range + 1) - range))
+  List.filled_by(count, _ => {
+    if rng.below(count) < 4 { Integer.from_int(rng.below(2 * range + 1) - range) } else { zero }
+  })
 }
 
 fn limit_of(constraint: Constraint) -> Limit {
