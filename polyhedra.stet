@@ -16,8 +16,9 @@ import ./cone/cone { Cone }
 import ./cone/frame { Frame }
 import ./constraint
 import ./coordinates { check_dimensions, is_direction, is_point }
+import ./exact/ideal { Ideal }
 import ./exact/number { Number }
-import ./exact/vector { Vector, product, product_is_symmetric, weighted_sum }
+import ./exact/vector { Vector, product, weighted_sum }
 
 pub type Constraint = constraint.Constraint
 pub type Relation = constraint.Relation
@@ -94,8 +95,8 @@ pub fn Polyhedron.from_generators(
       or (rays + lines).any(direction => direction.dimensions() != dimensions))
   claim if succeeds and points.size > 0 {
     (every point in points { result.holds(point) })
-      and (every ray in rays { result.cone.constraints.allows(ray.vector) })
-      and every line in lines { result.cone.constraints.allows_line(line.vector) }
+      and (every ray in rays { result.cone.constraints.allows(ray.vector.ideal()) })
+      and every line in lines { result.cone.constraints.allows_line(line.vector.ideal()) }
   }
 
   for point in points { check_dimensions(dimensions, point.dimensions()) }
@@ -200,19 +201,18 @@ pub fn Polyhedron.contains(self, other: Polyhedron) -> Containment fails Dimensi
 
 // Goes from a point, in a direction that heads across the row, until it's on the far side.
 fn walk_past(row: Vector, start: Vector, direction: Vector) -> Vector {
-  proved require product(row, direction) > 0
-  claim product(row, result) > 0
+  proved require product(row, direction.ideal()) > 0
+  claim product(row, result.ideal()) > 0
 
   // It stays on, or inside, any row that the point and the direction both do.
-  claim every x: Vector {
-    if product(x, start) == 0 and product(x, direction) == 0 { product(x, result) == 0 }
+  claim every x: Ideal {
+    if product(start, x) == 0 and product(direction, x) == 0 { product(result, x) == 0 }
   }
 
-  claim every x: Vector {
-    if product(x, start) <= 0 and product(x, direction) <= 0 { product(x, result) <= 0 }
+  claim every x: Ideal {
+    if product(start, x) <= 0 and product(direction, x) <= 0 { product(result, x) <= 0 }
   }
 
-  proof product_is_symmetric()
   height = row.dot(start)
   if height.sign() > 0 { return start }
 
@@ -308,7 +308,9 @@ pub Polyhedron is Shown {
 // The claims above are written in these terms.
 
 // Whether the point meets all of the region's constraints.
-pub spec fn Polyhedron.holds(self, point: Point) -> Bool { @cone.constraints.allows(point.vector) }
+pub spec fn Polyhedron.holds(self, point: Point) -> Bool {
+  @cone.constraints.allows(point.vector.ideal())
+}
 
 // Whether all of the other region's points, rays and lines meet this one's constraints.
 pub spec fn Polyhedron.covers(self, other: Polyhedron) -> Bool {
@@ -317,8 +319,12 @@ pub spec fn Polyhedron.covers(self, other: Polyhedron) -> Bool {
 
 // Whether all of the region's points, rays and lines meet the constraint.
 pub spec fn Polyhedron.stays_within(self, limit: Constraint) -> Bool {
-  (every line in @cone.generators.lines { product(limit.row, line) == 0 })
+  (every line in @cone.generators.lines { product(limit.row, line.ideal()) == 0 })
     and every ray in @cone.generators.rays {
-      if limit.is_equality { product(limit.row, ray) == 0 } else { product(limit.row, ray) <= 0 }
+      if limit.is_equality {
+        product(limit.row, ray.ideal()) == 0
+      } else {
+        product(limit.row, ray.ideal()) <= 0
+      }
     }
 }

@@ -1,7 +1,8 @@
 // Polyhedral cones, and the double description method, which keeps a cone's generators up to date
 // as constraints are added one at a time.
 
-import ../exact/vector { Vector, product, product_is_symmetric, side }
+import ../exact/ideal { Ideal }
+import ../exact/vector { Vector, product, side }
 import ./frame { Frame, allowing_is_mutual, is_orthogonal, echelon_basis }
 import ./incidence { Incidence, first_indexes }
 
@@ -139,7 +140,6 @@ fn Draft.cut(edit self, row: Vector) {
   proved require @is_consistent()
   claim @is_cut_from(old self, Frame { rays: [row] })
 
-  proof product_is_symmetric()
   if @generators.lines.find_where(line => not line.dot(row).is_zero()) is some(at) {
     @cut_line(row, at)
   } else {
@@ -151,10 +151,9 @@ fn Draft.cut(edit self, row: Vector) {
 // can slide along it onto the row.
 fn Draft.cut_line(edit self, row: Vector, at: Size) {
   proved require @is_consistent()
-  proved require at < @generators.lines.size and product(@generators.lines[at], row) != 0
+  proved require at < @generators.lines.size and product(@generators.lines[at], row.ideal()) != 0
   claim @is_cut_from(old self, Frame { rays: [row] })
 
-  proof product_is_symmetric()
   line = @generators.lines.remove(at)
   height = line.dot(row)
   @generators.lines = @generators.lines.map(other => other.slide(other.dot(row), line, height))
@@ -168,7 +167,7 @@ fn Draft.cut_line(edit self, row: Vector, at: Size) {
 
 // The row crosses no line. The rays beyond it give way to those where it crosses the cone's edges.
 fn Draft.cut_rays(edit self, row: Vector) {
-  proved require @is_consistent() and is_orthogonal(@generators.lines, row)
+  proved require @is_consistent() and is_orthogonal(@generators.lines, row.ideal())
   claim @is_cut_from(old self, Frame { rays: [row] })
 
   var sides = @generators.rays.map(ray => ray.dot(row).sign())
@@ -185,7 +184,7 @@ fn Draft.cut_rays(edit self, row: Vector) {
   @incidence.add_row(sides)
   for ray in reverse 0..sides.size {
     invariant every i, kept in @generators.rays {
-      if i < ray { sides[i] == side(kept, row) } else { side(kept, row) <= 0 }
+      if i < ray { sides[i] == side(kept, row.ideal()) } else { side(kept, row.ideal()) <= 0 }
     }
 
     invariant @generators.allows_as_much_as(old @generators)
@@ -212,7 +211,6 @@ fn Draft.minimize(edit self) {
   proved require @is_consistent()
   claim @is_consistent() and @generators == old @generators
 
-  proof product_is_symmetric()
   flat = @constraints.rays.filter(row => @generators.rays.all(ray => ray.dot(row).is_zero()))
   facets = @incidence.facet_rows()
   @constraints = Frame {

@@ -1,6 +1,7 @@
 // One description of a cone, and the canonical way to write it.
 
-import ../exact/vector { Vector, product, product_is_symmetric, side }
+import ../exact/ideal { Ideal }
+import ../exact/vector { Vector, product, side }
 
 // As generators, a frame stands for the sums of any multiples of its lines and nonnegative
 // multiples of its rays. As constraints, it stands for each x that has `line.dot(x) == 0` for all
@@ -15,11 +16,10 @@ pub fn Frame.map(self, change: fn(Vector) -> Vector) -> Frame {
 // Returns the rays, and then each line as two opposite rays.
 pub fn Frame.as_rays(self) -> List<Vector> {
   claim every rows: Frame {
-    rows.allows_all(self) == every ray in result { rows.allows(ray) }
+    rows.allows_all(self) == every ray in result { rows.allows(ray.ideal()) }
   }
 
   opposites = @lines.map(line => line.neg())
-  proof product_is_symmetric()
 
   @rays + @lines + opposites
 }
@@ -27,9 +27,9 @@ pub fn Frame.as_rays(self) -> List<Vector> {
 // Reads the frame as constraints. If the vector breaks one, this returns a row whose dot product is
 // positive with the vector, and with nothing that meets them all.
 pub fn Frame.broken_row(self, vector: Vector) -> Vector? {
-  claim (result is none) == @allows(vector)
+  claim (result is none) == @allows(vector.ideal())
   claim if result is some(row) {
-    product(row, vector) > 0 and every x: Vector {
+    product(row, vector.ideal()) > 0 and every x: Ideal {
       if @allows(x) { product(row, x) <= 0 }
     }
   }
@@ -46,14 +46,14 @@ pub fn Frame.broken_row(self, vector: Vector) -> Vector? {
 // Returns a frame for the same cone. If two frames for one cone have no redundant rays, and none
 // that should be lines, then their canonical forms are equal.
 pub fn Frame.canonical(self) -> Frame {
-  claim every x: Vector { result.allows(x) == @allows(x) }
-  claim every x: Vector { result.allows_line(x) == @allows_line(x) }
+  claim every x: Ideal { result.allows(x) == @allows(x) }
+  claim every x: Ideal { result.allows_line(x) == @allows_line(x) }
 
   lines = echelon_basis(@lines)
   reduced = @rays.map(ray => reduce(ray, lines))
 
   // Wherever the equalities hold, reducing an inequality by them hasn't changed what it says.
-  prove every x: Vector {
+  prove every x: Ideal {
     if is_orthogonal(lines, x) {
       every i in 0..@rays.size { side(reduced[i], x) == side(@rays[i], x) }
     }
@@ -66,7 +66,7 @@ pub fn Frame.canonical(self) -> Frame {
 fn tidied(rays: [Vector]) -> List<Vector> {
   claim every ray in result { rays.has(ray) }
   claim every ray in rays {
-    result.has(ray) or every x: Vector { product(ray, x) == 0 }
+    result.has(ray) or every x: Ideal { product(ray, x) == 0 }
   }
 
   var kept = rays.filter(ray => ray.pivot() is not none)
@@ -78,11 +78,11 @@ fn tidied(rays: [Vector]) -> List<Vector> {
 // Returns the basis in reduced row echelon form of the space that these lines span. Each of its
 // vectors is primitive, with a positive pivot.
 pub fn echelon_basis(lines: [Vector]) -> List<Vector> {
-  claim every x: Vector { is_orthogonal(result, x) == is_orthogonal(lines, x) }
+  claim every x: Ideal { is_orthogonal(result, x) == is_orthogonal(lines, x) }
 
   var basis = List<Vector>()
   for at, line in lines {
-    invariant every x: Vector { is_orthogonal(basis, x) == is_orthogonal(lines[..at], x) }
+    invariant every x: Ideal { is_orthogonal(basis, x) == is_orthogonal(lines[..at], x) }
 
     added = reduce(line, basis).with_positive_pivot()
     if added.pivot() is none { continue }
@@ -95,7 +95,7 @@ pub fn echelon_basis(lines: [Vector]) -> List<Vector> {
 }
 
 fn reduce(vector: Vector, basis: [Vector]) -> Vector {
-  claim every x: Vector {
+  claim every x: Ideal {
     if is_orthogonal(basis, x) { side(result, x) == side(vector, x) }
   }
 
@@ -106,7 +106,7 @@ fn reduce(vector: Vector, basis: [Vector]) -> Vector {
 
 // Moves a vector along a line until it's 0 at the line's pivot.
 fn eliminate(vector: Vector, line: Vector) -> Vector {
-  claim every x: Vector {
+  claim every x: Ideal {
     if product(line, x) == 0 { side(result, x) == side(vector, x) }
   }
 
@@ -116,35 +116,31 @@ fn eliminate(vector: Vector, line: Vector) -> Vector {
 
 // Whether x meets the frame, read as constraints. For a frame of generators, this says that they
 // all meet the inequality x.
-pub spec fn Frame.allows(self, x: Vector) -> Bool {
+pub spec fn Frame.allows(self, x: Ideal) -> Bool {
   is_orthogonal(@lines, x) and every ray in @rays { product(ray, x) <= 0 }
 }
 
 // Whether it allows both x and its opposite.
-pub spec fn Frame.allows_line(self, x: Vector) -> Bool {
+pub spec fn Frame.allows_line(self, x: Ideal) -> Bool {
   is_orthogonal(@lines, x) and is_orthogonal(@rays, x)
 }
 
 pub spec fn Frame.allows_all(self, generators: Frame) -> Bool {
-  (every ray in generators.rays { @allows(ray) })
-    and every line in generators.lines { @allows_line(line) }
+  (every ray in generators.rays { @allows(ray.ideal()) })
+    and every line in generators.lines { @allows_line(line.ideal()) }
 }
 
 pub spec fn Frame.allows_as_much_as(self, other: Frame) -> Bool {
-  (every x: Vector {
+  (every x: Ideal {
     if other.allows(x) { @allows(x) }
   })
-    and every x: Vector {
+    and every x: Ideal {
       if other.allows_line(x) { @allows_line(x) }
     }
 }
 
-pub spec fn is_orthogonal(vectors: [Vector], x: Vector) -> Bool {
+pub spec fn is_orthogonal(vectors: [Vector], x: Ideal) -> Bool {
   every vector in vectors { product(vector, x) == 0 }
 }
 
-pub proof fn allowing_is_mutual(a: Frame, b: Frame) {
-  claim a.allows_all(b) == b.allows_all(a)
-
-  product_is_symmetric()
-}
+pub proof fn allowing_is_mutual(a: Frame, b: Frame) { claim a.allows_all(b) == b.allows_all(a) }

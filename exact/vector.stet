@@ -1,6 +1,7 @@
 // Vectors of exact integers. Only a vector's direction matters to a cone, so none needs fractions.
 
 import big { Integer }
+import ./ideal { Ideal, dot_is_linear, partial_dot, same_start_same_dot }
 import ./number { Number, sign_of }
 
 part vector_lemmas
@@ -22,7 +23,7 @@ pub fn Vector.unit(size: Size, axis: Size) -> Vector {
 // Returns the position of the first entry that isn't 0.
 pub fn Vector.pivot(self) -> Size? {
   claim if result is none {
-    every x: Vector { product(self, x) == 0 }
+    every x: Ideal { product(self, x) == 0 }
   }
 
   @entries.find_where(entry => not entry.is_zero())
@@ -55,26 +56,30 @@ pub fn Vector.with_last_two_added(self, size: Size) -> Vector {
 }
 
 pub fn Vector.neg(self) -> Vector {
-  claim every x: Vector { product(result, x) == -product(self, x) }
+  claim every x: Ideal { product(result, x) == -product(self, x) }
 
   opposite = Vector { entries: @entries.map(entry => entry.neg()) }
-  proof product_is_linear(opposite, -1, self, 0, self)
+  proof dot_is_linear(opposite.ideal(), -1, @ideal(), 0, @ideal())
   opposite
 }
 
 // Returns this vector or its opposite. That picks one way to write a line or an equality.
 pub fn Vector.with_positive_pivot(self) -> Vector {
-  claim every x: Vector { (product(result, x) == 0) == (product(self, x) == 0) }
+  claim every x: Ideal { (product(result, x) == 0) == (product(self, x) == 0) }
 
   if @pivot() is some(at) and @entries[at].sign() < 0 { @neg() } else { self }
 }
 
 pub fn Vector.dot(self, other: Vector) -> Number {
   require @entries.size == other.entries.size
-  claim result.value() == product(self, other)
+  claim result.value() == product(self, other.ideal())
 
   var total = Number(0)
-  for i, entry in @entries { total = total.add(entry.mul(other.entries[i])) }
+  for i, entry in @entries {
+    invariant total.value() == partial_dot(@ideal(), other.ideal(), i)
+
+    total = total.add(entry.mul(other.entries[i]))
+  }
 
   total
 }
@@ -82,7 +87,7 @@ pub fn Vector.dot(self, other: Vector) -> Number {
 // Returns a * u + b * v.
 pub fn weighted_sum(a: Number, u: Vector, b: Number, v: Vector) -> Vector {
   require u.entries.size == v.entries.size
-  claim every x: Vector {
+  claim every x: Ideal {
     product(result, x) == a.value() * product(u, x) + b.value() * product(v, x)
   }
 
@@ -90,13 +95,13 @@ pub fn weighted_sum(a: Number, u: Vector, b: Number, v: Vector) -> Vector {
     entries: List.filled_by(u.entries.size, i => a.mul(u.entries[i]).add(b.mul(v.entries[i]))),
   }
 
-  proof product_is_linear(sum, a.value(), u, b.value(), v)
+  proof dot_is_linear(sum.ideal(), a.value(), u.ideal(), b.value(), v.ideal())
   sum
 }
 
 // Returns the shortest vector of integers that points the same way.
 pub fn Vector.primitive(take self) -> Vector {
-  claim every x: Vector { side(result, x) == side(old self, x) }
+  claim every x: Ideal { side(result, x) == side(old self, x) }
 
   var divisor = Number(0)
   for i in 0..@entries.size {
@@ -106,7 +111,7 @@ pub fn Vector.primitive(take self) -> Vector {
 
   if divisor.is_zero() { return self }
   shorter = Vector { entries: @entries.map(entry => entry.div_exact(divisor)) }
-  proof product_is_linear(self, divisor.value(), shorter, 0, shorter)
+  proof dot_is_linear(@ideal(), divisor.value(), shorter.ideal(), 0, shorter.ideal())
   shorter
 }
 
@@ -116,19 +121,19 @@ pub fn Vector.slide(self, height: Number, line: Vector, line_height: Number) -> 
   require not line_height.is_zero()
 
   // It lands on that function's hyperplane, and crosses none that the line lies on.
-  claim every x: Vector {
+  claim every x: Ideal {
     if product(self, x) == height.value() and product(line, x) == line_height.value() {
       product(result, x) == 0
     }
   }
 
-  claim every x: Vector {
+  claim every x: Ideal {
     if product(line, x) == 0 { side(result, x) == side(self, x) }
   }
 
   // If the two are on opposite sides, it lands between them.
   claim if line_height.value() < 0 < height.value() {
-    every x: Vector {
+    every x: Ideal {
       if product(self, x) <= 0 and product(line, x) <= 0 { product(result, x) <= 0 }
     }
   }
@@ -154,21 +159,19 @@ pub fn Vector.is_before(self, other: Vector) -> Bool {
   false
 }
 
-// The dot product, for claims. It allows any two sizes, so that no proof has to keep track of them.
-pub spec fn product(u: Vector, v: Vector) -> Int {
+pub spec fn Vector.ideal(self) -> Ideal {
   opaque
 
-  partial_product(u, v, min(u.entries.size, v.entries.size))
+  claim result.entries.size == @entries.size
+  claim every i in 0..@entries.size { result.at(i) == @entries[i].value() }
+
+  Ideal { entries: @entries.map(entry => entry.value()) }
 }
 
-spec fn partial_product(u: Vector, v: Vector, count: Int) -> Int {
-  require 0 <= count <= min(u.entries.size, v.entries.size)
+// The dot product, for claims.
+pub inline spec fn product(u: Vector, x: Ideal) -> Int { u.ideal().dot(x) }
 
-  if count == 0 { return 0 }
-  partial_product(u, v, count - 1) + u.entries[count - 1].value() * v.entries[count - 1].value()
-}
-
-pub spec fn side(u: Vector, v: Vector) -> Int { sign_of(product(u, v)) }
+pub spec fn side(u: Vector, x: Ideal) -> Int { sign_of(product(u, x)) }
 
 pub spec fn is_merged(short: Vector, long: Vector, size: Int) -> Bool {
   long.entries.size == size

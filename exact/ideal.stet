@@ -1,0 +1,76 @@
+// Vectors for proofs, and the laws of their dot product. Nothing here runs.
+
+// A Vector has to fit in memory, but an Ideal doesn't, so a proof can add and scale them freely. It
+// counts as having zeros past its last entry.
+pub spec data Ideal { entries: List<Int> = [] }
+
+pub spec fn Ideal.at(self, i: Int) -> Int {
+  if 0 <= i < @entries.size { @entries[i] } else { 0 }
+}
+
+pub spec fn Ideal.fits(self, width: Int) -> Bool { @entries.size <= width }
+
+pub spec fn Ideal.dot(self, other: Ideal) -> Int {
+  opaque
+
+  partial_dot(self, other, min(@entries.size, other.entries.size))
+}
+
+pub spec fn partial_dot(u: Ideal, v: Ideal, count: Int) -> Int {
+  if count <= 0 { return 0 }
+  partial_dot(u, v, count - 1) + u.at(count - 1) * v.at(count - 1)
+}
+
+pub proof fn dot_is_symmetric(u: Ideal, v: Ideal) {
+  about u.dot(v)
+  claim u.dot(v) == v.dot(u)
+}
+
+pub proof fn dot_ends_by(u: Ideal, v: Ideal, count: Int) {
+  require u.fits(count) or v.fits(count)
+  claim u.dot(v) == partial_dot(u, v, count)
+
+  if count > min(u.entries.size, v.entries.size) { dot_ends_by(u, v, count - 1) }
+}
+
+// Returns a * u + b * v.
+pub spec fn mix(a: Int, u: Ideal, b: Int, v: Ideal) -> Ideal {
+  opaque
+
+  claim is_mix(result, a, u, b, v)
+  claim every x: Ideal { x.dot(result) == a * x.dot(u) + b * x.dot(v) }
+
+  size = max(u.entries.size, v.entries.size)
+  sum = Ideal { entries: range_list(0, size).map(i => a * u.at(i) + b * v.at(i)) }
+  dot_is_linear(sum, a, u, b, v)
+  sum
+}
+
+pub spec fn is_mix(w: Ideal, a: Int, u: Ideal, b: Int, v: Ideal) -> Bool {
+  w.entries.size == max(u.entries.size, v.entries.size)
+    and every i in 0..w.entries.size { w.at(i) == a * u.at(i) + b * v.at(i) }
+}
+
+pub proof fn dot_is_linear(w: Ideal, a: Int, u: Ideal, b: Int, v: Ideal) {
+  require is_mix(w, a, u, b, v)
+  claim every x: Ideal { w.dot(x) == a * u.dot(x) + b * v.dot(x) } by {
+    partial_dot_is_linear(w, a, u, b, v, x, w.entries.size)
+    dot_ends_by(w, x, w.entries.size)
+    dot_ends_by(u, x, w.entries.size)
+    dot_ends_by(v, x, w.entries.size)
+  }
+}
+
+proof fn partial_dot_is_linear(w: Ideal, a: Int, u: Ideal, b: Int, v: Ideal, x: Ideal, count: Int) {
+  require is_mix(w, a, u, b, v), count <= w.entries.size
+  claim partial_dot(w, x, count) == a * partial_dot(u, x, count) + b * partial_dot(v, x, count)
+
+  if count > 0 { partial_dot_is_linear(w, a, u, b, v, x, count - 1) }
+}
+
+pub proof fn same_start_same_dot(u: Ideal, v: Ideal, x: Ideal, y: Ideal, count: Int) {
+  require every i in 0..count { u.at(i) == x.at(i) and v.at(i) == y.at(i) }
+  claim partial_dot(u, v, count) == partial_dot(x, y, count)
+
+  if count > 0 { same_start_same_dot(u, v, x, y, count - 1) }
+}
