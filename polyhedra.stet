@@ -71,6 +71,7 @@ pub fn Polyhedron.from_constraints(dimensions: Size, limits: [Constraint]) -> Po
 
   var rows = Frame {}
   for at, limit in limits {
+    invariant rows.fits(dimensions + 1)
     invariant every done in limits[..at] {
       if done.is_equality { rows.lines.has(done.row) } else { rows.rays.has(done.row) }
     }
@@ -110,12 +111,16 @@ pub fn Polyhedron.from_generators(
 }
 
 fn Polyhedron.constrained_by(dimensions: Size, rows: Frame) -> Polyhedron {
+  proved require rows.fits(dimensions + 1)
   claim rows.allows_all(result.cone.generators)
 
   Polyhedron.of_cone(Polyhedron.universe(dimensions).cone.cut(rows))
 }
 
 fn Polyhedron.generated_by(dimensions: Size, generators: Frame) -> Polyhedron {
+  proved require generators.fits(dimensions + 1)
+  claim result.dimensions() == dimensions
+
   if not has_point(generators) { return Polyhedron.empty(dimensions) }
   Polyhedron { cone: Cone.origin(dimensions + 1).extend(generators) }
 }

@@ -13,6 +13,7 @@ pub type Cone {
   pub readonly constraints: Frame,
   pub readonly generators: Frame,
 }
+  claim @constraints.fits(@width) and @generators.fits(@width)
   claim @constraints.allows_all(@generators)
 
 // Returns the cone that holds only the origin.
@@ -22,7 +23,9 @@ pub fn Cone.origin(width: Size) -> Cone {
 }
 
 fn Cone.of_minimal(width: Size, constraints: Frame, generators: Frame) -> Cone {
+  proved require constraints.fits(width) and generators.fits(width)
   proved require constraints.allows_all(generators)
+  claim result.width == width
   claim result.generators.allows_as_much_as(generators)
 
   canonical = generators.canonical()
@@ -33,6 +36,8 @@ fn Cone.of_minimal(width: Size, constraints: Frame, generators: Frame) -> Cone {
 
 // Returns the part of this cone that also meets these constraints.
 pub fn Cone.cut(self, constraints: Frame) -> Cone {
+  proved require constraints.fits(@width)
+  claim result.width == @width
   claim @constraints.allows_all(result.generators) and constraints.allows_all(result.generators)
 
   // This also sorts the rows. In a random order, the cones along the way can be exponentially
@@ -63,6 +68,8 @@ pub fn Cone.cut(self, constraints: Frame) -> Cone {
 
 // Returns the smallest cone that holds this one and these generators.
 pub fn Cone.extend(self, generators: Frame) -> Cone {
+  proved require generators.fits(@width)
+  claim result.width == @width
   claim result.constraints.allows_all(@generators) and result.constraints.allows_all(generators)
 
   cone = (copy self).polar().cut(generators).polar()
@@ -71,6 +78,8 @@ pub fn Cone.extend(self, generators: Frame) -> Cone {
 }
 
 pub fn Cone.intersection(self, other: Cone) -> Cone {
+  proved require other.width == @width
+  claim result.width == @width
   claim @constraints.allows_all(result.generators)
     and other.constraints.allows_all(result.generators)
 
@@ -83,6 +92,8 @@ pub fn Cone.intersection(self, other: Cone) -> Cone {
 }
 
 pub fn Cone.hull(self, other: Cone) -> Cone {
+  proved require other.width == @width
+  claim result.width == @width
   claim result.constraints.allows_all(@generators)
     and result.constraints.allows_all(other.generators)
 
@@ -137,7 +148,7 @@ fn Draft.of(cone: Cone) -> Draft {
 
 // Keeps the part of the cone where `x.dot(row) <= 0`.
 fn Draft.cut(edit self, row: Vector) {
-  proved require @is_consistent()
+  proved require @is_consistent() and row.entries.size == @width
   claim @is_cut_from(old self, Frame { rays: [row] })
 
   if @generators.lines.find_where(line => not line.dot(row).is_zero()) is some(at) {
@@ -150,7 +161,7 @@ fn Draft.cut(edit self, row: Vector) {
 // The row crosses the line at this position. Half of that line is left, and every other generator
 // can slide along it onto the row.
 fn Draft.cut_line(edit self, row: Vector, at: Size) {
-  proved require @is_consistent()
+  proved require @is_consistent() and row.entries.size == @width
   proved require at < @generators.lines.size and product(@generators.lines[at], row.ideal()) != 0
   claim @is_cut_from(old self, Frame { rays: [row] })
 
@@ -167,7 +178,8 @@ fn Draft.cut_line(edit self, row: Vector, at: Size) {
 
 // The row crosses no line. The rays beyond it give way to those where it crosses the cone's edges.
 fn Draft.cut_rays(edit self, row: Vector) {
-  proved require @is_consistent() and is_orthogonal(@generators.lines, row.ideal())
+  proved require @is_consistent() and row.entries.size == @width
+  proved require is_orthogonal(@generators.lines, row.ideal())
   claim @is_cut_from(old self, Frame { rays: [row] })
 
   var sides = @generators.rays.map(ray => ray.dot(row).sign())
@@ -223,12 +235,15 @@ fn Draft.minimize(edit self) {
   @last_minimal_row_count = facets.size
 }
 
-spec fn Draft.is_consistent(self) -> Bool { @generators.allows_all(@constraints) }
+spec fn Draft.is_consistent(self) -> Bool {
+  @constraints.fits(@width) and @generators.fits(@width) and @generators.allows_all(@constraints)
+}
 
 // Whether the generators meet the draft's own constraints, the added ones, and any that they met
 // before.
 spec fn Draft.is_cut_from(self, before: Draft, added: Frame) -> Bool {
   @is_consistent()
+    and @width == before.width
     and @generators.allows_as_much_as(before.generators)
     and @generators.allows_all(added)
 }

@@ -46,6 +46,10 @@ pub fn Frame.broken_row(self, vector: Vector) -> Vector? {
 // Returns a frame for the same cone. If two frames for one cone have no redundant rays, and none
 // that should be lines, then their canonical forms are equal.
 pub fn Frame.canonical(self) -> Frame {
+  claim every width: Size {
+    if @fits(width) { result.fits(width) }
+  }
+
   claim every x: Ideal { result.allows(x) == @allows(x) }
   claim every x: Ideal { result.allows_line(x) == @allows_line(x) }
 
@@ -78,11 +82,18 @@ fn tidied(rays: [Vector]) -> List<Vector> {
 // Returns the basis in reduced row echelon form of the space that these lines span. Each of its
 // vectors is primitive, with a positive pivot.
 pub fn echelon_basis(lines: [Vector]) -> List<Vector> {
+  claim every width: Size {
+    if all_fit(lines, width) { all_fit(result, width) }
+  }
+
   claim every x: Ideal { is_orthogonal(result, x) == is_orthogonal(lines, x) }
 
   var basis = List<Vector>()
   for at, line in lines {
     invariant every x: Ideal { is_orthogonal(basis, x) == is_orthogonal(lines[..at], x) }
+    invariant every width: Size {
+      if all_fit(lines, width) { all_fit(basis, width) }
+    }
 
     added = reduce(line, basis).with_positive_pivot()
     if added.pivot() is none { continue }
@@ -95,6 +106,7 @@ pub fn echelon_basis(lines: [Vector]) -> List<Vector> {
 }
 
 fn reduce(vector: Vector, basis: [Vector]) -> Vector {
+  claim result.entries.size == vector.entries.size
   claim every x: Ideal {
     if is_orthogonal(basis, x) { side(result, x) == side(vector, x) }
   }
@@ -112,6 +124,14 @@ fn eliminate(vector: Vector, line: Vector) -> Vector {
 
   pivot = line.pivot() else panic("a basis has no zero vector")
   vector.slide(vector.entries[pivot], line, line.entries[pivot])
+}
+
+pub spec fn Frame.fits(self, width: Int) -> Bool {
+  all_fit(@lines, width) and all_fit(@rays, width)
+}
+
+pub spec fn all_fit(vectors: [Vector], width: Int) -> Bool {
+  every vector in vectors { vector.entries.size == width }
 }
 
 // Whether x meets the frame, read as constraints. For a frame of generators, this says that they

@@ -56,6 +56,7 @@ pub fn Vector.with_last_two_added(self, size: Size) -> Vector {
 }
 
 pub fn Vector.neg(self) -> Vector {
+  claim result.entries.size == @entries.size
   claim every x: Ideal { product(result, x) == -product(self, x) }
 
   opposite = Vector { entries: @entries.map(entry => entry.neg()) }
@@ -65,6 +66,7 @@ pub fn Vector.neg(self) -> Vector {
 
 // Returns this vector or its opposite. That picks one way to write a line or an equality.
 pub fn Vector.with_positive_pivot(self) -> Vector {
+  claim result.entries.size == @entries.size
   claim every x: Ideal { (product(result, x) == 0) == (product(self, x) == 0) }
 
   if @pivot() is some(at) and @entries[at].sign() < 0 { @neg() } else { self }
@@ -101,6 +103,7 @@ pub fn weighted_sum(a: Number, u: Vector, b: Number, v: Vector) -> Vector {
 
 // Returns the shortest vector of integers that points the same way.
 pub fn Vector.primitive(take self) -> Vector {
+  claim result.entries.size == (old self).entries.size
   claim every x: Ideal { side(result, x) == side(old self, x) }
 
   var divisor = Number(0)
@@ -119,6 +122,7 @@ pub fn Vector.primitive(take self) -> Vector {
 // `height` and `line_height` are that function's values at the two.
 pub fn Vector.slide(self, height: Number, line: Vector, line_height: Number) -> Vector {
   require not line_height.is_zero()
+  claim result.entries.size == @entries.size
 
   // It lands on that function's hyperplane, and crosses none that the line lies on.
   claim every x: Ideal {
