@@ -137,9 +137,7 @@ pub fn Vector.slide(self, height: Number, line: Vector, line_height: Number) -> 
 
   // If the two are on opposite sides, it lands between them.
   claim if line_height.value() < 0 < height.value() {
-    every x: Ideal {
-      if product(self, x) <= 0 and product(line, x) <= 0 { product(result, x) <= 0 }
-    }
+    points_along(result, -line_height.value(), self, height.value(), line)
   }
 
   if height.is_zero() { return self }
@@ -176,6 +174,13 @@ pub spec fn Vector.ideal(self) -> Ideal {
 pub inline spec fn product(u: Vector, x: Ideal) -> Int { u.ideal().dot(x) }
 
 pub spec fn side(u: Vector, x: Ideal) -> Int { sign_of(product(u, x)) }
+
+// Whether w points the same way as a * u + b * v.
+pub spec fn points_along(w: Vector, a: Int, u: Vector, b: Int, v: Vector) -> Bool {
+  every x: Ideal {
+    sign_of(product(w, x)) == sign_of(a * product(u, x) + b * product(v, x))
+  }
+}
 
 pub spec fn is_merged(short: Vector, long: Vector, size: Int) -> Bool {
   long.entries.size == size
