@@ -107,10 +107,48 @@ pub fn Incidence.rows_of_edge(self, edge: Edge) -> Indexes {
 // cone's dimension, not counting its lines.
 pub fn Incidence.crossing_edges(self, sides: [Int], rank: Int) -> List<Edge> {
   proved require @is_valid() and sides.size == @ray_count()
-  claim every edge in result {
-    edge.outer < sides.size
-      and edge.inner < sides.size
-      and sides[edge.inner] < 0 < sides[edge.outer]
+  claim @lists_crossing_edges(result, sides, rank, sides.size)
+
+  is_wanted = @rows_of_outer_rays(sides)
+  rays_of_row = @rays_of_rows(is_wanted)
+  var edges = List<Edge>(), counts = List.filled(sides.size, 0)
+  for outer, side in sides {
+    invariant counts.size == sides.size and every count in counts { count == 0 }
+    invariant @lists_crossing_edges(edges, sides, rank, outer)
+
+    if side <= 0 { continue }
+
+    // An edge has two dimensions, so it lies on at least rank - 2 rows.
+    nearby = @rays_sharing(rank - 2, outer, rays_of_row, edit counts)
+    spec earlier = edges
+    for done, inner in nearby {
+      invariant earlier.is_prefix_of(edges) and edges.all_distinct(edge => edge)
+      invariant every edge in edges {
+        @is_crossing_edge(edge, sides)
+          and (edge.outer < outer or (edge.outer == outer and nearby[..done].has(edge.inner)))
+      }
+
+      invariant every ray in nearby[..done] {
+        if sides[ray] < 0 and @are_adjacent(outer, ray) { has_edge(edges, outer, ray) }
+      }
+
+      edge = Edge { outer, inner }
+      proof third_ray_shares_as_many(self, outer, inner)
+      if sides[inner] < 0 and @is_edge(edge, nearby, rays_of_row) { edges.push(edge) }
+    }
+  }
+
+  edges
+}
+
+// Says, for each row, whether it has a ray whose side is positive.
+fn Incidence.rows_of_outer_rays(self, sides: [Int]) -> List<Bool> {
+  proved require @is_valid() and sides.size == @ray_count()
+  claim result.size == @row_count
+  claim every ray, side in sides {
+    if side > 0 {
+      every row in @rows_of_ray[ray] { result[row] }
+    }
   }
 
   var is_wanted = List.filled(@row_count, false)
@@ -120,56 +158,98 @@ pub fn Incidence.crossing_edges(self, sides: [Int], rank: Int) -> List<Edge> {
     }
   }
 
-  rays_of_row = @rays_of_rows(is_wanted)
-  var edges = List<Edge>(), counts = List.filled(sides.size, 0)
-  for outer, side in sides {
-    if side <= 0 { continue }
-
-    // An edge has two dimensions, so it lies on at least rank - 2 rows.
-    nearby = rays_sharing(rank - 2, @rows_of_ray[outer], rays_of_row, edit counts)
-    for inner in nearby {
-      edge = Edge { outer, inner }
-      if sides[inner] < 0 and @is_edge(edge, nearby, rays_of_row) { edges.push(edge) }
-    }
-  }
-
-  edges
+  is_wanted
 }
 
-// Returns the rays that lie on at least `needed` of these rows. `counts` is scratch space, with a 0
-// for each ray before and after the call.
-fn rays_sharing(
+// Returns the rays that lie on at least `needed` of the outer ray's rows. `counts` is scratch
+// space, with a 0 for each ray before and after the call.
+fn Incidence.rays_sharing(
+  self,
   needed: Int,
-  rows: Indexes,
+  outer: Size,
   rays_of_row: [Indexes],
   edit counts: [Int],
 ) -> List<Size> {
-  if needed <= 0 { return first_indexes(counts.size) }
-
-  var found = List<Size>()
-  for row in rows {
-    for ray in rays_of_row[row] {
-      counts[ray] += 1
-      if counts[ray] == needed { found.push(ray) }
-    }
+  proved require @lists_faces_at(rays_of_row, outer)
+  proved require counts.size == @ray_count() and every count in counts { count == 0 }
+  claim every count in counts { count == 0 }
+  claim result.all_distinct(ray => ray)
+  claim every ray in result {
+    ray < @ray_count() and @shared_row_count(outer, ray) >= needed
   }
 
-  for row in rows {
-    for ray in rays_of_row[row] { counts[ray] = 0 }
+  claim every ray in 0..@ray_count() {
+    if @shared_row_count(outer, ray) >= needed { result.has(ray) }
+  }
+
+  if needed <= 0 { return first_indexes(counts.size) }
+
+  rows = @rows_of_ray[outer]
+  var found = List<Size>()
+  for done, row in rows {
+    invariant every ray, count in counts {
+      count == rows[..done].count(other => @is_on(ray, other))
+    }
+
+    invariant lists_counts_from(found, counts, needed)
+
+    count_each(rays_of_row[row], needed, edit counts, edit found)
+  }
+
+  prove every ray in 0..@ray_count() { @shared_row_count(outer, ray) == counts[ray] }
+  for done, row in rows {
+    invariant every ray, count in counts {
+      count == 0 or any at in done..rows.size { @is_on(ray, rows[at]) }
+    }
+
+    clear_each(rays_of_row[row], edit counts)
   }
 
   found
 }
 
+// Adds 1 to each of these rays' counts, and notes those that reach `needed`.
+fn count_each(rays: Indexes, needed: Int, edit counts: [Int], edit found: List<Size>) {
+  proved require is_ascending(rays) and lists_counts_from(found, counts, needed)
+  claim lists_counts_from(found, counts, needed)
+  claim every ray, count in counts { count == (old counts)[ray] + Int(rays.has(ray)) }
+
+  for done, ray in rays {
+    invariant lists_counts_from(found, counts, needed)
+    invariant every other, count in counts {
+      count == (old counts)[other] + Int(rays[..done].has(other))
+    }
+
+    counts[ray] += 1
+    if counts[ray] == needed { found.push(ray) }
+  }
+}
+
+fn clear_each(rays: Indexes, edit counts: [Int]) {
+  claim every ray, count in counts {
+    count == if rays.has(ray) { 0 } else { (old counts)[ray] }
+  }
+
+  for ray in rays { counts[ray] = 0 }
+}
+
 // Two rays are adjacent unless a third lies on all the rows that they share. It would be both
 // nearby and on each of those rows, so only the shortest of those lists is searched.
 fn Incidence.is_edge(self, edge: Edge, nearby: [Size], rays_of_row: [Indexes]) -> Bool {
-  proved require @is_valid()
+  proved require @is_valid() and @lists_faces_at(rays_of_row, edge.outer)
+  proved require @lists_rays_between(nearby, edge)
+  claim result == @are_adjacent(edge.outer, edge.inner)
 
   common = @rows_of_edge(edge)
   var suspects = nearby
   for row in common {
+    invariant @lists_rays_between(suspects, edge)
+
     if rays_of_row[row].size < suspects.size { suspects = rays_of_row[row] }
+  }
+
+  prove every ray in suspects {
+    @is_between(ray, edge.outer, edge.inner) == every row in common { @rows_of_ray[ray].has(row) }
   }
 
   not suspects.any(
@@ -249,7 +329,11 @@ fn Incidence.rays_of_rows(self, is_wanted: [Bool]) -> List<Indexes> {
   rays_of_row
 }
 
-pub fn first_indexes(count: Size) -> Indexes { List<Size>.filled_by(count, index => index) }
+pub fn first_indexes(count: Size) -> Indexes {
+  claim every index in 0..count { result.has(index) } by { prove result[index] == index }
+
+  List<Size>.filled_by(count, index => index)
+}
 
 fn has_index(indexes: Indexes, index: Size) -> Bool {
   proved require is_ascending(indexes)
@@ -327,4 +411,81 @@ pub spec fn Incidence.yields_to(self, row: Int, rival: Int) -> Bool {
 
 pub spec fn Incidence.is_facet(self, row: Int) -> Bool {
   not @is_flat(row) and every rival in 0..@row_count { not @yields_to(row, rival) }
+}
+
+// Whether it has the face of each row that the ray lies on.
+spec fn Incidence.lists_faces_at(self, rays_of_row: [Indexes], ray: Int) -> Bool {
+  0 <= ray < @ray_count() and every row in @rows_of_ray[ray] {
+    row < rays_of_row.size and @is_face(rays_of_row[row], row)
+  }
+}
+
+pub spec fn Incidence.shared_row_count(self, ray: Int, other: Int) -> Int {
+  opaque
+
+  if 0 <= ray < @ray_count() { @rows_of_ray[ray].count(row => @is_on(other, row)) } else { 0 }
+}
+
+// Whether the ray lies on all the rows that the other two share.
+pub spec fn Incidence.is_between(self, ray: Int, outer: Int, inner: Int) -> Bool {
+  every row in 0..@row_count {
+    if @is_on(outer, row) and @is_on(inner, row) { @is_on(ray, row) }
+  }
+}
+
+// It may have others too.
+spec fn Incidence.lists_rays_between(self, rays: [Size], edge: Edge) -> Bool {
+  (every ray in rays { ray < @ray_count() }) and every ray in 0..@ray_count() {
+    if @is_between(ray, edge.outer, edge.inner) { rays.has(ray) }
+  }
+}
+
+pub spec fn Incidence.are_adjacent(self, outer: Int, inner: Int) -> Bool {
+  opaque
+
+  every ray in 0..@ray_count() {
+    ray == outer or ray == inner or not @is_between(ray, outer, inner)
+  }
+}
+
+pub spec fn Incidence.is_crossing_edge(self, edge: Edge, sides: [Int]) -> Bool {
+  edge.outer < sides.size
+    and edge.inner < sides.size
+    and sides[edge.inner] < 0 < sides[edge.outer]
+    and @are_adjacent(edge.outer, edge.inner)
+}
+
+// Whether these are the crossing edges from the rays before `end`, with none repeated.
+pub spec fn Incidence.lists_crossing_edges(
+  self,
+  edges: [Edge],
+  sides: [Int],
+  rank: Int,
+  end: Int,
+) -> Bool {
+  end <= sides.size
+    and edges.all_distinct(edge => edge)
+    and (every edge in edges { @is_crossing_edge(edge, sides) and edge.outer < end })
+    and every outer in 0..end {
+      every inner in 0..sides.size {
+        if sides[inner] < 0 < sides[outer]
+            and @are_adjacent(outer, inner)
+            and @shared_row_count(outer, inner) >= rank - 2 {
+          has_edge(edges, outer, inner)
+        }
+      }
+    }
+}
+
+pub spec fn has_edge(edges: [Edge], outer: Int, inner: Int) -> Bool {
+  any edge in edges { edge.outer == outer and edge.inner == inner }
+}
+
+// Whether these are just the rays whose counts have reached `needed`, with none repeated.
+spec fn lists_counts_from(rays: [Size], counts: [Int], needed: Int) -> Bool {
+  rays.all_distinct(ray => ray)
+    and (every ray in rays { ray < counts.size and counts[ray] >= needed })
+    and every ray, count in counts {
+      if count >= needed { rays.has(ray) }
+    }
 }

@@ -61,3 +61,16 @@ pub proof fn fewer_pass<T: Exact>(items: [T], strict: fn(T) -> Bool, loose: fn(T
 
   if items.size > 0 { fewer_pass(items[..items.size - 1], strict, loose) }
 }
+
+proof fn third_ray_shares_as_many(incidence: Incidence, outer: Int, inner: Int) {
+  require incidence.is_valid(), 0 <= outer < incidence.ray_count()
+  claim every ray in 0..incidence.ray_count() {
+    if incidence.is_between(ray, outer, inner) {
+      incidence.shared_row_count(outer, ray) >= incidence.shared_row_count(outer, inner)
+    }
+  } by {
+    rows = incidence.rows_of_ray[outer]
+    prove every row in rows { incidence.is_on(outer, row) }
+    fewer_pass(rows, row => incidence.is_on(inner, row), row => incidence.is_on(ray, row))
+  }
+}
