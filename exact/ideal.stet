@@ -74,3 +74,77 @@ pub proof fn same_start_same_dot(u: Ideal, v: Ideal, x: Ideal, y: Ideal, count: 
 
   if count > 0 { same_start_same_dot(u, v, x, y, count - 1) }
 }
+
+pub spec fn Ideal.neg(self) -> Ideal { mix(-1, self, 0, self) }
+
+pub spec fn Ideal.unit(axis: Int) -> Ideal {
+  opaque
+
+  require axis >= 0
+  claim result.entries.size == axis + 1 and every i in 0..=axis { result.at(i) == Int(i == axis) }
+  claim every x: Ideal { x.dot(result) == x.at(axis) }
+
+  unit = Ideal { entries: range_list(0, axis + 1).map(i => Int(i == axis)) }
+  unit_picks_an_entry(unit, axis)
+  unit
+}
+
+pub proof fn unit_picks_an_entry(unit: Ideal, axis: Int) {
+  require 0 <= axis < unit.entries.size
+  require every i in 0..unit.entries.size { unit.at(i) == Int(i == axis) }
+  claim every x: Ideal { x.dot(unit) == x.at(axis) } by {
+    dot_ends_by(x, unit, unit.entries.size)
+    prove every count in 0..=unit.entries.size {
+      partial_dot(x, unit, count) == if count > axis { x.at(axis) } else { 0 }
+    }
+  }
+}
+
+pub spec fn Ideal.is_zero(self) -> Bool {
+  every i in 0..@entries.size { @at(i) == 0 }
+}
+
+pub proof fn length_is_positive(x: Ideal) {
+  require not x.is_zero()
+  claim x.dot(x) > 0
+
+  squares_add_up(x, x.entries.size)
+}
+
+proof fn squares_add_up(x: Ideal, count: Int) {
+  claim partial_dot(x, x, count) >= 0
+  claim partial_dot(x, x, count) > 0 or every i in 0..count { x.at(i) == 0 }
+
+  if count > 0 { squares_add_up(x, count - 1) }
+}
+
+// Fewer equations than unknowns have a solution other than 0. This finds one by eliminating the
+// last unknown.
+pub spec fn nonzero_solution(equations: [Ideal], width: Int) -> Ideal {
+  opaque
+
+  require equations.size < width
+  decreases width
+  claim result.fits(width) and not result.is_zero()
+  claim every equation in equations { equation.dot(result) == 0 }
+
+  last = width - 1
+  unit = Ideal.unit(last)
+  prove unit.at(last) == 1
+  at = equations.find_where(equation => equation.at(last) != 0) else return unit
+  pivot = equations[at]
+  others = equations.without(at).map(other => mix(pivot.at(last), other, -other.at(last), pivot))
+  start = nonzero_solution(others, last)
+  solution = mix(pivot.at(last), start, -pivot.dot(start), unit)
+  prove every i, equation in equations { equation.dot(solution) == 0 } by {
+    if i != at {
+      prove others[if i < at { i } else { i - 1 }].dot(start) == 0
+    }
+  }
+
+  prove every i in 0..last {
+    if start.at(i) != 0 { solution.at(i) != 0 }
+  }
+
+  solution
+}
