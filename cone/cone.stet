@@ -1,9 +1,17 @@
 // Polyhedral cones, each held both as constraints and as generators.
 
 import ../exact/ideal { Ideal }
-import ../exact/vector { Vector, points_along, product, side }
+import ../exact/vector { Vector, product, side }
+import ./duality {
+  agree, are_extreme, extreme_for_other_rows, facets_are_enough, generators_stand_for_all,
+  is_not_cut_off, keeps_each_equality, leaves_no_gap, some_are_extreme,
+}
+import ./edges {
+  crossings_are_enough, edge_passes_both_tests, has_all_that_is_left, is_crossing, spans_edge,
+}
 import ./frame { Frame, allowing_is_mutual, is_orthogonal, echelon_basis }
-import ./incidence { Edge, Incidence, Indexes, are_indexes, first_indexes }
+import ./incidence { Edge, Incidence, Indexes, are_indexes, first_indexes, has_edge }
+import ./moves { is_beneath, tells_apart, tilted }
 
 part draft, draft_lemmas
 

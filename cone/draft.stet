@@ -38,6 +38,9 @@ fn Draft.of(cone: Cone) -> Draft {
 fn Draft.cut(edit self, row: Vector) {
   proved require @is_consistent() and row.entries.size == @width
   claim @is_cut_from(old self, Frame { rays: [row] })
+  claim if (old self).is_exact() {
+    @is_exact() and @allows_just(old @constraints, Frame { rays: [row] })
+  }
 
   if @generators.lines.find_where(line => not line.dot(row).is_zero()) is some(at) {
     @cut_line(row, at)
@@ -52,6 +55,9 @@ fn Draft.cut_line(edit self, row: Vector, at: Size) {
   proved require @is_consistent() and row.entries.size == @width
   proved require at < @generators.lines.size and product(@generators.lines[at], row.ideal()) != 0
   claim @is_cut_from(old self, Frame { rays: [row] })
+  claim if (old self).is_exact() {
+    @is_exact() and @allows_just(old @constraints, Frame { rays: [row] })
+  }
 
   @incidence.add_row(List.filled(@generators.rays.size, 0))
   @incidence.add_ray(first_indexes(@constraints.rays.size))
@@ -60,6 +66,10 @@ fn Draft.cut_line(edit self, row: Vector, at: Size) {
   proof halving_only_shrinks(old @generators, @generators, row, at)
   prove @generators.allows_all(@constraints)
   prove records_contacts(@incidence, @constraints.rays, @generators.rays)
+  proof if (old self).is_exact() {
+    halving_leaves_no_gap(old self, self, row, at)
+    halving_keeps_rays_extreme(old self, self, row, at)
+  }
 }
 
 fn halve_line(edit generators: Frame, row: Vector, at: Size) {
@@ -78,17 +88,28 @@ fn Draft.cut_rays(edit self, row: Vector) {
   proved require @is_consistent() and row.entries.size == @width
   proved require is_orthogonal(@generators.lines, row.ideal())
   claim @is_cut_from(old self, Frame { rays: [row] })
+  claim if (old self).is_exact() {
+    @is_exact() and @allows_just(old @constraints, Frame { rays: [row] })
+  }
 
   var sides = @generators.rays.map(ray => ray.dot(row).sign())
   if not sides.has(1) { return }
 
   rank = @width - @constraints.lines.size - @generators.lines.size
   edges = @incidence.crossing_edges(sides, rank)
+  spec old_sides = sides
   @add_crossings(row, edges)
   sides.grow_by(edges.size, 0)
   @constraints.rays.push(row)
   @incidence.add_row(sides)
+  spec all_rays = @generators.rays
   @drop_rays_beyond(proof_only(row), sides)
+  proof if (old self).is_exact() {
+    crossings_are_extreme(old self, all_rays, row, edges)
+    some_are_extreme(@generators.rays, all_rays, @constraints.rays)
+    no_edge_is_missed(old self, row, old_sides, edges)
+    crossing_leaves_no_gap(old self, self, all_rays, row, edges)
+  }
 
   // A cone that has lost a dimension has new equalities, which the next cut's rank depends on.
   // Otherwise, minimizing only keeps rows that have become redundant from piling up.
@@ -102,20 +123,12 @@ fn Draft.add_crossings(edit self, row: Vector, edges: [Edge]) {
 
   proved require @is_consistent() and every edge in edges { is_crossed(edge, rays, row) }
   claim @is_consistent() and @has_only_changed_rays(old self)
-  claim @generators.rays.size == rays.size + edges.size and @generators.rays[..rays.size] == rays
-  claim every at, edge in edges {
-    is_crossing(@generators.rays[rays.size + at], row, rays[edge.outer], rays[edge.inner])
-  }
-
+  claim has_crossings(@generators.rays, rays, row, edges)
   claim @generators.allows_as_much_as(old @generators)
 
   for done, edge in edges {
     invariant @is_consistent() and @has_only_changed_rays(old self)
-    invariant @generators.rays.size == rays.size + done and @generators.rays[..rays.size] == rays
-    invariant every at, earlier in edges[..done] {
-      is_crossing(@generators.rays[rays.size + at], row, rays[earlier.outer], rays[earlier.inner])
-    }
-
+    invariant has_crossings(@generators.rays, rays, row, edges[..done])
     invariant @generators.allows_as_much_as(old @generators)
 
     ray = crossing(row, @generators.rays[edge.outer], @generators.rays[edge.inner])
@@ -150,8 +163,10 @@ fn Draft.drop_rays_beyond(edit self, row: ProofOnly<Vector>, sides: [Int]) {
   claim @has_only_changed_rays(old self)
   claim every ray in @generators.rays { rays.has(ray) and product(ray, row.ideal()) <= 0 }
   claim every ray in rays { @generators.rays.has(ray) or product(ray, row.ideal()) > 0 }
+  claim if rays.all_distinct(ray => ray) { @generators.rays.all_distinct(ray => ray) }
 
   for at in reverse 0..sides.size {
+    invariant if rays.all_distinct(ray => ray) { @generators.rays.all_distinct(ray => ray) }
     invariant at <= @generators.rays.size and @generators.rays[..at] == rays[..at]
     invariant every i, ray in @generators.rays {
       rays.has(ray) and (i < at or product(ray, row.ideal()) <= 0)
@@ -179,6 +194,8 @@ fn crossing(row: Vector, outer: Vector, inner: Vector) -> Vector {
 fn Draft.minimize(edit self) {
   proved require @is_consistent()
   claim @is_consistent() and @generators == old @generators
+  claim are_extreme(@constraints.rays, @generators.rays)
+  claim if (old self).is_exact() { @is_exact() and @allows_just(old @constraints, Frame {}) }
 
   flat = @constraints.rays.filter(row => @generators.rays.all(ray => ray.dot(row).is_zero()))
   facets = @incidence.facet_rows()
@@ -188,6 +205,8 @@ fn Draft.minimize(edit self) {
   }
 
   prove @constraints.allows_all(@generators)
+  proof facets_are_distinct(old self, facets, @constraints.rays)
+  proof if (old self).is_exact() { facets_keep_it_exact(old self, facets, @constraints) }
   @incidence.keep_rows(facets)
   @last_minimal_row_count = facets.size
 }

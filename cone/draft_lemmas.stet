@@ -9,6 +9,20 @@ spec fn Draft.is_consistent(self) -> Bool {
     and records_contacts(@incidence, @constraints.rays, @generators.rays)
 }
 
+// Whether the generators reach all that the constraints allow, and none of the rays is redundant.
+spec fn Draft.is_exact(self) -> Bool {
+  agree(@width, @constraints, @generators) and are_extreme(@generators.rays, @constraints.rays)
+}
+
+// Whether its constraints allow just what both of these do.
+spec fn Draft.allows_just(self, before: Frame, added: Frame) -> Bool {
+  every x: Ideal {
+    if x.fits(@width) {
+      @constraints.allows(x) == (before.allows(x) and added.allows(x))
+    }
+  }
+}
+
 // Whether the incidence says just which rays lie on which rows.
 spec fn records_contacts(incidence: Incidence, rows: [Vector], rays: [Vector]) -> Bool {
   incidence.is_valid()
@@ -46,9 +60,12 @@ spec fn is_crossed(edge: Edge, rays: [Vector], row: Vector) -> Bool {
     and product(rays[edge.inner], row.ideal()) < 0 < product(rays[edge.outer], row.ideal())
 }
 
-// Whether the ray points the same way as the mix of the other two that lies on the row.
-spec fn is_crossing(ray: Vector, row: Vector, outer: Vector, inner: Vector) -> Bool {
-  points_along(ray, -product(inner, row.ideal()), outer, product(outer, row.ideal()), inner)
+// Whether `all` is the rays, and then the row's crossing of each edge.
+spec fn has_crossings(all: [Vector], rays: [Vector], row: Vector, edges: [Edge]) -> Bool {
+  all.size == rays.size + edges.size and all[..rays.size] == rays and every at, edge in edges {
+    is_crossed(edge, rays, row)
+      and is_crossing(all[rays.size + at], row, rays[edge.outer], rays[edge.inner])
+  }
 }
 
 // Whether the line at this position has become a last ray, and all else has slid onto the row.
@@ -83,4 +100,364 @@ proof fn halving_only_shrinks(before: Frame, after: Frame, row: Vector, at: Int)
   claim every width: Size {
     if before.fits(width) { after.fits(width) }
   }
+}
+
+spec fn Draft.has_added_row(self, before: Draft, row: Vector) -> Bool {
+  @width == before.width
+    and row.entries.size == @width
+    and @constraints.lines == before.constraints.lines
+    and @constraints.rays == before.constraints.rays + [row]
+}
+
+proof fn halving_leaves_no_gap(before: Draft, after: Draft, row: Vector, at: Int) {
+  require before.is_exact(), after.has_added_row(before, row)
+  require has_halved_line(before.generators, after.generators, row, at)
+  claim leaves_no_gap(after.width, after.constraints, after.generators)
+
+  half = after.generators.rays[before.generators.rays.size]
+  prove every x: Ideal {
+    every y: Ideal {
+      if x.fits(after.width)
+          and y.fits(after.width)
+          and after.constraints.allows(x)
+          and after.generators.allows(y) {
+        x.dot(y) <= 0
+      }
+    }
+  } by {
+    // Tilted to lie along the line, y is met by all the old generators.
+    level = tilted(y, row.ideal(), half)
+    prove product(half, level) == 0
+    prove after.generators.allows(level)
+    prove every i, line in before.generators.lines { product(line, level) == 0 } by {
+      if i != at {
+        prove product(after.generators.lines[if i < at { i } else { i - 1 }], level) == 0
+      }
+    }
+
+    prove every i, ray in before.generators.rays { product(ray, level) <= 0 } by {
+      prove product(after.generators.rays[i], level) <= 0
+    }
+
+    is_not_cut_off(before.width, before.constraints, before.generators, x, level)
+  }
+}
+
+proof fn halving_keeps_rays_extreme(before: Draft, after: Draft, row: Vector, at: Int) {
+  require before.is_exact(), after.has_added_row(before, row)
+  require has_halved_line(before.generators, after.generators, row, at)
+  claim are_extreme(after.generators.rays, after.constraints.rays)
+
+  (rays, rows) = (after.generators.rays, after.constraints.rays)
+  last = rays.size - 1
+  prove rows[rows.size - 1] == row
+  prove every i in 0..last {
+    every other in before.constraints.rays {
+      product(other, rays[last].ideal()) == 0
+        and side(other, rays[i].ideal()) == side(other, before.generators.rays[i].ideal())
+    }
+  }
+
+  prove every i in 0..last { tells_apart(rows, rays[last].ideal(), rays[i].ideal()) } by {
+    prove not is_orthogonal(before.constraints.rays, before.generators.rays[i].ideal())
+  }
+
+  prove every i in 0..last {
+    every j in 0..last {
+      i == j or tells_apart(rows, rays[i].ideal(), rays[j].ideal())
+    }
+  } by {
+    prove tells_apart(
+      before.constraints.rays,
+      before.generators.rays[i].ideal(),
+      before.generators.rays[j].ideal(),
+    )
+  }
+}
+
+// Whether the list has each true edge that the row crosses.
+spec fn Draft.has_crossed_edges(self, edges: [Edge], row: Vector) -> Bool {
+  every i, outer in @generators.rays {
+    every j, inner in @generators.rays {
+      if product(inner, row.ideal()) < 0 < product(outer, row.ideal())
+          and spans_edge(@width, @generators, i, j) {
+        has_edge(edges, i, j)
+      }
+    }
+  }
+}
+
+proof fn no_edge_is_missed(draft: Draft, row: Vector, sides: [Int], edges: [Edge]) {
+  spec rank = draft.width - draft.constraints.lines.size - draft.generators.lines.size
+
+  require draft.is_consistent(), draft.is_exact(), are_sides(sides, draft.generators.rays, row)
+  require draft.incidence.lists_crossing_edges(edges, sides, rank, sides.size)
+
+  claim draft.has_crossed_edges(edges, row)
+
+  prove every i in 0..sides.size {
+    every j in 0..sides.size {
+      if sides[j] < 0 < sides[i] and spans_edge(draft.width, draft.generators, i, j) {
+        has_edge(edges, i, j)
+      }
+    }
+  } by {
+    ends_are_adjacent(draft, i, j)
+  }
+}
+
+proof fn ends_are_adjacent(draft: Draft, outer: Int, inner: Int) {
+  require draft.is_consistent(),
+    draft.is_exact(),
+    spans_edge(draft.width, draft.generators, outer, inner)
+  require 0 <= outer < draft.generators.rays.size, 0 <= inner < draft.generators.rays.size
+  claim draft.incidence.are_adjacent(outer, inner)
+  claim draft.incidence.shared_row_count(outer, inner)
+    >= draft.width - draft.constraints.lines.size - draft.generators.lines.size - 2
+
+  (incidence, rays, rows) = (draft.incidence, draft.generators.rays, draft.constraints.rays)
+  positions = incidence.rows_of_ray[outer].filter(row => incidence.is_on(inner, row))
+  prove every at in positions {
+    at < rows.size and incidence.is_on(outer, at) and incidence.is_on(inner, at)
+  }
+
+  shared = positions.map(at => rows[at])
+  prove every at, row in rows {
+    if incidence.is_on(outer, at) and incidence.is_on(inner, at) { shared.has(row) }
+  } by {
+    prove any position in positions { position == at }
+  }
+
+  edge_passes_both_tests(draft.width, draft.constraints, draft.generators, outer, inner, shared)
+  prove every ray in 0..rays.size {
+    if incidence.is_between(ray, outer, inner) { is_orthogonal(shared, rays[ray].ideal()) }
+  }
+}
+
+proof fn crossing_leaves_no_gap(
+  before: Draft,
+  after: Draft,
+  all: [Vector],
+  row: Vector,
+  edges: [Edge],
+) {
+  require before.is_exact(), after.has_added_row(before, row), before.has_crossed_edges(edges, row)
+  require is_orthogonal(before.generators.lines, row.ideal()),
+    after.generators.lines == before.generators.lines
+  require has_crossings(all, before.generators.rays, row, edges)
+  require every ray in all {
+    after.generators.rays.has(ray) or product(ray, row.ideal()) > 0
+  }
+
+  claim leaves_no_gap(after.width, after.constraints, after.generators)
+
+  (rays, kept) = (before.generators.rays, after.generators.rays)
+  prove every at, edge in edges {
+    any ray in kept { is_crossing(ray, row, rays[edge.outer], rays[edge.inner]) }
+  } by {
+    prove product(all[rays.size + at], row.ideal()) == 0
+  }
+
+  prove has_all_that_is_left(kept, before.width, before.generators, row)
+  prove every x: Ideal {
+    every y: Ideal {
+      if x.fits(after.width)
+          and y.fits(after.width)
+          and after.constraints.allows(x)
+          and after.generators.allows(y) {
+        x.dot(y) <= 0
+      }
+    }
+  } by {
+    crossings_are_enough(
+      before.width, before.constraints, before.generators, row, after.generators, x, y,
+    )
+  }
+}
+
+proof fn crossings_are_extreme(draft: Draft, all: [Vector], row: Vector, edges: [Edge]) {
+  require draft.is_consistent(),
+    draft.is_exact(),
+    has_crossings(all, draft.generators.rays, row, edges)
+  require edges.all_distinct(edge => edge)
+  require every edge in edges { draft.incidence.are_adjacent(edge.outer, edge.inner) }
+  claim are_extreme(all, draft.constraints.rays + [row]) and all.all_distinct(ray => ray)
+
+  (rays, rows) = (draft.generators.rays, draft.constraints.rays)
+  prove every ray in rays { is_beneath(ray.ideal(), rows) }
+  prove every i, ray in all { not is_orthogonal(rows, ray.ideal()) } by {
+    if i >= rays.size {
+      edge = edges[i - rays.size]
+      crossing_lies_on_shared_rows(ray, row, rays[edge.outer], rays[edge.inner], rows)
+      prove not is_orthogonal(rows, rays[edge.outer].ideal())
+    } else {
+      prove ray == rays[i]
+    }
+  }
+
+  prove every i in 0..all.size {
+    every j in 0..all.size {
+      i == j or tells_apart(rows + [row], all[i].ideal(), all[j].ideal())
+    }
+  } by {
+    crossings_are_told_apart(draft, all, row, edges, i, j)
+  }
+}
+
+proof fn crossings_are_told_apart(
+  draft: Draft,
+  all: [Vector],
+  row: Vector,
+  edges: [Edge],
+  i: Int,
+  j: Int,
+) {
+  require draft.is_consistent(),
+    draft.is_exact(),
+    has_crossings(all, draft.generators.rays, row, edges)
+  require edges.all_distinct(edge => edge), 0 <= i < all.size, 0 <= j < all.size, i != j
+  require every edge in edges { draft.incidence.are_adjacent(edge.outer, edge.inner) }
+  claim tells_apart(draft.constraints.rays + [row], all[i].ideal(), all[j].ideal())
+
+  (rays, rows) = (draft.generators.rays, draft.constraints.rays)
+  (outer, inner) = parents(i, rays.size, edges)
+  if j == outer or j == inner {
+    prove (rows + [row])[rows.size] == row
+      and product(row, all[i].ideal()) == 0
+      and all[j] == rays[j]
+    return
+  }
+
+  // Some old row has both of one ray's parents, and misses one of the other's.
+  (first, second) = parents(j, rays.size, edges)
+  third = if first == outer or first == inner { second } else { first }
+  prove third != outer and third != inner
+  lies_on_its_parents_rows(draft, all, row, edges, i)
+  lies_on_its_parents_rows(draft, all, row, edges, j)
+  if i < rays.size {
+    prove tells_apart(rows, rays[i].ideal(), rays[third].ideal())
+  }
+
+  prove not draft.incidence.is_between(third, outer, inner)
+  prove tells_apart(rows, all[i].ideal(), all[j].ideal())
+}
+
+// The ends of the edge that a new ray is on. An old ray is both of its own parents.
+spec fn parents(ray: Int, old_count: Int, edges: [Edge]) -> (Int, Int) {
+  if ray >= old_count and edges.get(ray - old_count) is some(edge) {
+    (edge.outer, edge.inner)
+  } else {
+    (ray, ray)
+  }
+}
+
+proof fn lies_on_its_parents_rows(draft: Draft, all: [Vector], row: Vector, edges: [Edge], i: Int) {
+  spec ends = parents(i, draft.generators.rays.size, edges)
+
+  require draft.is_consistent(),
+    has_crossings(all, draft.generators.rays, row, edges),
+    0 <= i < all.size
+
+  claim every at, other in draft.constraints.rays {
+    (product(other, all[i].ideal()) == 0)
+      == (draft.incidence.is_on(ends.0, at) and draft.incidence.is_on(ends.1, at))
+  }
+
+  rays = draft.generators.rays
+  if i < rays.size {
+    prove all[i] == rays[i]
+  } else {
+    edge = edges[i - rays.size]
+    crossing_lies_on_shared_rows(
+      all[i],
+      row,
+      rays[edge.outer],
+      rays[edge.inner],
+      draft.constraints.rays,
+    )
+  }
+}
+
+proof fn crossing_lies_on_shared_rows(
+  ray: Vector,
+  row: Vector,
+  outer: Vector,
+  inner: Vector,
+  rows: [Vector],
+) {
+  require is_crossing(ray, row, outer, inner),
+    product(inner, row.ideal()) < 0 < product(outer, row.ideal())
+  require is_beneath(outer.ideal(), rows), is_beneath(inner.ideal(), rows)
+  claim every other in rows {
+    (product(other, ray.ideal()) == 0)
+      == (product(other, outer.ideal()) == 0 and product(other, inner.ideal()) == 0)
+  }
+}
+
+// Whether `kept` has the rows at these positions, which are those of the facets.
+spec fn Draft.has_facets(self, facets: [Size], kept: [Vector]) -> Bool {
+  are_indexes(facets, @constraints.rays.size)
+    and kept.size == facets.size
+    and (every at, row in facets {
+      @incidence.is_facet(row) and kept[at] == @constraints.rays[row]
+    })
+    and every row in 0..@constraints.rays.size {
+      if @incidence.is_facet(row) { facets.has(row) }
+    }
+}
+
+proof fn faces_are_recorded(draft: Draft, row: Int, other: Int) {
+  spec rows = draft.constraints.rays
+  spec rays = draft.generators.rays
+
+  require draft.is_consistent(), 0 <= row < rows.size, 0 <= other < rows.size
+
+  claim draft.incidence.is_flat(row) == is_orthogonal(rays, rows[row].ideal())
+  claim draft.incidence.is_within(row, other)
+    != tells_apart(rays, rows[row].ideal(), rows[other].ideal())
+}
+
+proof fn facets_are_distinct(draft: Draft, facets: [Size], kept: [Vector]) {
+  require draft.is_consistent(), draft.has_facets(facets, kept)
+  claim are_extreme(kept, draft.generators.rays)
+
+  rays = draft.generators.rays
+  prove every i, row in kept { not is_orthogonal(rays, row.ideal()) } by {
+    faces_are_recorded(draft, facets[i], facets[i])
+  }
+
+  prove every i, row in kept {
+    every j, other in kept { i == j or tells_apart(rays, row.ideal(), other.ideal()) }
+  } by {
+    faces_are_recorded(draft, facets[i], facets[j])
+    prove not draft.incidence.yields_to(facets[i], facets[j])
+      and not draft.incidence.yields_to(facets[j], facets[i])
+  }
+}
+
+proof fn facets_keep_it_exact(draft: Draft, facets: [Size], kept: Frame) {
+  require draft.is_consistent(), draft.is_exact(), draft.has_facets(facets, kept.rays)
+  require kept.fits(draft.width), kept.allows_all(draft.generators)
+  require keeps_each_equality(kept.lines, draft.constraints, draft.generators.rays)
+  claim agree(draft.width, kept, draft.generators) and are_extreme(draft.generators.rays, kept.rays)
+  claim every x: Ideal {
+    if x.fits(draft.width) { kept.allows(x) == draft.constraints.allows(x) }
+  }
+
+  (rays, rows) = (draft.generators.rays, draft.constraints.rays)
+  facets_are_distinct(draft, facets, kept.rays)
+  prove every at, row in rows {
+    is_orthogonal(rays, row.ideal())
+      or any facet in kept.rays { not tells_apart(rays, row.ideal(), facet.ideal()) }
+  } by {
+    faces_are_recorded(draft, at, at)
+    around = draft.incidence.facet_around(at)
+    faces_are_recorded(draft, at, around)
+    prove kept.rays.has(rows[around])
+  }
+
+  facets_are_enough(draft.width, draft.constraints, draft.generators, kept)
+  extreme_for_other_rows(draft.width, draft.generators, draft.constraints, kept)
+  generators_stand_for_all(draft.width, draft.constraints, draft.generators, kept)
+  generators_stand_for_all(draft.width, kept, draft.generators, draft.constraints)
 }

@@ -50,6 +50,38 @@ pub proof fn is_not_cut_off(width: Int, rows: Frame, generators: Frame, x: Ideal
   claim x.dot(y) <= 0
 }
 
+// Other rows allow a whole cone exactly when they allow its generators.
+pub proof fn generators_stand_for_all(width: Int, rows: Frame, generators: Frame, others: Frame) {
+  require agree(width, rows, generators), others.fits(width)
+  claim others.allows_all(generators) == every x: Ideal {
+    if x.fits(width) and rows.allows(x) { others.allows(x) }
+  }
+
+  allowing_is_mutual(others, generators)
+  if others.allows_all(generators) {
+    prove every x: Ideal {
+      if x.fits(width) and rows.allows(x) { others.allows(x) }
+    } by {
+      prove every row in others.rays { product(row, x) <= 0 } by {
+        is_not_cut_off(width, rows, generators, x, row.ideal())
+      }
+
+      prove every row in others.lines { product(row, x) == 0 } by {
+        is_not_cut_off(width, rows, generators, x, row.ideal())
+        is_not_cut_off(width, rows, generators, x, row.ideal().neg())
+      }
+    }
+  } else {
+    prove every ray in generators.rays { ray.ideal().fits(width) and rows.allows(ray.ideal()) }
+    prove every line in generators.lines {
+      line.ideal().fits(width)
+        and line.ideal().neg().fits(width)
+        and rows.allows(line.ideal())
+        and rows.allows(line.ideal().neg())
+    }
+  }
+}
+
 // Which rays are extreme doesn't depend on how the cone's constraints are written.
 pub proof fn extreme_for_other_rows(width: Int, generators: Frame, rows: Frame, others: Frame) {
   require rows.fits(width), rows.allows_all(generators), agree(width, others, generators)
@@ -91,16 +123,20 @@ proof fn others_tell_apart(
   }
 }
 
-// Whether the kept rows are enough. Their equalities have to imply the old ones, and each
-// inequality that all the rays lie on. The face of any other has to be part of a kept inequality's.
-pub spec fn keeps_each_facet(kept: Frame, rows: Frame, rays: [Vector]) -> Bool {
-  (every x: Ideal {
-    if is_orthogonal(kept.lines, x) {
+// Whether these equalities imply the old ones, and each old inequality that all the rays lie on.
+pub spec fn keeps_each_equality(kept: [Vector], rows: Frame, rays: [Vector]) -> Bool {
+  every x: Ideal {
+    if is_orthogonal(kept, x) {
       is_orthogonal(rows.lines, x) and every row in rows.rays {
         if is_orthogonal(rays, row.ideal()) { product(row, x) == 0 }
       }
     }
-  })
+  }
+}
+
+// Whether, as well, the face of any other old inequality is part of a kept one's.
+spec fn keeps_each_facet(kept: Frame, rows: Frame, rays: [Vector]) -> Bool {
+  keeps_each_equality(kept.lines, rows, rays)
     and (every facet in kept.rays { not is_orthogonal(rays, facet.ideal()) })
     and every row in rows.rays {
       is_orthogonal(rays, row.ideal())
@@ -166,4 +202,12 @@ pub spec fn middle_of(width: Int, generators: Frame) -> Ideal {
   prove is_orthogonal(generators.rays, Ideal {})
 
   sum_through(Ideal {}, generators.rays, width)
+}
+
+pub proof fn some_are_extreme(kept: [Vector], rays: [Vector], rows: [Vector]) {
+  require are_extreme(rays, rows), every ray in kept { rays.has(ray) }
+  require if rays.all_distinct(ray => ray) { kept.all_distinct(ray => ray) }
+  claim are_extreme(kept, rows)
+
+  prove rays.all_distinct(ray => ray)
 }
