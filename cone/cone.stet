@@ -1,11 +1,9 @@
 // Polyhedral cones, each held both as constraints and as generators.
 
-import ../exact/ideal { Ideal }
-import ../exact/vector { Vector, product, side }
-import ./duality {
-  agree, are_extreme, extreme_for_other_rows, facets_are_enough, generators_stand_for_all,
-  is_not_cut_off, keeps_each_equality, leaves_no_gap, some_are_extreme,
-}
+import ../exact/ideal { Ideal, dot_is_linear }
+import ../exact/number { Number }
+import ../exact/vector { Vector, is_added, is_merged, product, side, weighted_sum }
+import ./duality { agree, are_extreme, keeps_each_equality, leaves_no_gap }
 import ./edges {
   crossings_are_enough, edge_passes_both_tests, has_all_that_is_left, is_crossing, spans_edge,
 }
@@ -22,25 +20,56 @@ pub type Cone {
   pub readonly constraints: Frame,
   pub readonly generators: Frame,
 }
-  claim @constraints.fits(@width) and @generators.fits(@width)
-  claim @constraints.allows_all(@generators)
+  claim agree(@width, @constraints, @generators)
+  claim are_minimal(@constraints, @generators)
+
+spec fn are_minimal(constraints: Frame, generators: Frame) -> Bool {
+  are_extreme(generators.rays, constraints.rays) and are_extreme(constraints.rays, generators.rays)
+}
+
+pub spec fn Cone.has(self, x: Ideal) -> Bool { x.fits(@width) and @constraints.allows(x) }
+
+// Whether all of the cone meets the inequality.
+pub spec fn Cone.meets(self, row: Ideal) -> Bool { row.fits(@width) and @generators.allows(row) }
 
 // Returns the cone that holds only the origin.
 pub fn Cone.origin(width: Size) -> Cone {
+  claim result.width == width and result.generators == Frame {}
+  claim every x: Ideal {
+    if result.has(x) { x.is_zero() }
+  }
+
   axes = List.filled_by(width, axis => Vector.unit(width, axis))
+  prove every x: Ideal {
+    if x.fits(width) and is_orthogonal(axes, x) {
+      x.is_zero() and every y: Ideal { x.dot(y) == 0 }
+    }
+  } by {
+    prove every axis in 0..width { x.at(axis) == product(axes[axis], x) }
+    dot_is_linear(x, 0, x, 0, x)
+  }
+
   Cone { width, constraints: Frame { lines: axes }, generators: Frame {} }
 }
 
 fn Cone.of_minimal(width: Size, constraints: Frame, generators: Frame) -> Cone {
-  proved require constraints.fits(width) and generators.fits(width)
-  proved require constraints.allows_all(generators)
+  proved require agree(width, constraints, generators) and are_minimal(constraints, generators)
   claim result.width == width
-  claim result.generators.allows_as_much_as(generators)
+  claim every x: Ideal { result.constraints.allows(x) == constraints.allows(x) }
 
-  canonical = generators.canonical()
-  proof allowing_is_mutual(constraints, generators)
-  proof allowing_is_mutual(constraints, canonical)
-  Cone { width, constraints: constraints.canonical(), generators: canonical }
+  canonical_constraints = constraints.canonical()
+  canonical_generators = generators.canonical()
+  proof {
+    duality.rewriting_keeps_agreement(width, constraints, generators, canonical_constraints)
+    duality.rewriting_keeps_agreement(width, generators, constraints, canonical_generators)
+    duality.rewriting_keeps_agreement(
+      width, constraints, canonical_generators, canonical_constraints,
+    )
+    duality.extreme_for_other_rows(width, canonical_generators, constraints, canonical_constraints)
+    duality.extreme_for_other_rows(width, canonical_constraints, generators, canonical_generators)
+  }
+
+  Cone { width, constraints: canonical_constraints, generators: canonical_generators }
 }
 
 // Returns the part of this cone that also meets these constraints.
@@ -48,13 +77,13 @@ pub fn Cone.cut(self, constraints: Frame) -> Cone {
   proved require constraints.fits(@width)
   claim result.width == @width
   claim @constraints.allows_all(result.generators) and constraints.allows_all(result.generators)
+  claim every x: Ideal { result.has(x) == (@has(x) and constraints.allows(x)) }
 
   // This also sorts the rows. In a random order, the cones along the way can be exponentially
   // larger than the answer, as they are for a cube's corners.
   added = constraints.canonical()
   var draft = Draft.of(self)
   spec start = draft
-  proof allowing_is_mutual(@constraints, @generators)
   for at, equality in added.lines {
     invariant draft.is_cut_from(start, Frame { lines: added.lines[..at] })
 
@@ -70,8 +99,8 @@ pub fn Cone.cut(self, constraints: Frame) -> Cone {
 
   draft.minimize()
   cone = Cone.of_minimal(@width, draft.constraints, draft.generators)
-  proof allowing_is_mutual(@constraints, cone.generators)
-  proof allowing_is_mutual(added, cone.generators)
+  proof duality.generators_stand_for_all(@width, cone.constraints, cone.generators, @constraints)
+  proof duality.generators_stand_for_all(@width, cone.constraints, cone.generators, constraints)
   cone
 }
 
@@ -80,6 +109,9 @@ pub fn Cone.extend(self, generators: Frame) -> Cone {
   proved require generators.fits(@width)
   claim result.width == @width
   claim result.constraints.allows_all(@generators) and result.constraints.allows_all(generators)
+  claim every row: Ideal {
+    result.meets(row) == (@meets(row) and generators.allows(row))
+  }
 
   cone = (copy self).polar().cut(generators).polar()
   proof allowing_is_mutual(cone.constraints, @generators)
@@ -91,6 +123,7 @@ pub fn Cone.intersection(self, other: Cone) -> Cone {
   claim result.width == @width
   claim @constraints.allows_all(result.generators)
     and other.constraints.allows_all(result.generators)
+  claim every x: Ideal { result.has(x) == (@has(x) and other.has(x)) }
 
   // Each added constraint costs a cut, so it's faster to start from the cone that has more.
   if @constraints.rays.size >= other.constraints.rays.size {
@@ -105,6 +138,7 @@ pub fn Cone.hull(self, other: Cone) -> Cone {
   claim result.width == @width
   claim result.constraints.allows_all(@generators)
     and result.constraints.allows_all(other.generators)
+  claim every row: Ideal { result.meets(row) == (@meets(row) and other.meets(row)) }
 
   if @generators.rays.size >= other.generators.rays.size {
     @extend(other.generators)
@@ -116,17 +150,89 @@ pub fn Cone.hull(self, other: Cone) -> Cone {
 // Returns the part of the cone where the last two coordinates are equal, with one in place of both.
 pub fn Cone.diagonal(self) -> Cone {
   require @width >= 2
+  claim result.width == @width - 1
+  claim every x: Ideal {
+    if x.fits(result.width) { result.has(x) == @has(x.with_last_repeated(result.width)) }
+  }
 
-  section = @cut(Frame { lines: [Vector(List.filled(@width - 2, 0) + [1, -1])] })
-  Cone.of_minimal(
-    @width - 1,
-    section.constraints.map(row => row.with_last_two_added(@width)),
-    section.generators.map(generator => generator.with_last_two_merged(@width)),
+  difference = weighted_sum(
+    Number(1),
+    Vector.unit(@width, @width - 2),
+    Number(-1),
+    Vector.unit(@width, @width - 1),
+  )
+  section = @cut(Frame { lines: [difference] })
+  prove every x: Ideal {
+    section.has(x) == (@has(x) and x.at(@width - 2) == x.at(@width - 1))
+  }
+
+  rows = section.constraints.map(row => row.with_last_two_added(@width))
+  generators = section.generators.map(generator => generator.with_last_two_merged(@width))
+  proof merging_keeps_agreement(section, rows, generators)
+  Cone.of_minimal(@width - 1, rows, generators)
+}
+
+proof fn merging_keeps_agreement(section: Cone, rows: Frame, generators: Frame) {
+  require section.width >= 2
+  require rows.matches(section.constraints, (short, long) => is_added(short, long, section.width))
+  require generators.matches(
+    section.generators,
+    (short, long) => is_merged(short, long, section.width),
+  )
+  claim agree(section.width - 1, rows, generators) and are_minimal(rows, generators)
+  claim every x: Ideal {
+    if x.fits(section.width - 1) {
+      rows.allows(x) == section.has(x.with_last_repeated(section.width - 1))
+    }
+  }
+
+  width = section.width - 1
+  prove every x: Ideal {
+    if x.fits(width) { rows.allows(x) == section.has(x.with_last_repeated(width)) }
+  } by {
+    prove rows.matches(
+      section.constraints,
+      (short, long) => product(short, x) == product(long, x.with_last_repeated(width)),
+    )
+  }
+
+  prove every x: Ideal {
+    every y: Ideal {
+      if x.fits(width) and y.fits(width) and rows.allows(x) and generators.allows(y) {
+        x.dot(y) <= 0
+      }
+    }
+  } by {
+    prove generators.matches(
+      section.generators,
+      (short, long) => product(short, y) == product(long, y),
+    )
+    duality.is_not_cut_off(
+      section.width,
+      section.constraints,
+      section.generators,
+      x.with_last_repeated(width),
+      y,
+    )
+  }
+
+  prove every i in 0..rows.rays.size {
+    every j in 0..generators.rays.size {
+      product(rows.rays[i], generators.rays[j].ideal())
+        == product(section.constraints.rays[i], section.generators.rays[j].ideal())
+    }
+  }
+
+  duality.same_contacts_are_extreme(
+    generators.rays, rows.rays, section.generators.rays, section.constraints.rays,
+  )
+  duality.same_contacts_are_extreme(
+    rows.rays, generators.rays, section.constraints.rays, section.generators.rays,
   )
 }
 
 // The polar cone's constraints are this one's generators, and the other way around.
 fn Cone.polar(take self) -> Cone {
-  proof allowing_is_mutual(@constraints, @generators)
+  proof duality.agreeing_is_mutual(@width, @constraints, @generators)
   Cone { width: @width, constraints: @generators, generators: @constraints }
 }

@@ -14,7 +14,7 @@ type Draft {
 }
 
 fn Draft.of(cone: Cone) -> Draft {
-  claim result.is_consistent()
+  claim result.is_consistent() and result.is_exact()
 
   rows = cone.constraints.rays
   rays = cone.generators.rays
@@ -36,11 +36,8 @@ fn Draft.of(cone: Cone) -> Draft {
 
 // Keeps the part of the cone where `x.dot(row) <= 0`.
 fn Draft.cut(edit self, row: Vector) {
-  proved require @is_consistent() and row.entries.size == @width
+  proved require @is_consistent() and @is_exact() and row.entries.size == @width
   claim @is_cut_from(old self, Frame { rays: [row] })
-  claim if (old self).is_exact() {
-    @is_exact() and @allows_just(old @constraints, Frame { rays: [row] })
-  }
 
   if @generators.lines.find_where(line => not line.dot(row).is_zero()) is some(at) {
     @cut_line(row, at)
@@ -52,12 +49,9 @@ fn Draft.cut(edit self, row: Vector) {
 // The row crosses the line at this position. Half of that line is left, and every other generator
 // can slide along it onto the row.
 fn Draft.cut_line(edit self, row: Vector, at: Size) {
-  proved require @is_consistent() and row.entries.size == @width
+  proved require @is_consistent() and @is_exact() and row.entries.size == @width
   proved require at < @generators.lines.size and product(@generators.lines[at], row.ideal()) != 0
   claim @is_cut_from(old self, Frame { rays: [row] })
-  claim if (old self).is_exact() {
-    @is_exact() and @allows_just(old @constraints, Frame { rays: [row] })
-  }
 
   @incidence.add_row(List.filled(@generators.rays.size, 0))
   @incidence.add_ray(first_indexes(@constraints.rays.size))
@@ -66,7 +60,7 @@ fn Draft.cut_line(edit self, row: Vector, at: Size) {
   proof halving_only_shrinks(old @generators, @generators, row, at)
   prove @generators.allows_all(@constraints)
   prove records_contacts(@incidence, @constraints.rays, @generators.rays)
-  proof if (old self).is_exact() {
+  proof {
     halving_leaves_no_gap(old self, self, row, at)
     halving_keeps_rays_extreme(old self, self, row, at)
   }
@@ -85,12 +79,9 @@ fn halve_line(edit generators: Frame, row: Vector, at: Size) {
 
 // The row crosses no line. The rays beyond it give way to those where it crosses the cone's edges.
 fn Draft.cut_rays(edit self, row: Vector) {
-  proved require @is_consistent() and row.entries.size == @width
+  proved require @is_consistent() and @is_exact() and row.entries.size == @width
   proved require is_orthogonal(@generators.lines, row.ideal())
   claim @is_cut_from(old self, Frame { rays: [row] })
-  claim if (old self).is_exact() {
-    @is_exact() and @allows_just(old @constraints, Frame { rays: [row] })
-  }
 
   var sides = @generators.rays.map(ray => ray.dot(row).sign())
   if not sides.has(1) { return }
@@ -104,9 +95,9 @@ fn Draft.cut_rays(edit self, row: Vector) {
   @incidence.add_row(sides)
   spec all_rays = @generators.rays
   @drop_rays_beyond(proof_only(row), sides)
-  proof if (old self).is_exact() {
+  proof {
     crossings_are_extreme(old self, all_rays, row, edges)
-    some_are_extreme(@generators.rays, all_rays, @constraints.rays)
+    duality.some_are_extreme(@generators.rays, all_rays, @constraints.rays)
     no_edge_is_missed(old self, row, old_sides, edges)
     crossing_leaves_no_gap(old self, self, all_rays, row, edges)
   }
@@ -192,10 +183,9 @@ fn crossing(row: Vector, outer: Vector, inner: Vector) -> Vector {
 
 // Makes an equality of each inequality that the whole cone lies on, and drops the redundant ones.
 fn Draft.minimize(edit self) {
-  proved require @is_consistent()
-  claim @is_consistent() and @generators == old @generators
+  proved require @is_consistent() and @is_exact()
+  claim @is_cut_from(old self, Frame {}) and @generators == old @generators
   claim are_extreme(@constraints.rays, @generators.rays)
-  claim if (old self).is_exact() { @is_exact() and @allows_just(old @constraints, Frame {}) }
 
   flat = @constraints.rays.filter(row => @generators.rays.all(ray => ray.dot(row).is_zero()))
   facets = @incidence.facet_rows()
@@ -206,7 +196,7 @@ fn Draft.minimize(edit self) {
 
   prove @constraints.allows_all(@generators)
   proof facets_are_distinct(old self, facets, @constraints.rays)
-  proof if (old self).is_exact() { facets_keep_it_exact(old self, facets, @constraints) }
+  proof facets_keep_it_exact(old self, facets, @constraints)
   @incidence.keep_rows(facets)
   @last_minimal_row_count = facets.size
 }

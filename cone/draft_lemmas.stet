@@ -14,15 +14,6 @@ spec fn Draft.is_exact(self) -> Bool {
   agree(@width, @constraints, @generators) and are_extreme(@generators.rays, @constraints.rays)
 }
 
-// Whether its constraints allow just what both of these do.
-spec fn Draft.allows_just(self, before: Frame, added: Frame) -> Bool {
-  every x: Ideal {
-    if x.fits(@width) {
-      @constraints.allows(x) == (before.allows(x) and added.allows(x))
-    }
-  }
-}
-
 // Whether the incidence says just which rays lie on which rows.
 spec fn records_contacts(incidence: Incidence, rows: [Vector], rays: [Vector]) -> Bool {
   incidence.is_valid()
@@ -35,13 +26,13 @@ spec fn records_contacts(incidence: Incidence, rows: [Vector], rays: [Vector]) -
     }
 }
 
-// Whether the generators meet the draft's own constraints, the added ones, and any that they met
-// before.
+// Whether the draft is just the part of the earlier one that meets the added constraints.
 spec fn Draft.is_cut_from(self, before: Draft, added: Frame) -> Bool {
-  @is_consistent()
-    and @width == before.width
-    and @generators.allows_as_much_as(before.generators)
-    and @generators.allows_all(added)
+  @is_consistent() and @is_exact() and @width == before.width and every x: Ideal {
+    if x.fits(@width) {
+      @constraints.allows(x) == (before.constraints.allows(x) and added.allows(x))
+    }
+  }
 }
 
 spec fn Draft.has_only_changed_rays(self, before: Draft) -> Bool {
@@ -139,7 +130,7 @@ proof fn halving_leaves_no_gap(before: Draft, after: Draft, row: Vector, at: Int
       prove product(after.generators.rays[i], level) <= 0
     }
 
-    is_not_cut_off(before.width, before.constraints, before.generators, x, level)
+    duality.is_not_cut_off(before.width, before.constraints, before.generators, x, level)
   }
 }
 
@@ -456,8 +447,8 @@ proof fn facets_keep_it_exact(draft: Draft, facets: [Size], kept: Frame) {
     prove kept.rays.has(rows[around])
   }
 
-  facets_are_enough(draft.width, draft.constraints, draft.generators, kept)
-  extreme_for_other_rows(draft.width, draft.generators, draft.constraints, kept)
-  generators_stand_for_all(draft.width, draft.constraints, draft.generators, kept)
-  generators_stand_for_all(draft.width, kept, draft.generators, draft.constraints)
+  duality.facets_are_enough(draft.width, draft.constraints, draft.generators, kept)
+  duality.extreme_for_other_rows(draft.width, draft.generators, draft.constraints, kept)
+  duality.generators_stand_for_all(draft.width, draft.constraints, draft.generators, kept)
+  duality.generators_stand_for_all(draft.width, kept, draft.generators, draft.constraints)
 }

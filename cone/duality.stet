@@ -211,3 +211,39 @@ pub proof fn some_are_extreme(kept: [Vector], rays: [Vector], rows: [Vector]) {
 
   prove rays.all_distinct(ray => ray)
 }
+
+pub proof fn same_contacts_are_extreme(
+  rays: [Vector],
+  rows: [Vector],
+  old_rays: [Vector],
+  old_rows: [Vector],
+) {
+  require are_extreme(old_rays, old_rows), rays.size == old_rays.size, rows.size == old_rows.size
+  require every i in 0..rows.size {
+    every j in 0..rays.size {
+      (product(rows[i], rays[j].ideal()) == 0) == (product(old_rows[i], old_rays[j].ideal()) == 0)
+    }
+  }
+
+  claim are_extreme(rays, rows)
+
+  prove every i, ray in rays { not is_orthogonal(rows, ray.ideal()) } by {
+    prove not is_orthogonal(old_rows, old_rays[i].ideal())
+  }
+
+  prove every i, ray in rays {
+    every j, other in rays { i == j or tells_apart(rows, ray.ideal(), other.ideal()) }
+  } by {
+    prove tells_apart(old_rows, old_rays[i].ideal(), old_rays[j].ideal())
+  }
+}
+
+pub proof fn rewriting_keeps_agreement(width: Int, frame: Frame, other: Frame, rewritten: Frame) {
+  require agree(width, frame, other) or agree(width, other, frame), rewritten.fits(width)
+  require every x: Ideal { rewritten.allows(x) == frame.allows(x) }
+  claim agree(width, rewritten, other) and agree(width, other, rewritten)
+
+  agreeing_is_mutual(width, frame, other)
+  generators_stand_for_all(width, frame, other, rewritten)
+  agreeing_is_mutual(width, rewritten, other)
+}

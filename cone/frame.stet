@@ -2,6 +2,7 @@
 
 import ../exact/ideal { Ideal }
 import ../exact/vector { Vector, product, side }
+import ./duality { are_extreme, same_contacts_are_extreme, some_are_extreme }
 
 // As generators, a frame stands for the sums of any multiples of its lines and nonnegative
 // multiples of its rays. As constraints, it stands for each x that has `line.dot(x) == 0` for all
@@ -52,6 +53,11 @@ pub fn Frame.canonical(self) -> Frame {
 
   claim every x: Ideal { result.allows(x) == @allows(x) }
   claim every x: Ideal { result.allows_line(x) == @allows_line(x) }
+  claim every rows: Frame {
+    if rows.allows_all(self) and are_extreme(@rays, rows.rays) {
+      are_extreme(result.rays, rows.rays)
+    }
+  }
 
   lines = echelon_basis(@lines)
   reduced = @rays.map(ray => reduce(ray, lines))
@@ -63,11 +69,24 @@ pub fn Frame.canonical(self) -> Frame {
     }
   }
 
-  Frame { lines, rays: tidied(reduced) }
+  rays = tidied(reduced)
+  prove every rows: Frame {
+    if rows.allows_all(self) and are_extreme(@rays, rows.rays) { are_extreme(rays, rows.rays) }
+  } by {
+    prove every row in rows.rays {
+      is_orthogonal(@lines, row.ideal()) and is_orthogonal(lines, row.ideal())
+    }
+
+    same_contacts_are_extreme(reduced, rows.rays, @rays, rows.rays)
+    some_are_extreme(rays, reduced, rows.rays)
+  }
+
+  Frame { lines, rays }
 }
 
 // Sorts rays, and drops repeats and zeros.
 fn tidied(rays: [Vector]) -> List<Vector> {
+  claim if rays.all_distinct(ray => ray) { result.all_distinct(ray => ray) }
   claim every ray in result { rays.has(ray) }
   claim every ray in rays {
     result.has(ray) or every x: Ideal { product(ray, x) == 0 }
@@ -132,6 +151,14 @@ pub spec fn Frame.fits(self, width: Int) -> Bool {
 
 pub spec fn all_fit(vectors: [Vector], width: Int) -> Bool {
   every vector in vectors { vector.entries.size == width }
+}
+
+// Whether each vector is related to the one in the same place in the other frame.
+pub spec fn Frame.matches(self, other: Frame, are_related: fn(Vector, Vector) -> Bool) -> Bool {
+  @lines.size == other.lines.size
+    and @rays.size == other.rays.size
+    and (every i in 0..@lines.size { are_related(@lines[i], other.lines[i]) })
+    and every i in 0..@rays.size { are_related(@rays[i], other.rays[i]) }
 }
 
 // Whether x meets the frame, read as constraints. For a frame of generators, this says that they

@@ -100,6 +100,20 @@ pub proof fn unit_picks_an_entry(unit: Ideal, axis: Int) {
   }
 }
 
+// Makes a vector of this width one longer, by repeating its last entry.
+pub spec fn Ideal.with_last_repeated(self, width: Int) -> Ideal {
+  opaque
+
+  require width > 0, @fits(width)
+  claim result.entries.size == width + 1 and result.at(width) == @at(width - 1)
+  claim every i in 0..width { result.at(i) == @at(i) }
+  claim every y: Ideal {
+    if y.fits(width) { result.dot(y) == @dot(y) }
+  }
+
+  mix(1, self, @at(width - 1), Ideal.unit(width))
+}
+
 pub spec fn Ideal.is_zero(self) -> Bool {
   every i in 0..@entries.size { @at(i) == 0 }
 }

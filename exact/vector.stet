@@ -1,7 +1,9 @@
 // Vectors of exact integers. Only a vector's direction matters to a cone, so none needs fractions.
 
 import big { Integer }
-import ./ideal { Ideal, dot_is_linear, partial_dot, same_start_same_dot }
+import ./ideal {
+  Ideal, dot_ends_by, dot_is_linear, partial_dot, same_start_same_dot, unit_picks_an_entry,
+}
 import ./number { Number, sign_of }
 
 part vector_lemmas
@@ -16,8 +18,11 @@ pub fn Vector.from_big(entries: [Integer]) -> Vector {
 
 pub fn Vector.unit(size: Size, axis: Size) -> Vector {
   require axis < size
+  claim result.entries.size == size and every x: Ideal { product(result, x) == x.at(axis) }
 
-  Vector { entries: List.filled_by(size, i => Number(Int(i == axis))) }
+  unit = Vector { entries: List.filled_by(size, i => Number(Int(i == axis))) }
+  proof unit_picks_an_entry(unit.ideal(), axis)
+  unit
 }
 
 // Returns the position of the first entry that isn't 0.
