@@ -2,7 +2,8 @@
 
 import big { Integer }
 import ./coordinates { DimensionMismatch, Point, check_dimensions }
-import ./exact/vector { Vector }
+import ./exact/ideal { Ideal }
+import ./exact/vector { Vector, product, values }
 
 // How the sum of a constraint's terms compares with its bound.
 pub type Relation = at_most | equal
@@ -20,21 +21,34 @@ Constraint is Equal
 
 // Returns the limit `coefficients[0] * x0 + coefficients[1] * x1 + … <= bound`.
 pub fn Constraint.at_most(coefficients: [Int], bound: Int) -> Constraint {
+  claim result.dimensions() == coefficients.size
+  claim every x: Ideal { result.allows(x) == (excess(coefficients, bound, x) <= 0) }
+
   Constraint.from_ints(coefficients, :at_most, bound)
 }
 
 // The same with `>=`. It's stored as an `at_most`, with both sides negated.
 pub fn Constraint.at_least(coefficients: [Int], bound: Int) -> Constraint {
+  claim result.dimensions() == coefficients.size
+  claim every x: Ideal { result.allows(x) == (excess(coefficients, bound, x) >= 0) }
+
   Constraint { row: Constraint.at_most(coefficients, bound).row.neg(), is_equality: false }
 }
 
 // The same with `=`.
 pub fn Constraint.equal(coefficients: [Int], bound: Int) -> Constraint {
+  claim result.dimensions() == coefficients.size
+  claim every x: Ideal { result.allows(x) == (excess(coefficients, bound, x) == 0) }
+
   Constraint.from_ints(coefficients, :equal, bound)
 }
 
 fn Constraint.from_ints(coefficients: [Int], relation: Relation, bound: Int) -> Constraint {
-  Constraint.from_big(coefficients.map(n => Integer.from_int(n)), relation, Integer.from_int(bound))
+  claim result.means(coefficients, relation, bound)
+
+  terms = coefficients.map(n => Integer.from_int(n))
+  prove values(terms) == coefficients
+  Constraint.from_big(terms, relation, Integer.from_int(bound))
 }
 
 // Makes a constraint from numbers of any size.
@@ -43,6 +57,9 @@ pub fn Constraint.from_big(
   relation: Relation,
   bound: Integer,
 ) -> Constraint {
+  claim result.means(values(coefficients), relation, bound.value())
+
+  prove values(coefficients + [bound.neg()]) == values(coefficients) + [-bound.value()]
   row = Vector.from_big(coefficients + [bound.neg()]).primitive()
   match relation {
     :at_most => Constraint { row, is_equality: false }
@@ -63,9 +80,12 @@ pub fn Constraint.relation(self) -> Relation {
 pub fn Constraint.bound(self) -> Integer { @row.entries[@dimensions()].neg().to_big() }
 
 pub fn Constraint.is_met_by(self, point: Point) -> Bool fails DimensionMismatch {
+  claim fails == (point.dimensions() != @dimensions())
+  claim if succeeds { result == @allows(point.vector.ideal()) }
+
   check_dimensions(@dimensions(), point.dimensions())
-  excess = @row.dot(point.vector).sign()
-  if @is_equality { excess == 0 } else { excess <= 0 }
+  side = @row.dot(point.vector).sign()
+  if @is_equality { side == 0 } else { side <= 0 }
 }
 
 // Writes the constraint with a name for each quantity, as in "2*tables + chairs <= 12".
@@ -97,4 +117,25 @@ fn Constraint.format(self, name_of: fn(Size) -> Text) -> Text {
   if terms.is_empty() { terms = "0" }
   if @is_equality { return "{terms} = {@bound()}" }
   if is_flipped { "{terms} >= {@bound().neg()}" } else { "{terms} <= {@bound()}" }
+}
+
+// The claims above are written in these terms. A point x is its numerators and then its
+// denominator, and a direction has a denominator of 0.
+
+pub spec fn Constraint.allows(self, x: Ideal) -> Bool {
+  if @is_equality { product(@row, x) == 0 } else { product(@row, x) <= 0 }
+}
+
+// How far the sum of the terms at x is over the bound, times x's denominator.
+pub spec fn excess(coefficients: [Int], bound: Int, x: Ideal) -> Int {
+  Ideal { entries: coefficients + [-bound] }.dot(x)
+}
+
+pub spec fn Constraint.means(self, coefficients: [Int], relation: Relation, bound: Int) -> Bool {
+  @dimensions() == coefficients.size and every x: Ideal {
+    @allows(x) == match relation {
+      :at_most => excess(coefficients, bound, x) <= 0
+      :equal => excess(coefficients, bound, x) == 0
+    }
+  }
 }

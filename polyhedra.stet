@@ -13,12 +13,16 @@
 pub module
 
 import ./cone/cone { Cone }
+import ./cone/duality { spans }
 import ./cone/frame { Frame }
+import ./cone/moves { is_beneath }
 import ./constraint
 import ./coordinates { check_dimensions, is_direction, is_point }
-import ./exact/ideal { Ideal }
+import ./exact/ideal
 import ./exact/number { Number }
 import ./exact/vector { Vector, product, weighted_sum }
+
+part polyhedra_lemmas
 
 pub type Constraint = constraint.Constraint
 pub type Relation = constraint.Relation
@@ -26,6 +30,7 @@ pub type Point = coordinates.Point
 pub type Direction = coordinates.Direction
 pub type DimensionMismatch = coordinates.DimensionMismatch
 pub type ZeroDenominator = coordinates.ZeroDenominator
+pub type Ideal = ideal.Ideal  // Only claims use this.
 
 // A closed convex region, which may be flat, unbounded or empty. It never changes once it's made.
 // Two are `==` exactly when they have the same points, and one can be a Map's key.
@@ -34,6 +39,7 @@ pub type Polyhedron {
   // negative last coordinate, and an empty region's cone has no generators at all.
   cone: Cone,
 } where cone.width > 0 and (has_point(cone.generators) or cone.generators == Frame {})
+  claim is_upright(@cone.generators, @cone.width - 1) and stays_upright(@cone)
 
 Polyhedron is Equal
 
@@ -51,14 +57,21 @@ pub NoSuchAxis is Shown {
 
 // Returns the region that has no points.
 pub fn Polyhedron.empty(dimensions: Size) -> Polyhedron {
+  claim result.dimensions() == dimensions and every x: Ideal { not result.includes(x) }
+
   Polyhedron { cone: Cone.origin(dimensions + 1) }
 }
 
 // Returns the region that has every point.
 pub fn Polyhedron.universe(dimensions: Size) -> Polyhedron {
+  claim result.dimensions() == dimensions
+  claim every x: Ideal { result.includes(x) == is_position(x, dimensions) }
+
   axes = List.filled_by(dimensions, axis => Vector.unit(dimensions + 1, axis))
   origin = Vector.unit(dimensions + 1, dimensions)
-  Polyhedron.generated_by(dimensions, Frame { lines: axes, rays: [origin] })
+  generators = Frame { lines: axes, rays: [origin] }
+  proof axes_span_every_point(generators, dimensions)
+  Polyhedron.generated_by(dimensions, generators)
 }
 
 // Returns the region whose points meet all these constraints.
@@ -69,9 +82,17 @@ pub fn Polyhedron.from_constraints(dimensions: Size, limits: [Constraint]) -> Po
     every limit in limits { result.stays_within(limit) }
   }
 
+  claim if succeeds {
+    result.dimensions() == dimensions and result.is_described_by(limits)
+  }
+
   var rows = Frame {}
   for at, limit in limits {
     invariant rows.fits(dimensions + 1)
+    invariant every x: Ideal {
+      rows.allows(x) == every done in limits[..at] { done.allows(x) }
+    }
+
     invariant every done in limits[..at] {
       if done.is_equality { rows.lines.has(done.row) } else { rows.rays.has(done.row) }
     }
@@ -112,21 +133,39 @@ pub fn Polyhedron.from_generators(
 
 fn Polyhedron.constrained_by(dimensions: Size, rows: Frame) -> Polyhedron {
   proved require rows.fits(dimensions + 1)
-  claim rows.allows_all(result.cone.generators)
+  claim result.dimensions() == dimensions and rows.allows_all(result.cone.generators)
+  claim every x: Ideal {
+    result.includes(x) == (is_position(x, dimensions) and rows.allows(x))
+  }
 
   Polyhedron.of_cone(Polyhedron.universe(dimensions).cone.cut(rows))
 }
 
 fn Polyhedron.generated_by(dimensions: Size, generators: Frame) -> Polyhedron {
-  proved require generators.fits(dimensions + 1)
+  proved require generators.fits(dimensions + 1) and is_upright(generators, dimensions)
   claim result.dimensions() == dimensions
+  claim every x: Ideal {
+    result.includes(x) == (is_position(x, dimensions) and spans(generators, dimensions + 1, x))
+  }
 
+  proof last_coordinate_is_a_row(generators, dimensions)
   if not has_point(generators) { return Polyhedron.empty(dimensions) }
-  Polyhedron { cone: Cone.origin(dimensions + 1).extend(generators) }
+  cone = Cone.generated_by(dimensions + 1, generators)
+  proof last_coordinate_of(cone)
+  Polyhedron { cone }
 }
 
 // A cone that has only directions never reaches the slice.
 fn Polyhedron.of_cone(take cone: Cone) -> Polyhedron {
+  spec dimensions = (old cone).width - 1
+
+  proved require cone.width > 0 and stays_upright(cone)
+  claim result.dimensions() == dimensions
+  claim every x: Ideal {
+    result.includes(x) == (is_position(x, dimensions) and (old cone).has(x))
+  }
+
+  proof last_coordinate_of(cone)
   Polyhedron { cone: if has_point(cone.generators) { cone } else { Cone.origin(cone.width) } }
 }
 
@@ -138,7 +177,8 @@ pub fn Polyhedron.dimensions(self) -> Size { @cone.width - 1 }
 // Returns the region's equalities and then its inequalities. None follows from the others, and no
 // inequality could be an equality. An empty region has the one constraint `0 <= -1`.
 pub fn Polyhedron.constraints(self) -> List<Constraint> {
-  claim every limit in result { @stays_within(limit) }
+  claim every limit in result { limit.dimensions() == @dimensions() and @stays_within(limit) }
+  claim @is_described_by(result)
 
   if @is_empty() {
     return [Constraint.at_most(List.filled(@dimensions(), 0), -1)]
@@ -150,6 +190,15 @@ pub fn Polyhedron.constraints(self) -> List<Constraint> {
 
 // Leaves out the cone's facet at infinity, if it has one, which would read `0 <= 1`.
 fn Polyhedron.facets(self) -> List<Vector> {
+  proved require has_point(@cone.generators)
+  claim every row in result { @cone.constraints.rays.has(row) }
+  claim every x: Ideal {
+    if is_position(x, @dimensions()) and is_beneath(x, result) {
+      is_beneath(x, @cone.constraints.rays)
+    }
+  }
+
+  proof every_point_is_short_of_infinity(self)
   @cone.constraints.rays.filter(row => row.pivot() != @dimensions())
 }
 
@@ -170,7 +219,16 @@ pub fn Polyhedron.lines(self) -> List<Direction> {
   @cone.generators.lines.map(vector => Direction { vector })
 }
 
-pub fn Polyhedron.is_empty(self) -> Bool { @cone.generators.rays.is_empty() }
+pub fn Polyhedron.is_empty(self) -> Bool {
+  claim result == every x: Ideal { not @includes(x) }
+
+  proof @cone.meets_what_its_points_do(Ideal.unit(@dimensions()))
+  prove every ray in @cone.generators.rays {
+    if is_point(ray) { @includes(ray.ideal()) }
+  }
+
+  @cone.generators.rays.is_empty()
+}
 
 // Returns true if the region has no rays or lines.
 pub fn Polyhedron.is_bounded(self) -> Bool {
@@ -190,10 +248,14 @@ pub fn Polyhedron.has(self, point: Point) -> Bool fails DimensionMismatch {
 pub fn Polyhedron.contains(self, other: Polyhedron) -> Containment fails DimensionMismatch {
   claim fails == (other.dimensions() != @dimensions())
   claim if succeeds { (result is :yes) == @covers(other) }
+  claim if succeeds and result is :yes { @includes_all(other) }
   claim if succeeds and result is :misses(point) { other.holds(point) and not @holds(point) }
 
   check_dimensions(@dimensions(), other.dimensions())
   generators = other.cone.generators
+  proof duality.generators_stand_for_all(
+    @cone.width, other.cone.constraints, generators, @cone.constraints,
+  )
   start = generators.rays.first_where(is_point) else return :yes
   for generator in generators.as_rays() {
     row = @cone.constraints.broken_row(generator) else continue
@@ -207,7 +269,7 @@ pub fn Polyhedron.contains(self, other: Polyhedron) -> Containment fails Dimensi
 // Goes from a point, in a direction that heads across the row, until it's on the far side.
 fn walk_past(row: Vector, start: Vector, direction: Vector) -> Vector {
   proved require product(row, direction.ideal()) > 0
-  claim product(row, result.ideal()) > 0
+  claim product(row, result.ideal()) > 0 and result.entries.size == start.entries.size
 
   // It stays on, or inside, any row that the point and the direction both do.
   claim every x: Ideal {
@@ -230,6 +292,10 @@ fn walk_past(row: Vector, start: Vector, direction: Vector) -> Vector {
 pub fn Polyhedron.intersection(self, other: Polyhedron) -> Polyhedron fails DimensionMismatch {
   claim fails == (other.dimensions() != @dimensions())
   claim if succeeds { @covers(result) and other.covers(result) }
+  claim if succeeds { result.dimensions() == @dimensions() }
+  claim if succeeds {
+    every x: Ideal { result.includes(x) == (@includes(x) and other.includes(x)) }
+  }
 
   check_dimensions(@dimensions(), other.dimensions())
   Polyhedron.of_cone(@cone.intersection(other.cone))
@@ -240,9 +306,15 @@ pub fn Polyhedron.intersection(self, other: Polyhedron) -> Polyhedron fails Dime
 pub fn Polyhedron.hull(self, other: Polyhedron) -> Polyhedron fails DimensionMismatch {
   claim fails == (other.dimensions() != @dimensions())
   claim if succeeds { result.covers(self) and result.covers(other) }
+  claim if succeeds { result.dimensions() == @dimensions() }
+  claim if succeeds { result.is_smallest_around(self, other) }
 
   check_dimensions(@dimensions(), other.dimensions())
-  Polyhedron { cone: @cone.hull(other.cone) }
+  cone = @cone.hull(other.cone)
+  proof hull_is_upright(self, other, cone)
+  hull = Polyhedron { cone }
+  proof hull_is_smallest(self, other, hull)
+  hull
 }
 
 // Returns the Minkowski sum, which is every point of this region added to every point of the other.
@@ -255,7 +327,10 @@ pub fn Polyhedron.sum(self, other: Polyhedron) -> Polyhedron fails DimensionMism
   ours = @cone.generators.map(vector => vector.with_zero_at(@cone.width))
   theirs = other.cone.generators.map(vector => vector.with_zero_at(@dimensions()))
   both = Frame { lines: ours.lines + theirs.lines, rays: ours.rays + theirs.rays }
-  Polyhedron.of_cone(Cone.origin(@cone.width + 1).extend(both).diagonal())
+  pairs = Cone.generated_by(@cone.width + 1, both)
+  prove is_upright(both, @dimensions())
+  proof pairs.meets_what_its_points_do(Ideal.unit(@dimensions()).neg())
+  Polyhedron.of_cone(pairs.diagonal())
 }
 
 // Returns the region's shadow on these axes, which are numbered from 0. It has one dimension for
@@ -269,10 +344,17 @@ pub fn Polyhedron.project(self, axes: [Int]) -> Polyhedron fails NoSuchAxis {
 // Projects these axes away but keeps their places, so that they can have any values.
 pub fn Polyhedron.forget(self, axes: [Int]) -> Polyhedron fails NoSuchAxis {
   lines = @checked_axes(axes).map(axis => Vector.unit(@cone.width, axis))
-  Polyhedron.of_cone(@cone.extend(Frame { lines }))
+  prove every line in lines { product(line, Ideal.unit(@dimensions())) == 0 }
+  cone = @cone.extend(Frame { lines })
+  proof last_coordinate_of(@cone)
+  proof last_coordinate_of(cone)
+  Polyhedron.of_cone(cone)
 }
 
 fn Polyhedron.checked_axes(self, axes: [Int]) -> List<Size> {
+  claim fails == axes.any(axis => axis < 0 or axis >= @dimensions())
+  claim if succeeds { result == axes }
+
   for axis in axes {
     if axis < 0 or axis >= @dimensions() { fail NoSuchAxis { axis, dimensions: @dimensions() } }
   }
@@ -284,20 +366,32 @@ fn Polyhedron.checked_axes(self, axes: [Int]) -> List<Size> {
 // However `next` is chosen, repeating `region = region.widen(next)` only changes the region
 // finitely often, since each change makes it less flat or leaves it fewer inequalities.
 pub fn Polyhedron.widen(self, next: Polyhedron) -> Polyhedron fails DimensionMismatch {
+  claim fails == (next.dimensions() != @dimensions())
+  claim if succeeds { result.dimensions() == @dimensions() }
+  claim if succeeds { result.includes_all(self) and result.includes_all(next) }
+
   grown = @hull(next)
   if @is_empty() or grown == self { return grown }
 
-  // A flat region's limits can be written in many ways, and only some of those may still hold. So
-  // this picks from the grown region's limits: those that run along a whole side of this one, or
-  // along all of it.
+  Polyhedron.constrained_by(@dimensions(), @stable_rows(grown))
+}
+
+// A flat region's limits can be written in many ways, and only some of those may still hold. So
+// this picks from the grown region's limits: those that run along a whole side of this one, or
+// along all of it.
+fn Polyhedron.stable_rows(self, grown: Polyhedron) -> Frame {
+  proved require has_point(grown.cone.generators) and has_point(@cone.generators)
+  claim result.fits(grown.cone.width)
+  claim every x: Ideal {
+    if grown.includes(x) { result.allows(x) }
+  }
+
   var faces = Set.of(@facets().map(row => @contacts(row)))
   faces.add(List.filled(@cone.generators.rays.size, true))
-  stable = Frame {
+  Frame {
     lines: grown.cone.constraints.lines,
     rays: grown.facets().filter(row => faces.has(@contacts(row))),
   }
-
-  Polyhedron.constrained_by(@dimensions(), stable)
 }
 
 // Says, for each point and ray, whether it lies on this row.
@@ -312,9 +406,41 @@ pub Polyhedron is Shown {
 
 // The claims above are written in these terms.
 
-// Whether the point meets all of the region's constraints.
+// Whether x stands for a point with rational coordinates, as its numerators and then a positive
+// denominator. Unlike a Point, it needn't be in lowest terms, or fit in memory.
+pub spec fn is_position(x: Ideal, dimensions: Int) -> Bool {
+  x.fits(dimensions + 1) and x.at(dimensions) > 0
+}
+
+// Whether x is one of the region's points.
+pub spec fn Polyhedron.includes(self, x: Ideal) -> Bool {
+  is_position(x, @cone.width - 1) and @cone.has(x)
+}
+
 pub spec fn Polyhedron.holds(self, point: Point) -> Bool {
-  @cone.constraints.allows(point.vector.ideal())
+  point.dimensions() == @dimensions() and @includes(point.vector.ideal())
+}
+
+pub spec fn Polyhedron.includes_all(self, other: Polyhedron) -> Bool {
+  every x: Ideal {
+    if other.includes(x) { @includes(x) }
+  }
+}
+
+// Whether it includes both regions, and nothing that any other such region leaves out.
+pub spec fn Polyhedron.is_smallest_around(self, a: Polyhedron, b: Polyhedron) -> Bool {
+  @includes_all(a) and @includes_all(b) and every rival: Polyhedron {
+    if rival.dimensions() == @dimensions() and rival.covers(a) and rival.covers(b) {
+      rival.includes_all(self)
+    }
+  }
+}
+
+// Whether the region's points are just those that meet all the limits.
+pub spec fn Polyhedron.is_described_by(self, limits: [Constraint]) -> Bool {
+  every x: Ideal {
+    @includes(x) == (is_position(x, @dimensions()) and every limit in limits { limit.allows(x) })
+  }
 }
 
 // Whether all of the other region's points, rays and lines meet this one's constraints.

@@ -3,7 +3,7 @@
 import ../exact/ideal { Ideal, dot_is_linear }
 import ../exact/number { Number }
 import ../exact/vector { Vector, is_added, is_merged, product, side, weighted_sum }
-import ./duality { agree, are_extreme, keeps_each_equality, leaves_no_gap }
+import ./duality { agree, are_extreme, keeps_each_equality, leaves_no_gap, spans }
 import ./edges {
   crossings_are_enough, edge_passes_both_tests, has_all_that_is_left, is_crossing, spans_edge,
 }
@@ -32,6 +32,23 @@ pub spec fn Cone.has(self, x: Ideal) -> Bool { x.fits(@width) and @constraints.a
 // Whether all of the cone meets the inequality.
 pub spec fn Cone.meets(self, row: Ideal) -> Bool { row.fits(@width) and @generators.allows(row) }
 
+pub proof fn Cone.has_what_it_spans(self) {
+  claim every x: Ideal { @has(x) == spans(@generators, @width, x) } by {
+    prove every row in @constraints.rays { @meets(row.ideal()) }
+    prove every row in @constraints.lines { @meets(row.ideal()) and @meets(row.ideal().neg()) }
+  }
+}
+
+pub proof fn Cone.meets_what_its_points_do(self, row: Ideal) {
+  require row.fits(@width)
+  claim @meets(row) == every x: Ideal {
+    if @has(x) { x.dot(row) <= 0 }
+  }
+
+  prove every ray in @generators.rays { @has(ray.ideal()) }
+  prove every line in @generators.lines { @has(line.ideal()) and @has(line.ideal().neg()) }
+}
+
 // Returns the cone that holds only the origin.
 pub fn Cone.origin(width: Size) -> Cone {
   claim result.width == width and result.generators == Frame {}
@@ -50,6 +67,21 @@ pub fn Cone.origin(width: Size) -> Cone {
   }
 
   Cone { width, constraints: Frame { lines: axes }, generators: Frame {} }
+}
+
+// Returns the smallest cone that holds these generators.
+pub fn Cone.generated_by(width: Size, generators: Frame) -> Cone {
+  proved require generators.fits(width)
+  claim result.width == width and result.constraints.allows_all(generators)
+  claim every row: Ideal {
+    result.meets(row) == (row.fits(width) and generators.allows(row))
+  }
+
+  claim every x: Ideal { result.has(x) == spans(generators, width, x) }
+
+  cone = Cone.origin(width).extend(generators)
+  proof cone.has_what_it_spans()
+  cone
 }
 
 fn Cone.of_minimal(width: Size, constraints: Frame, generators: Frame) -> Cone {

@@ -28,6 +28,15 @@ pub spec fn leaves_no_gap(width: Int, rows: Frame, generators: Frame) -> Bool {
   }
 }
 
+// Whether x meets every inequality that all the generators do.
+pub spec fn spans(generators: Frame, width: Int, x: Ideal) -> Bool {
+  opaque
+
+  x.fits(width) and every y: Ideal {
+    if y.fits(width) and generators.allows(y) { x.dot(y) <= 0 }
+  }
+}
+
 // Whether each ray lies on some row that any other doesn't, and none lies on all the rows. With the
 // two lists exchanged, this says that each row is a different facet.
 pub spec fn are_extreme(rays: [Vector], rows: [Vector]) -> Bool {

@@ -162,3 +162,12 @@ pub spec fn nonzero_solution(equations: [Ideal], width: Int) -> Ideal {
 
   solution
 }
+
+pub proof fn same_ratios_same_dot(a: Int, u: Ideal, b: Int, v: Ideal, width: Int) {
+  require u.fits(width), v.fits(width), every i in 0..width { a * u.at(i) == b * v.at(i) }
+  claim every x: Ideal { a * u.dot(x) == b * v.dot(x) }
+
+  zero = mix(a, u, -b, v)
+  dot_is_linear(zero, 0, zero, 0, zero)
+  prove every x: Ideal { a * u.dot(x) == b * v.dot(x) } by { prove x.dot(zero) == 0 }
+}

@@ -10,9 +10,15 @@ part vector_lemmas
 
 pub data Vector { entries: List<Number> }
 
-pub fn Vector.new(entries: [Int]) -> Vector { Vector { entries: entries.map(n => Number(n)) } }
+pub fn Vector.new(entries: [Int]) -> Vector {
+  claim result.ideal() == Ideal { entries }
+
+  Vector { entries: entries.map(n => Number(n)) }
+}
 
 pub fn Vector.from_big(entries: [Integer]) -> Vector {
+  claim result.ideal() == Ideal { entries: values(entries) }
+
   Vector { entries: entries.map(n => Number.from_big(n)) }
 }
 
@@ -165,6 +171,8 @@ pub fn Vector.is_before(self, other: Vector) -> Bool {
 
   false
 }
+
+pub spec fn values(numbers: [Integer]) -> [Int] { numbers.map(n => n.value()) }
 
 pub spec fn Vector.ideal(self) -> Ideal {
   opaque
