@@ -16,8 +16,10 @@ import ./cone/cone { Cone }
 import ./cone/duality { spans }
 import ./cone/frame { Frame }
 import ./cone/moves { is_beneath }
+import ./cone/combinations { stand_for }
 import ./constraint
 import ./coordinates { check_dimensions, is_direction, is_point }
+import ./exact/farkas { all_meet, is_combination }
 import ./exact/ideal
 import ./exact/number { Number }
 import ./exact/vector { Vector, product, weighted_sum }
@@ -121,6 +123,10 @@ pub fn Polyhedron.from_generators(
       and every line in lines { result.cone.constraints.allows_line(line.vector.ideal()) }
   }
 
+  claim if succeeds {
+    result.dimensions() == dimensions and result.is_generated_by(points, rays, lines)
+  }
+
   for point in points { check_dimensions(dimensions, point.dimensions()) }
   for direction in rays + lines { check_dimensions(dimensions, direction.dimensions()) }
   generators = Frame {
@@ -128,6 +134,7 @@ pub fn Polyhedron.from_generators(
     rays: points.map(point => point.vector) + rays.map(ray => ray.vector),
   }
 
+  proof frame_spans_its_combinations(generators, dimensions + 1, points, rays, lines)
   Polyhedron.generated_by(dimensions, generators)
 }
 
@@ -179,6 +186,11 @@ pub fn Polyhedron.dimensions(self) -> Size { @cone.width - 1 }
 pub fn Polyhedron.constraints(self) -> List<Constraint> {
   claim every limit in result { limit.dimensions() == @dimensions() and @stays_within(limit) }
   claim @is_described_by(result)
+  claim every limit in result {
+    (every point in @points() { limit.is_met_by(point) })
+      and (every ray in @rays() { limit.allows(ray.vector.ideal()) })
+      and every line in @lines() { product(limit.row, line.vector.ideal()) == 0 }
+  }
 
   if @is_empty() {
     return [Constraint.at_most(List.filled(@dimensions(), 0), -1)]
@@ -205,17 +217,27 @@ fn Polyhedron.facets(self) -> List<Vector> {
 // Returns the region's corners. One that has lines has no true corners, so it gives one point of
 // each of its smallest faces.
 pub fn Polyhedron.points(self) -> List<Point> {
+  claim every point in result { @holds(point) }
+  claim @is_generated_by(result, @rays(), @lines()) by {
+    frame_spans_its_combinations(@cone.generators, @cone.width, result, @rays(), @lines())
+    @cone.has_what_it_spans()
+  }
+
   @cone.generators.rays.filter(is_point).map(vector => Point { vector })
 }
 
 // Returns the fewest directions that, with the lines, make up all those in which the region is
 // unbounded.
 pub fn Polyhedron.rays(self) -> List<Direction> {
+  claim every ray in result { ray.dimensions() == @dimensions() }
+
   @cone.generators.rays.filter(is_direction).map(vector => Direction { vector })
 }
 
 // Returns a basis of the directions in which the region is unbounded both ways.
 pub fn Polyhedron.lines(self) -> List<Direction> {
+  claim every line in result { line.dimensions() == @dimensions() }
+
   @cone.generators.lines.map(vector => Direction { vector })
 }
 
@@ -232,6 +254,8 @@ pub fn Polyhedron.is_empty(self) -> Bool {
 
 // Returns true if the region has no rays or lines.
 pub fn Polyhedron.is_bounded(self) -> Bool {
+  claim result == (@rays().is_empty() and @lines().is_empty())
+
   @cone.generators.lines.is_empty() and @cone.generators.rays.all(is_point)
 }
 
@@ -441,6 +465,29 @@ pub spec fn Polyhedron.is_described_by(self, limits: [Constraint]) -> Bool {
   every x: Ideal {
     @includes(x) == (is_position(x, @dimensions()) and every limit in limits { limit.allows(x) })
   }
+}
+
+// Whether the region's points are just the weighted averages of these points, moved any distance
+// along the rays and lines. The denominators do the averaging.
+pub spec fn Polyhedron.is_generated_by(
+  self,
+  points: [Point],
+  rays: [Direction],
+  lines: [Direction],
+) -> Bool {
+  every x: Ideal {
+    @includes(x)
+      == (is_position(x, @dimensions()) and is_combination(x, ideals_of(points, rays, lines)))
+  }
+}
+
+spec fn ideals_of(points: [Point], rays: [Direction], lines: [Direction]) -> [Ideal] {
+  opaque
+
+  points.map(point => point.vector.ideal())
+    + rays.map(ray => ray.vector.ideal())
+    + lines.map(line => line.vector.ideal())
+    + lines.map(line => line.vector.ideal().neg())
 }
 
 // Whether all of the other region's points, rays and lines meet this one's constraints.

@@ -122,3 +122,33 @@ proof fn hull_is_smallest(a: Polyhedron, b: Polyhedron, hull: Polyhedron) {
     covering_includes_all(rival, hull)
   }
 }
+
+proof fn frame_spans_its_combinations(
+  frame: Frame,
+  width: Int,
+  points: [Point],
+  rays: [Direction],
+  lines: [Direction],
+) {
+  require frame.fits(width), frame.lines == lines.map(line => line.vector)
+  require every point in points { frame.rays.has(point.vector) }
+  require every ray in rays { frame.rays.has(ray.vector) }
+  require every vector in frame.rays {
+    (any point in points { point.vector == vector }) or any ray in rays { ray.vector == vector }
+  }
+
+  claim every x: Ideal {
+    spans(frame, width, x) == (x.fits(width) and is_combination(x, ideals_of(points, rays, lines)))
+  }
+
+  vectors = ideals_of(points, rays, lines)
+  prove every at, point in points { vectors[at] == point.vector.ideal() }
+  prove every at, ray in rays { vectors[points.size + at] == ray.vector.ideal() }
+  prove every at, line in frame.lines {
+    vectors[points.size + rays.size + at] == line.ideal()
+      and vectors[points.size + rays.size + lines.size + at] == line.ideal().neg()
+  }
+
+  prove stand_for(vectors, frame, width)
+  combinations.spanning_is_combining(vectors, frame, width)
+}
