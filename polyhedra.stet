@@ -16,7 +16,7 @@ import ./cone/cone { Cone }
 import ./cone/duality { spans }
 import ./cone/frame { Frame }
 import ./cone/moves { is_beneath }
-import ./cone/combinations { stand_for }
+import ./cone/combinations { Selection, is_selection, parts_of, stand_for }
 import ./constraint
 import ./coordinates { check_dimensions, is_direction, is_point }
 import ./exact/farkas { all_meet, is_combination }
@@ -361,17 +361,29 @@ pub fn Polyhedron.sum(self, other: Polyhedron) -> Polyhedron fails DimensionMism
 // each, in the order given, so `project([2, 0])` holds each (z, x) for which some (x, y, z) is in
 // the region.
 pub fn Polyhedron.project(self, axes: [Int]) -> Polyhedron fails NoSuchAxis {
+  claim fails == axes.any(axis => axis < 0 or axis >= @dimensions())
+  claim if succeeds { result.dimensions() == axes.size }
+  claim if succeeds {
+    every x: Ideal { result.includes(x) == @casts_shadow_at(x, axes) }
+  }
+
   kept = @checked_axes(axes) + [@dimensions()]
-  Polyhedron.generated_by(axes.size, @cone.generators.map(vector => vector.select(kept)))
+  shadows = @cone.generators.map(vector => vector.select(kept))
+  proof selecting_gives_the_shadow(self, axes, shadows)
+  Polyhedron.generated_by(axes.size, shadows)
 }
 
 // Projects these axes away but keeps their places, so that they can have any values.
 pub fn Polyhedron.forget(self, axes: [Int]) -> Polyhedron fails NoSuchAxis {
-  lines = @checked_axes(axes).map(axis => Vector.unit(@cone.width, axis))
-  prove every line in lines { product(line, Ideal.unit(@dimensions())) == 0 }
-  cone = @cone.extend(Frame { lines })
-  proof last_coordinate_of(@cone)
-  proof last_coordinate_of(cone)
+  claim fails == axes.any(axis => axis < 0 or axis >= @dimensions())
+  claim if succeeds { result.dimensions() == @dimensions() }
+  claim if succeeds {
+    every x: Ideal { result.includes(x) == @includes_apart_from(x, axes) }
+  }
+
+  free = Frame { lines: @checked_axes(axes).map(axis => Vector.unit(@cone.width, axis)) }
+  cone = @cone.extend(free)
+  proof adding_lines_frees_the_axes(self, axes, free, cone)
   Polyhedron.of_cone(cone)
 }
 
@@ -488,6 +500,25 @@ spec fn ideals_of(points: [Point], rays: [Direction], lines: [Direction]) -> [Id
     + rays.map(ray => ray.vector.ideal())
     + lines.map(line => line.vector.ideal())
     + lines.map(line => line.vector.ideal().neg())
+}
+
+// Whether x's coordinates are those that some point of the region has on these axes.
+pub spec fn Polyhedron.casts_shadow_at(self, x: Ideal, axes: [Int]) -> Bool {
+  is_position(x, axes.size) and any point: Ideal {
+    @includes(point) and every i, axis in axes {
+      x.at(i) * point.at(@dimensions()) == point.at(axis) * x.at(axes.size)
+    }
+  }
+}
+
+// Whether some point of the region only differs from x on these axes.
+pub spec fn Polyhedron.includes_apart_from(self, x: Ideal, axes: [Int]) -> Bool {
+  last = @dimensions()
+  is_position(x, last) and any point: Ideal {
+    @includes(point) and every i in 0..last {
+      axes.has(i) or x.at(i) * point.at(last) == point.at(i) * x.at(last)
+    }
+  }
 }
 
 // Whether all of the other region's points, rays and lines meet this one's constraints.

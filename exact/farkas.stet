@@ -33,10 +33,27 @@ pub spec fn all_meet(vectors: [Ideal], row: Ideal) -> Bool {
   every vector in vectors { vector.dot(row) <= 0 }
 }
 
-pub spec type Outcome = made(Recipe) | separated(Ideal)
+pub spec fn recipe_for(x: Ideal, vectors: [Ideal], width: Int) -> Recipe {
+  opaque
+
+  require x.fits(width), every vector in vectors { vector.fits(width) }
+  require every row: Ideal {
+    if row.fits(width) and all_meet(vectors, row) { x.dot(row) <= 0 }
+  }
+
+  claim result.makes(x, vectors)
+
+  if make_or_separate(x, vectors, width) is :made(recipe) {
+    recipe
+  } else {
+    Recipe { scale: 0, weights: [] }
+  }
+}
+
+spec type Outcome = made(Recipe) | separated(Ideal)
 
 // Bartl's proof, which leaves out the last vector and then projects the rest along it.
-pub spec fn make_or_separate(x: Ideal, vectors: [Ideal], width: Int) -> Outcome {
+spec fn make_or_separate(x: Ideal, vectors: [Ideal], width: Int) -> Outcome {
   opaque
 
   require x.fits(width), every vector in vectors { vector.fits(width) }
@@ -146,5 +163,43 @@ proof fn total_scales(weights: [Int], scaled: [Int], factor: Int, vectors: [Idea
   last = weights.size - 1
   if last >= 0 {
     total_scales(weights[..last], scaled[..last], factor, vectors[..last], y)
+  }
+}
+
+pub proof fn Recipe.makes_each_entry(self, x: Ideal, vectors: [Ideal]) {
+  require @makes(x, vectors)
+  claim every i in 0..max(x.entries.size, total(@weights, vectors).entries.size) {
+    @scale * x.at(i) == total(@weights, vectors).at(i)
+  } by {
+    prove @scale * x.dot(Ideal.unit(i)) == total(@weights, vectors).dot(Ideal.unit(i))
+  }
+}
+
+pub proof fn total_fits(weights: [Int], vectors: [Ideal], width: Int) {
+  require weights.size == vectors.size, width >= 0, every vector in vectors { vector.fits(width) }
+  claim total(weights, vectors).fits(width)
+
+  last = weights.size - 1
+  if last >= 0 { total_fits(weights[..last], vectors[..last], width) }
+}
+
+pub proof fn totals_join(
+  weights: [Int],
+  vectors: [Ideal],
+  more_weights: [Int],
+  more: [Ideal],
+  width: Int,
+) {
+  require weights.size == vectors.size, more_weights.size == more.size
+  claim every i in 0..width {
+    total(weights + more_weights, vectors + more).at(i)
+      == total(weights, vectors).at(i) + total(more_weights, more).at(i)
+  }
+
+  last = more.size - 1
+  if last >= 0 {
+    totals_join(weights, vectors, more_weights[..last], more[..last], width)
+    prove (weights + more_weights)[..weights.size + last] == weights + more_weights[..last]
+    prove (vectors + more)[..weights.size + last] == vectors + more[..last]
   }
 }

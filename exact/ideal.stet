@@ -171,3 +171,11 @@ pub proof fn same_ratios_same_dot(a: Int, u: Ideal, b: Int, v: Ideal, width: Int
   dot_is_linear(zero, 0, zero, 0, zero)
   prove every x: Ideal { a * u.dot(x) == b * v.dot(x) } by { prove x.dot(zero) == 0 }
 }
+
+pub proof fn dot_is_zero_without_overlap(u: Ideal, v: Ideal, width: Int) {
+  require u.fits(width), every i in 0..width { u.at(i) == 0 or v.at(i) == 0 }
+  claim u.dot(v) == 0
+
+  dot_ends_by(u, v, width)
+  prove every count in 0..=width { partial_dot(u, v, count) == 0 }
+}
