@@ -343,6 +343,12 @@ pub fn Polyhedron.hull(self, other: Polyhedron) -> Polyhedron fails DimensionMis
 
 // Returns the Minkowski sum, which is every point of this region added to every point of the other.
 pub fn Polyhedron.sum(self, other: Polyhedron) -> Polyhedron fails DimensionMismatch {
+  claim fails == (other.dimensions() != @dimensions())
+  claim if succeeds { result.dimensions() == @dimensions() }
+  claim if succeeds {
+    every x: Ideal { result.includes(x) == @adds_up_to(x, other) }
+  }
+
   check_dimensions(@dimensions(), other.dimensions())
 
   // The Cayley trick avoids trying every pair of corners. Each region gets a denominator of its
@@ -350,10 +356,13 @@ pub fn Polyhedron.sum(self, other: Polyhedron) -> Polyhedron fails DimensionMism
   // equal.
   ours = @cone.generators.map(vector => vector.with_zero_at(@cone.width))
   theirs = other.cone.generators.map(vector => vector.with_zero_at(@dimensions()))
+  spec our_frame = ours
+  spec their_frame = theirs
   both = Frame { lines: ours.lines + theirs.lines, rays: ours.rays + theirs.rays }
   pairs = Cone.generated_by(@cone.width + 1, both)
   prove is_upright(both, @dimensions())
   proof pairs.meets_what_its_points_do(Ideal.unit(@dimensions()).neg())
+  proof diagonal_is_the_sum(self, other, our_frame, their_frame, both)
   Polyhedron.of_cone(pairs.diagonal())
 }
 
@@ -500,6 +509,23 @@ spec fn ideals_of(points: [Point], rays: [Direction], lines: [Direction]) -> [Id
     + rays.map(ray => ray.vector.ideal())
     + lines.map(line => line.vector.ideal())
     + lines.map(line => line.vector.ideal().neg())
+}
+
+// Whether x is a point of this region plus a point of the other.
+pub spec fn Polyhedron.adds_up_to(self, x: Ideal, other: Polyhedron) -> Bool {
+  any a: Ideal {
+    any b: Ideal {
+      @includes(a) and other.includes(b) and is_sum(x, a, b, @dimensions())
+    }
+  }
+}
+
+spec fn is_sum(x: Ideal, a: Ideal, b: Ideal, last: Int) -> Bool {
+  opaque
+
+  is_position(x, last) and every i in 0..last {
+    x.at(i) * a.at(last) * b.at(last) == (a.at(i) * b.at(last) + b.at(i) * a.at(last)) * x.at(last)
+  }
 }
 
 // Whether x's coordinates are those that some point of the region has on these axes.

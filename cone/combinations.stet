@@ -111,7 +111,18 @@ pub proof fn Selection.spans_image(self, a: Int, image: Ideal, b: Int, source: I
   ideal.same_ratios_same_dot(a * recipe.scale, image, b, sum, @positions.size)
 }
 
-// Nor does it add anything. This returns a scale, and a source for that multiple of the image.
+pub spec fn Selection.image_of(self, source: Ideal) -> Ideal {
+  opaque
+
+  require @is_valid(), spans(@sources, @width, source)
+  claim spans(@images, @positions.size, result) and is_selection(1, result, 1, source, @positions)
+
+  image = Ideal { entries: @positions.map(at => source.at(at)) }
+  @spans_image(1, image, 1, source)
+  image
+}
+
+// Selecting adds nothing either. This returns a scale, and a source for that multiple of the image.
 pub spec fn Selection.source_of(self, image: Ideal) -> (Int, Ideal) {
   opaque
 
