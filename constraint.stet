@@ -70,6 +70,8 @@ pub fn Constraint.from_big(
 pub fn Constraint.dimensions(self) -> Size { @row.entries.size - 1 }
 
 pub fn Constraint.coefficients(self) -> List<Integer> {
+  claim @means(values(result), @relation(), @bound().value())
+
   @row.entries[..@dimensions()].map(n => n.to_big())
 }
 

@@ -4,8 +4,9 @@
 // That last entry is a point's common denominator, and is 0 for a direction.
 
 import big { Integer }
+import ./exact/ideal { Ideal }
 import ./exact/number { Number }
-import ./exact/vector { Vector }
+import ./exact/vector { Vector, values }
 
 // Two things that were used together have different numbers of dimensions.
 pub data DimensionMismatch { expected: Size, found: Size }
@@ -36,15 +37,25 @@ internal fn is_point(vector: Vector) -> Bool {
 }
 
 // Returns the point with these whole coordinates.
-pub fn Point.new(coordinates: [Int]) -> Point { Point { vector: Vector(coordinates + [1]) } }
+pub fn Point.new(coordinates: [Int]) -> Point {
+  claim result.is_at(coordinates, 1)
+
+  Point { vector: Vector(coordinates + [1]) }
+}
 
 // Returns the point whose coordinates are the numerators, each divided by the denominator.
 pub fn Point.fraction(numerators: [Int], denominator: Int) -> Point fails ZeroDenominator {
+  claim fails == (denominator == 0)
+  claim if succeeds { result.is_at(numerators, denominator) }
+
   Point.from_big(numerators.map(n => Integer.from_int(n)), Integer.from_int(denominator))
 }
 
 // The same as `fraction`, for numbers of any size.
 pub fn Point.from_big(numerators: [Integer], denominator: Integer) -> Point fails ZeroDenominator {
+  claim fails == (denominator.value() == 0)
+  claim if succeeds { result.is_at(values(numerators), denominator.value()) }
+
   if denominator.is_zero() { fail ZeroDenominator {} }
   vector = Vector.from_big(numerators + [denominator]).primitive()
   Point { vector: if denominator.sign() < 0 { vector.neg() } else { vector } }
@@ -54,6 +65,8 @@ pub fn Point.dimensions(self) -> Size { @vector.entries.size - 1 }
 
 // Returns the coordinates, each multiplied by `denominator()`.
 pub fn Point.numerators(self) -> List<Integer> {
+  claim @vector.ideal().entries == values(result) + [@denominator().value()]
+
   @vector.entries[..@dimensions()].map(n => n.to_big())
 }
 
@@ -85,11 +98,15 @@ internal fn is_direction(vector: Vector) -> Bool {
 }
 
 pub fn Direction.new(components: [Int]) -> Direction {
+  claim result.is_along(components)
+
   Direction { vector: Vector(components + [0]).primitive() }
 }
 
 // The same as `new`, for numbers of any size.
 pub fn Direction.from_big(components: [Integer]) -> Direction {
+  claim result.is_along(values(components))
+
   Direction { vector: Vector.from_big(components + [Integer.from_int(0)]).primitive() }
 }
 
@@ -97,10 +114,28 @@ pub fn Direction.dimensions(self) -> Size { @vector.entries.size - 1 }
 
 // Returns the smallest whole components that point this way.
 pub fn Direction.components(self) -> List<Integer> {
+  claim @vector.ideal().entries == values(result) + [0]
+
   @vector.entries[..@dimensions()].map(n => n.to_big())
 }
 
 // A direction prints as "(1, -2)".
 pub Direction is Shown {
   fn text(self) -> Text { "({@components().map(n => n.decimal()).join(", ")})" }
+}
+
+// The claims above are written in these terms.
+
+// Whether the point's coordinates are the numerators, each divided by the denominator.
+pub spec fn Point.is_at(self, numerators: [Int], denominator: Int) -> Bool {
+  x = @vector.ideal()
+  @dimensions() == numerators.size and every i, numerator in numerators {
+    x.at(i) * denominator == numerator * x.at(numerators.size)
+  }
+}
+
+// Whether the direction is a positive multiple of these components.
+pub spec fn Direction.is_along(self, components: [Int]) -> Bool {
+  @dimensions() == components.size
+    and @vector.ideal().is_rescaled(Ideal { entries: components + [0] })
 }

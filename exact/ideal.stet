@@ -1,5 +1,7 @@
 // Vectors for proofs, and the laws of their dot product. Nothing here runs.
 
+import ./number { sign_of }
+
 // A Vector has to fit in memory, but an Ideal doesn't, so a proof can add and scale them freely. It
 // counts as having zeros past its last entry.
 pub spec data Ideal { entries: List<Int> = [] }
@@ -112,6 +114,14 @@ pub spec fn Ideal.with_last_repeated(self, width: Int) -> Ideal {
   }
 
   mix(1, self, @at(width - 1), Ideal.unit(width))
+}
+
+// Whether it's a positive multiple of the other.
+pub spec fn Ideal.is_rescaled(self, other: Ideal) -> Bool {
+  @entries.size == other.entries.size and every i in 0..@entries.size {
+    sign_of(@at(i)) == sign_of(other.at(i))
+      and every j in 0..@entries.size { @at(i) * other.at(j) == other.at(i) * @at(j) }
+  }
 }
 
 pub spec fn Ideal.is_zero(self) -> Bool {

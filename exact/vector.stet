@@ -115,6 +115,7 @@ pub fn weighted_sum(a: Number, u: Vector, b: Number, v: Vector) -> Vector {
 // Returns the shortest vector of integers that points the same way.
 pub fn Vector.primitive(take self) -> Vector {
   claim result.entries.size == (old self).entries.size
+  claim result.ideal().is_rescaled((old self).ideal())
   claim every x: Ideal { side(result, x) == side(old self, x) }
 
   var divisor = Number(0)
