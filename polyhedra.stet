@@ -14,8 +14,8 @@ pub module
 
 import ./cone/cone { Cone }
 import ./cone/duality { spans }
-import ./cone/frame { Frame }
-import ./cone/moves { is_beneath }
+import ./cone/frame { Frame, all_fit, is_cleared, is_echelon, is_orthogonal }
+import ./cone/moves { is_beneath, outweighed, sum_through, tells_apart }
 import ./cone/combinations { Selection, is_selection, parts_of, stand_for }
 import ./constraint
 import ./coordinates { check_dimensions, is_direction, is_point }
@@ -185,7 +185,7 @@ pub fn Polyhedron.dimensions(self) -> Size { @cone.width - 1 }
 // inequality could be an equality. An empty region has the one constraint `0 <= -1`.
 pub fn Polyhedron.constraints(self) -> List<Constraint> {
   claim every limit in result { limit.dimensions() == @dimensions() and @stays_within(limit) }
-  claim @is_described_by(result)
+  claim @is_described_by(result) and are_all_needed(result, @dimensions())
   claim every limit in result {
     (every point in @points() { limit.is_met_by(point) })
       and (every ray in @rays() { limit.allows(ray.vector.ideal()) })
@@ -197,13 +197,19 @@ pub fn Polyhedron.constraints(self) -> List<Constraint> {
   }
 
   equalities = @cone.constraints.lines.map(row => Constraint { row, is_equality: true })
-  equalities + @facets().map(row => Constraint { row, is_equality: false })
+  limits = equalities + @facets().map(row => Constraint { row, is_equality: false })
+  proof no_limit_is_redundant(self, limits)
+  limits
 }
 
 // Leaves out the cone's facet at infinity, if it has one, which would read `0 <= 1`.
 fn Polyhedron.facets(self) -> List<Vector> {
   proved require has_point(@cone.generators)
-  claim every row in result { @cone.constraints.rays.has(row) }
+  claim result.all_distinct(row => row)
+  claim every row in result {
+    @cone.constraints.rays.has(row) and row.lead() != @dimensions()
+  }
+
   claim every x: Ideal {
     if is_position(x, @dimensions()) and is_beneath(x, result) {
       is_beneath(x, @cone.constraints.rays)
@@ -485,6 +491,17 @@ pub spec fn Polyhedron.is_smallest_around(self, a: Polyhedron, b: Polyhedron) ->
 pub spec fn Polyhedron.is_described_by(self, limits: [Constraint]) -> Bool {
   every x: Ideal {
     @includes(x) == (is_position(x, @dimensions()) and every limit in limits { limit.allows(x) })
+  }
+}
+
+// Whether each limit keeps out some point that all the others let in.
+pub spec fn are_all_needed(limits: [Constraint], dimensions: Int) -> Bool {
+  every i, limit in limits {
+    any x: Ideal {
+      is_position(x, dimensions)
+        and not limit.allows(x)
+        and every j, other in limits { j == i or other.allows(x) }
+    }
   }
 }
 

@@ -22,6 +22,7 @@ pub type Cone {
 }
   claim agree(@width, @constraints, @generators)
   claim are_minimal(@constraints, @generators)
+  claim @constraints.is_reduced() and @generators.is_reduced()
 
 spec fn are_minimal(constraints: Frame, generators: Frame) -> Bool {
   are_extreme(generators.rays, constraints.rays) and are_extreme(constraints.rays, generators.rays)

@@ -47,6 +47,7 @@ pub fn Frame.broken_row(self, vector: Vector) -> Vector? {
 // Returns a frame for the same cone. If two frames for one cone have no redundant rays, and none
 // that should be lines, then their canonical forms are equal.
 pub fn Frame.canonical(self) -> Frame {
+  claim result.is_reduced()
   claim every width: Size {
     if @fits(width) { result.fits(width) }
   }
@@ -101,6 +102,7 @@ fn tidied(rays: [Vector]) -> List<Vector> {
 // Returns the basis in reduced row echelon form of the space that these lines span. Each of its
 // vectors is primitive, with a positive pivot.
 pub fn echelon_basis(lines: [Vector]) -> List<Vector> {
+  claim is_echelon(result)
   claim every width: Size {
     if all_fit(lines, width) { all_fit(result, width) }
   }
@@ -109,6 +111,7 @@ pub fn echelon_basis(lines: [Vector]) -> List<Vector> {
 
   var basis = List<Vector>()
   for at, line in lines {
+    invariant is_echelon(basis)
     invariant every x: Ideal { is_orthogonal(basis, x) == is_orthogonal(lines[..at], x) }
     invariant every width: Size {
       if all_fit(lines, width) { all_fit(basis, width) }
@@ -125,24 +128,45 @@ pub fn echelon_basis(lines: [Vector]) -> List<Vector> {
 }
 
 fn reduce(vector: Vector, basis: [Vector]) -> Vector {
+  proved require is_echelon(basis)
+  claim is_cleared(result.ideal(), basis)
   claim result.entries.size == vector.entries.size
   claim every x: Ideal {
     if is_orthogonal(basis, x) { side(result, x) == side(vector, x) }
   }
 
   var rest = vector.primitive()
-  for line in basis { rest = eliminate(rest, line) }
+  for at, line in basis {
+    invariant is_cleared(rest.ideal(), basis[..at])
+
+    rest = eliminate(rest, line)
+  }
+
   rest
 }
 
 // Moves a vector along a line until it's 0 at the line's pivot.
 fn eliminate(vector: Vector, line: Vector) -> Vector {
+  claim result.entries.size == vector.entries.size and result.ideal().at(line.lead()) == 0
+  claim every i in 0..vector.entries.size {
+    if line.ideal().at(i) == 0 and vector.ideal().at(i) == 0 { result.ideal().at(i) == 0 }
+  }
+
+  claim if line.ideal().at(vector.lead()) == 0 { result.lead() == vector.lead() }
   claim every x: Ideal {
     if product(line, x) == 0 { side(result, x) == side(vector, x) }
   }
 
   pivot = line.pivot() else panic("a basis has no zero vector")
-  vector.slide(vector.entries[pivot], line, line.entries[pivot])
+  moved = vector.slide(vector.entries[pivot], line, line.entries[pivot])
+  prove product(moved, Ideal.unit(pivot)) == 0
+  prove every i in 0..vector.entries.size {
+    if line.ideal().at(i) == 0 { (moved.ideal().at(i) == 0) == (vector.ideal().at(i) == 0) }
+  } by {
+    prove side(moved, Ideal.unit(i)) == side(vector, Ideal.unit(i))
+  }
+
+  moved
 }
 
 pub spec fn Frame.fits(self, width: Int) -> Bool {
@@ -159,6 +183,24 @@ pub spec fn Frame.matches(self, other: Frame, are_related: fn(Vector, Vector) ->
     and @rays.size == other.rays.size
     and (every i in 0..@lines.size { are_related(@lines[i], other.lines[i]) })
     and every i in 0..@rays.size { are_related(@rays[i], other.rays[i]) }
+}
+
+// Whether each line has a pivot, at which all the frame's other vectors are 0.
+pub spec fn Frame.is_reduced(self) -> Bool {
+  opaque
+
+  is_echelon(@lines) and every ray in @rays { is_cleared(ray.ideal(), @lines) }
+}
+
+pub spec fn is_echelon(basis: [Vector]) -> Bool {
+  every i, line in basis {
+    line.lead() < line.entries.size
+      and every j, other in basis { i == j or other.ideal().at(line.lead()) == 0 }
+  }
+}
+
+pub spec fn is_cleared(x: Ideal, basis: [Vector]) -> Bool {
+  every line in basis { x.at(line.lead()) == 0 }
 }
 
 // Whether x meets the frame, read as constraints. For a frame of generators, this says that they

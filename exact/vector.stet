@@ -33,6 +33,7 @@ pub fn Vector.unit(size: Size, axis: Size) -> Vector {
 
 // Returns the position of the first entry that isn't 0.
 pub fn Vector.pivot(self) -> Size? {
+  claim (result else @entries.size) == @lead() by { unfold @lead() }
   claim if result is none {
     every x: Ideal { product(self, x) == 0 }
   }
@@ -79,6 +80,9 @@ pub fn Vector.neg(self) -> Vector {
 pub fn Vector.with_positive_pivot(self) -> Vector {
   claim result.entries.size == @entries.size
   claim every x: Ideal { (product(result, x) == 0) == (product(self, x) == 0) }
+  claim every i in 0..@entries.size {
+    if @ideal().at(i) == 0 { result.ideal().at(i) == 0 }
+  }
 
   if @pivot() is some(at) and @entries[at].sign() < 0 { @neg() } else { self }
 }
@@ -182,6 +186,16 @@ pub spec fn Vector.ideal(self) -> Ideal {
   claim every i in 0..@entries.size { result.at(i) == @entries[i].value() }
 
   Ideal { entries: @entries.map(entry => entry.value()) }
+}
+
+// The pivot's position, or the size if it has none.
+pub spec fn Vector.lead(self) -> Int {
+  opaque
+
+  claim 0 <= result <= @entries.size and every i in 0..result { @ideal().at(i) == 0 }
+  claim result == @entries.size or @ideal().at(result) != 0
+
+  @entries.find_where(entry => entry.value() != 0) else @entries.size
 }
 
 // The dot product, for claims.
