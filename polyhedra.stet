@@ -24,7 +24,7 @@ import ./exact/ideal
 import ./exact/number { Number }
 import ./exact/vector { Vector, product, weighted_sum }
 
-part polyhedra_lemmas
+part proofs/slices, proofs/shadows, proofs/sums, proofs/redundancy
 
 pub type Constraint = constraint.Constraint
 pub type Relation = constraint.Relation
