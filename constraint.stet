@@ -46,9 +46,7 @@ pub fn Constraint.equal(coefficients: [Int], bound: Int) -> Constraint {
 fn Constraint.from_ints(coefficients: [Int], relation: Relation, bound: Int) -> Constraint {
   claim result.means(coefficients, relation, bound)
 
-  terms = coefficients.map(n => Integer.from_int(n))
-  prove values(terms) == coefficients
-  Constraint.from_big(terms, relation, Integer.from_int(bound))
+  Constraint.from_big(coefficients.map(n => Integer.from_int(n)), relation, Integer.from_int(bound))
 }
 
 // Makes a constraint from numbers of any size.

@@ -12,14 +12,14 @@
 
 pub module
 
+import ./cone/combinations { Selection, parts_of }
 import ./cone/cone { Cone }
 import ./cone/duality { spans }
 import ./cone/frame { Frame, all_fit, is_cleared, is_echelon, is_orthogonal }
 import ./cone/moves { is_beneath, outweighed, sum_through, tells_apart }
-import ./cone/combinations { Selection, is_selection, parts_of, stand_for }
 import ./constraint
 import ./coordinates { check_dimensions, is_direction, is_point }
-import ./exact/farkas { all_meet, is_combination }
+import ./exact/farkas { is_combination }
 import ./exact/ideal
 import ./exact/number { Number }
 import ./exact/vector { Vector, product, weighted_sum }
@@ -90,7 +90,6 @@ pub fn Polyhedron.from_constraints(dimensions: Size, limits: [Constraint]) -> Po
 
   var rows = Frame {}
   for at, limit in limits {
-    invariant rows.fits(dimensions + 1)
     invariant every x: Ideal {
       rows.allows(x) == every done in limits[..at] { done.allows(x) }
     }
@@ -157,9 +156,7 @@ fn Polyhedron.generated_by(dimensions: Size, generators: Frame) -> Polyhedron {
 
   proof last_coordinate_is_a_row(generators, dimensions)
   if not has_point(generators) { return Polyhedron.empty(dimensions) }
-  cone = Cone.generated_by(dimensions + 1, generators)
-  proof last_coordinate_of(cone)
-  Polyhedron { cone }
+  Polyhedron { cone: Cone.generated_by(dimensions + 1, generators) }
 }
 
 // A cone that has only directions never reaches the slice.
@@ -251,9 +248,6 @@ pub fn Polyhedron.is_empty(self) -> Bool {
   claim result == every x: Ideal { not @includes(x) }
 
   proof @cone.meets_what_its_points_do(Ideal.unit(@dimensions()))
-  prove every ray in @cone.generators.rays {
-    if is_point(ray) { @includes(ray.ideal()) }
-  }
 
   @cone.generators.rays.is_empty()
 }

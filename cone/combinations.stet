@@ -38,13 +38,6 @@ spec fn ideals(generators: Frame) -> [Ideal] {
 proof fn ideals_stand_for(generators: Frame, width: Int) {
   require generators.fits(width)
   claim stand_for(ideals(generators), generators, width)
-
-  (vectors, start) = (ideals(generators), generators.rays.size)
-  prove every at, ray in generators.rays { vectors[at] == ray.ideal() }
-  prove every at, line in generators.lines {
-    vectors[start + at] == line.ideal()
-      and vectors[start + generators.lines.size + at] == line.ideal().neg()
-  }
 }
 
 proof fn total_is_spanned(weights: [Int], vectors: [Ideal], generators: Frame, width: Int) {
@@ -101,13 +94,11 @@ pub proof fn Selection.spans_image(self, a: Int, image: Ideal, b: Int, source: I
   claim spans(@images, @positions.size, image)
 
   ideals_stand_for(@sources, @width)
-  ideals_stand_for(@images, @positions.size)
   recipe = recipe_for(source, ideals(@sources), @width)
   recipe.makes_each_entry(source, ideals(@sources))
   @keeps_totals(recipe.weights)
   sum = total(recipe.weights, ideals(@images))
   total_is_spanned(recipe.weights, ideals(@images), @images, @positions.size)
-  prove every i in 0..@positions.size { sum.at(i) == recipe.scale * source.at(@positions[i]) }
   ideal.same_ratios_same_dot(a * recipe.scale, image, b, sum, @positions.size)
 }
 

@@ -1,15 +1,13 @@
 // Polyhedral cones, each held both as constraints and as generators.
 
-import ../exact/ideal { Ideal, dot_is_linear }
+import ../exact/ideal { Ideal }
 import ../exact/number { Number }
 import ../exact/vector { Vector, is_added, is_merged, product, side, weighted_sum }
 import ./duality { agree, are_extreme, keeps_each_equality, leaves_no_gap, spans }
-import ./edges {
-  crossings_are_enough, edge_passes_both_tests, has_all_that_is_left, is_crossing, spans_edge,
-}
-import ./frame { Frame, allowing_is_mutual, is_orthogonal, echelon_basis }
+import ./edges { crossings_are_enough, edge_passes_both_tests, is_crossing, spans_edge }
+import ./frame { Frame, is_orthogonal, echelon_basis }
 import ./incidence { Edge, Incidence, Indexes, are_indexes, first_indexes, has_edge }
-import ./moves { is_beneath, tells_apart, tilted }
+import ./moves { tells_apart, tilted }
 
 part draft, draft_lemmas
 
@@ -46,7 +44,6 @@ pub proof fn Cone.meets_what_its_points_do(self, row: Ideal) {
     if @has(x) { x.dot(row) <= 0 }
   }
 
-  prove every ray in @generators.rays { @has(ray.ideal()) }
   prove every line in @generators.lines { @has(line.ideal()) and @has(line.ideal().neg()) }
 }
 
@@ -64,7 +61,6 @@ pub fn Cone.origin(width: Size) -> Cone {
     }
   } by {
     prove every axis in 0..width { x.at(axis) == product(axes[axis], x) }
-    dot_is_linear(x, 0, x, 0, x)
   }
 
   Cone { width, constraints: Frame { lines: axes }, generators: Frame {} }
@@ -93,11 +89,9 @@ fn Cone.of_minimal(width: Size, constraints: Frame, generators: Frame) -> Cone {
   canonical_constraints = constraints.canonical()
   canonical_generators = generators.canonical()
   proof {
-    duality.rewriting_keeps_agreement(width, constraints, generators, canonical_constraints)
     duality.rewriting_keeps_agreement(width, generators, constraints, canonical_generators)
-    duality.rewriting_keeps_agreement(
-      width, constraints, canonical_generators, canonical_constraints,
-    )
+
+    // Each new frame is minimal against the other's old form, and so against its new one.
     duality.extreme_for_other_rows(width, canonical_generators, constraints, canonical_constraints)
     duality.extreme_for_other_rows(width, canonical_constraints, generators, canonical_generators)
   }
@@ -132,7 +126,6 @@ pub fn Cone.cut(self, constraints: Frame) -> Cone {
 
   draft.minimize()
   cone = Cone.of_minimal(@width, draft.constraints, draft.generators)
-  proof duality.generators_stand_for_all(@width, cone.constraints, cone.generators, @constraints)
   proof duality.generators_stand_for_all(@width, cone.constraints, cone.generators, constraints)
   cone
 }
@@ -147,7 +140,6 @@ pub fn Cone.extend(self, generators: Frame) -> Cone {
   }
 
   cone = (copy self).polar().cut(generators).polar()
-  proof allowing_is_mutual(cone.constraints, @generators)
   cone
 }
 
@@ -220,39 +212,12 @@ proof fn merging_keeps_agreement(section: Cone, rows: Frame, generators: Frame) 
   }
 
   width = section.width - 1
-  prove every x: Ideal {
-    if x.fits(width) { rows.allows(x) == section.has(x.with_last_repeated(width)) }
-  } by {
-    prove rows.matches(
-      section.constraints,
-      (short, long) => product(short, x) == product(long, x.with_last_repeated(width)),
-    )
-  }
 
   prove every x: Ideal {
     every y: Ideal {
       if x.fits(width) and y.fits(width) and rows.allows(x) and generators.allows(y) {
         x.dot(y) <= 0
       }
-    }
-  } by {
-    prove generators.matches(
-      section.generators,
-      (short, long) => product(short, y) == product(long, y),
-    )
-    duality.is_not_cut_off(
-      section.width,
-      section.constraints,
-      section.generators,
-      x.with_last_repeated(width),
-      y,
-    )
-  }
-
-  prove every i in 0..rows.rays.size {
-    every j in 0..generators.rays.size {
-      product(rows.rays[i], generators.rays[j].ideal())
-        == product(section.constraints.rays[i], section.generators.rays[j].ideal())
     }
   }
 
@@ -266,6 +231,5 @@ proof fn merging_keeps_agreement(section: Cone, rows: Frame, generators: Frame) 
 
 // The polar cone's constraints are this one's generators, and the other way around.
 fn Cone.polar(take self) -> Cone {
-  proof duality.agreeing_is_mutual(@width, @constraints, @generators)
   Cone { width: @width, constraints: @generators, generators: @constraints }
 }

@@ -117,9 +117,8 @@ fn Draft.add_crossings(edit self, row: Vector, edges: [Edge]) {
   claim has_crossings(@generators.rays, rays, row, edges)
   claim @generators.allows_as_much_as(old @generators)
 
-  for done, edge in edges {
+  for edge in edges {
     invariant @is_consistent() and @has_only_changed_rays(old self)
-    invariant has_crossings(@generators.rays, rays, row, edges[..done])
     invariant @generators.allows_as_much_as(old @generators)
 
     ray = crossing(row, @generators.rays[edge.outer], @generators.rays[edge.inner])
@@ -157,14 +156,12 @@ fn Draft.drop_rays_beyond(edit self, row: ProofOnly<Vector>, sides: [Int]) {
   claim if rays.all_distinct(ray => ray) { @generators.rays.all_distinct(ray => ray) }
 
   for at in reverse 0..sides.size {
-    invariant if rays.all_distinct(ray => ray) { @generators.rays.all_distinct(ray => ray) }
     invariant at <= @generators.rays.size and @generators.rays[..at] == rays[..at]
+
+    // Going backward, the ray that fills a gap has already been looked at.
     invariant every i, ray in @generators.rays {
       rays.has(ray) and (i < at or product(ray, row.ideal()) <= 0)
     }
-
-    invariant every ray in rays { @generators.rays.has(ray) or product(ray, row.ideal()) > 0 }
-    invariant records_contacts(@incidence, @constraints.rays, @generators.rays)
 
     if sides[at] > 0 {
       _ = @generators.rays.swap_remove(at)

@@ -119,7 +119,6 @@ proof fn halving_leaves_no_gap(before: Draft, after: Draft, row: Vector, at: Int
     // Tilted to lie along the line, y is met by all the old generators.
     level = tilted(y, row.ideal(), half)
     prove product(half, level) == 0
-    prove after.generators.allows(level)
     prove every i, line in before.generators.lines { product(line, level) == 0 } by {
       if i != at {
         prove product(after.generators.lines[if i < at { i } else { i - 1 }], level) == 0
@@ -141,13 +140,6 @@ proof fn halving_keeps_rays_extreme(before: Draft, after: Draft, row: Vector, at
 
   (rays, rows) = (after.generators.rays, after.constraints.rays)
   last = rays.size - 1
-  prove rows[rows.size - 1] == row
-  prove every i in 0..last {
-    every other in before.constraints.rays {
-      product(other, rays[last].ideal()) == 0
-        and side(other, rays[i].ideal()) == side(other, before.generators.rays[i].ideal())
-    }
-  }
 
   prove every i in 0..last { tells_apart(rows, rays[last].ideal(), rays[i].ideal()) } by {
     prove not is_orthogonal(before.constraints.rays, before.generators.rays[i].ideal())
@@ -215,14 +207,9 @@ proof fn ends_are_adjacent(draft: Draft, outer: Int, inner: Int) {
   shared = positions.map(at => rows[at])
   prove every at, row in rows {
     if incidence.is_on(outer, at) and incidence.is_on(inner, at) { shared.has(row) }
-  } by {
-    prove any position in positions { position == at }
   }
 
   edge_passes_both_tests(draft.width, draft.constraints, draft.generators, outer, inner, shared)
-  prove every ray in 0..rays.size {
-    if incidence.is_between(ray, outer, inner) { is_orthogonal(shared, rays[ray].ideal()) }
-  }
 }
 
 proof fn crossing_leaves_no_gap(
@@ -249,7 +236,6 @@ proof fn crossing_leaves_no_gap(
     prove product(all[rays.size + at], row.ideal()) == 0
   }
 
-  prove has_all_that_is_left(kept, before.width, before.generators, row)
   prove every x: Ideal {
     every y: Ideal {
       if x.fits(after.width)
@@ -274,18 +260,7 @@ proof fn crossings_are_extreme(draft: Draft, all: [Vector], row: Vector, edges: 
   require every edge in edges { draft.incidence.are_adjacent(edge.outer, edge.inner) }
   claim are_extreme(all, draft.constraints.rays + [row]) and all.all_distinct(ray => ray)
 
-  (rays, rows) = (draft.generators.rays, draft.constraints.rays)
-  prove every ray in rays { is_beneath(ray.ideal(), rows) }
-  prove every i, ray in all { not is_orthogonal(rows, ray.ideal()) } by {
-    if i >= rays.size {
-      edge = edges[i - rays.size]
-      crossing_lies_on_shared_rows(ray, row, rays[edge.outer], rays[edge.inner], rows)
-      prove not is_orthogonal(rows, rays[edge.outer].ideal())
-    } else {
-      prove ray == rays[i]
-    }
-  }
-
+  rows = draft.constraints.rays
   prove every i in 0..all.size {
     every j in 0..all.size {
       i == j or tells_apart(rows + [row], all[i].ideal(), all[j].ideal())
@@ -313,16 +288,14 @@ proof fn crossings_are_told_apart(
   (rays, rows) = (draft.generators.rays, draft.constraints.rays)
   (outer, inner) = parents(i, rays.size, edges)
   if j == outer or j == inner {
-    prove (rows + [row])[rows.size] == row
-      and product(row, all[i].ideal()) == 0
-      and all[j] == rays[j]
+    // The new row tells a crossing from its parents.
+    prove product(row, all[i].ideal()) == 0 and product(row, all[j].ideal()) != 0
     return
   }
 
   // Some old row has both of one ray's parents, and misses one of the other's.
   (first, second) = parents(j, rays.size, edges)
   third = if first == outer or first == inner { second } else { first }
-  prove third != outer and third != inner
   lies_on_its_parents_rows(draft, all, row, edges, i)
   lies_on_its_parents_rows(draft, all, row, edges, j)
   if i < rays.size {
@@ -330,7 +303,6 @@ proof fn crossings_are_told_apart(
   }
 
   prove not draft.incidence.is_between(third, outer, inner)
-  prove tells_apart(rows, all[i].ideal(), all[j].ideal())
 }
 
 // The ends of the edge that a new ray is on. An old ray is both of its own parents.
@@ -352,36 +324,6 @@ proof fn lies_on_its_parents_rows(draft: Draft, all: [Vector], row: Vector, edge
   claim every at, other in draft.constraints.rays {
     (product(other, all[i].ideal()) == 0)
       == (draft.incidence.is_on(ends.0, at) and draft.incidence.is_on(ends.1, at))
-  }
-
-  rays = draft.generators.rays
-  if i < rays.size {
-    prove all[i] == rays[i]
-  } else {
-    edge = edges[i - rays.size]
-    crossing_lies_on_shared_rows(
-      all[i],
-      row,
-      rays[edge.outer],
-      rays[edge.inner],
-      draft.constraints.rays,
-    )
-  }
-}
-
-proof fn crossing_lies_on_shared_rows(
-  ray: Vector,
-  row: Vector,
-  outer: Vector,
-  inner: Vector,
-  rows: [Vector],
-) {
-  require is_crossing(ray, row, outer, inner),
-    product(inner, row.ideal()) < 0 < product(outer, row.ideal())
-  require is_beneath(outer.ideal(), rows), is_beneath(inner.ideal(), rows)
-  claim every other in rows {
-    (product(other, ray.ideal()) == 0)
-      == (product(other, outer.ideal()) == 0 and product(other, inner.ideal()) == 0)
   }
 }
 
@@ -413,16 +355,11 @@ proof fn facets_are_distinct(draft: Draft, facets: [Size], kept: [Vector]) {
   claim are_extreme(kept, draft.generators.rays)
 
   rays = draft.generators.rays
-  prove every i, row in kept { not is_orthogonal(rays, row.ideal()) } by {
-    faces_are_recorded(draft, facets[i], facets[i])
-  }
 
   prove every i, row in kept {
     every j, other in kept { i == j or tells_apart(rays, row.ideal(), other.ideal()) }
   } by {
     faces_are_recorded(draft, facets[i], facets[j])
-    prove not draft.incidence.yields_to(facets[i], facets[j])
-      and not draft.incidence.yields_to(facets[j], facets[i])
   }
 }
 
@@ -436,19 +373,15 @@ proof fn facets_keep_it_exact(draft: Draft, facets: [Size], kept: Frame) {
   }
 
   (rays, rows) = (draft.generators.rays, draft.constraints.rays)
-  facets_are_distinct(draft, facets, kept.rays)
   prove every at, row in rows {
     is_orthogonal(rays, row.ideal())
       or any facet in kept.rays { not tells_apart(rays, row.ideal(), facet.ideal()) }
   } by {
-    faces_are_recorded(draft, at, at)
     around = draft.incidence.facet_around(at)
-    faces_are_recorded(draft, at, around)
     prove kept.rays.has(rows[around])
   }
 
   duality.facets_are_enough(draft.width, draft.constraints, draft.generators, kept)
   duality.extreme_for_other_rows(draft.width, draft.generators, draft.constraints, kept)
   duality.generators_stand_for_all(draft.width, draft.constraints, draft.generators, kept)
-  duality.generators_stand_for_all(draft.width, kept, draft.generators, draft.constraints)
 }

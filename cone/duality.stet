@@ -1,7 +1,7 @@
 // What it means for constraints and generators to describe the same cone, and what follows from
 // that. Nothing here runs.
 
-import ../exact/ideal { Ideal, mix }
+import ../exact/ideal { Ideal }
 import ../exact/vector { Vector, product }
 import ./frame { Frame, allowing_is_mutual, is_orthogonal }
 import ./moves { outweighed, steepest, sum_through, tells_apart, tilted }
@@ -49,8 +49,6 @@ pub spec fn are_extreme(rays: [Vector], rows: [Vector]) -> Bool {
 
 pub proof fn agreeing_is_mutual(width: Int, a: Frame, b: Frame) {
   claim agree(width, a, b) == agree(width, b, a)
-
-  allowing_is_mutual(a, b)
 }
 
 pub proof fn is_not_cut_off(width: Int, rows: Frame, generators: Frame, x: Ideal, y: Ideal) {
@@ -71,17 +69,12 @@ pub proof fn generators_stand_for_all(width: Int, rows: Frame, generators: Frame
     prove every x: Ideal {
       if x.fits(width) and rows.allows(x) { others.allows(x) }
     } by {
-      prove every row in others.rays { product(row, x) <= 0 } by {
-        is_not_cut_off(width, rows, generators, x, row.ideal())
-      }
-
       prove every row in others.lines { product(row, x) == 0 } by {
         is_not_cut_off(width, rows, generators, x, row.ideal())
         is_not_cut_off(width, rows, generators, x, row.ideal().neg())
       }
     }
   } else {
-    prove every ray in generators.rays { ray.ideal().fits(width) and rows.allows(ray.ideal()) }
     prove every line in generators.lines {
       line.ideal().fits(width)
         and line.ideal().neg().fits(width)
@@ -99,7 +92,6 @@ pub proof fn extreme_for_other_rows(width: Int, generators: Frame, rows: Frame, 
 
   rays = generators.rays
   prove every ray in rays { not is_orthogonal(others.rays, ray.ideal()) } by {
-    prove tells_apart(rows.rays, Ideal {}, ray.ideal())
     others_tell_apart(width, generators, rows, others, Ideal {}, ray.ideal())
   }
 
@@ -127,7 +119,6 @@ proof fn others_tell_apart(
 
   if tells_apart(others.rays, x, y) { return }
   if rows.rays.first_where(row => product(row, x) == 0 and product(row, y) != 0) is some(row) {
-    is_not_cut_off(width, others, generators, y, row.ideal())
     is_not_cut_off(width, others, generators, outweighed(y.neg(), x, others.rays), row.ideal())
   }
 }
@@ -217,8 +208,6 @@ pub proof fn some_are_extreme(kept: [Vector], rays: [Vector], rows: [Vector]) {
   require are_extreme(rays, rows), every ray in kept { rays.has(ray) }
   require if rays.all_distinct(ray => ray) { kept.all_distinct(ray => ray) }
   claim are_extreme(kept, rows)
-
-  prove rays.all_distinct(ray => ray)
 }
 
 pub proof fn same_contacts_are_extreme(
@@ -236,10 +225,6 @@ pub proof fn same_contacts_are_extreme(
 
   claim are_extreme(rays, rows)
 
-  prove every i, ray in rays { not is_orthogonal(rows, ray.ideal()) } by {
-    prove not is_orthogonal(old_rows, old_rays[i].ideal())
-  }
-
   prove every i, ray in rays {
     every j, other in rays { i == j or tells_apart(rows, ray.ideal(), other.ideal()) }
   } by {
@@ -252,7 +237,5 @@ pub proof fn rewriting_keeps_agreement(width: Int, frame: Frame, other: Frame, r
   require every x: Ideal { rewritten.allows(x) == frame.allows(x) }
   claim agree(width, rewritten, other) and agree(width, other, rewritten)
 
-  agreeing_is_mutual(width, frame, other)
   generators_stand_for_all(width, frame, other, rewritten)
-  agreeing_is_mutual(width, rewritten, other)
 }

@@ -64,10 +64,7 @@ pub proof fn crossings_are_enough(
   require x.fits(width), rows.allows(x), product(row, x) <= 0, y.fits(width), kept.allows(y)
   claim x.dot(y) <= 0
 
-  if generators.allows(y) {
-    is_not_cut_off(width, rows, generators, x, y)
-    return
-  }
+  if generators.allows(y) { return }
 
   // Tilted against the row, y touches one outer ray and cuts off none of that ray's neighbors. So
   // it cuts off no ray at all.
@@ -84,9 +81,6 @@ pub proof fn crossings_are_enough(
     prove -product(rays[next], row.ideal()) * product(rays[top], y)
         + product(rays[top], row.ideal()) * product(rays[next], y)
       <= 0
-    prove product(rays[next], level)
-      == product(rays[top], row.ideal()) * product(rays[next], y)
-        - product(rays[top], y) * product(rays[next], row.ideal())
   }
 
   is_not_cut_off(width, rows, generators, x, level)
@@ -242,7 +236,6 @@ pub proof fn edge_passes_both_tests(
   if equations.size >= width { return }
   aside = nonzero_solution(equations.map(equation => equation.ideal()), width)
   length_is_positive(aside)
-  prove is_orthogonal(equations, aside)
   prove is_orthogonal(shared, aside)
     and is_orthogonal(rows.lines, aside)
     and is_orthogonal(generators.lines, aside)

@@ -136,11 +136,7 @@ fn reduce(vector: Vector, basis: [Vector]) -> Vector {
   }
 
   var rest = vector.primitive()
-  for at, line in basis {
-    invariant is_cleared(rest.ideal(), basis[..at])
-
-    rest = eliminate(rest, line)
-  }
+  for line in basis { rest = eliminate(rest, line) }
 
   rest
 }

@@ -65,11 +65,7 @@ pub fn Incidence.keep_rows(edit self, kept: Indexes) {
   }
 
   var renumbered = List<Size?>.filled(@row_count, none)
-  for position, row in kept {
-    invariant are_positions_in(renumbered, kept[..position])
-
-    renumbered[row] = position
-  }
+  for position, row in kept { renumbered[row] = position }
 
   for edit rows in @rows_of_ray { rows = renumber(rows, renumbered, proof_only(kept)) }
   @row_count = kept.size
@@ -113,7 +109,6 @@ pub fn Incidence.crossing_edges(self, sides: [Int], rank: Int) -> List<Edge> {
   rays_of_row = @rays_of_rows(is_wanted)
   var edges = List<Edge>(), counts = List.filled(sides.size, 0)
   for outer, side in sides {
-    invariant counts.size == sides.size and every count in counts { count == 0 }
     invariant @lists_crossing_edges(edges, sides, rank, outer)
 
     if side <= 0 { continue }
@@ -196,7 +191,6 @@ fn Incidence.rays_sharing(
     count_each(rays_of_row[row], needed, edit counts, edit found)
   }
 
-  prove every ray in 0..@ray_count() { @shared_row_count(outer, ray) == counts[ray] }
   for done, row in rows {
     invariant every ray, count in counts {
       count == 0 or any at in done..rows.size { @is_on(ray, rows[at]) }
@@ -214,12 +208,7 @@ fn count_each(rays: Indexes, needed: Int, edit counts: [Int], edit found: List<S
   claim lists_counts_from(found, counts, needed)
   claim every ray, count in counts { count == (old counts)[ray] + Int(rays.has(ray)) }
 
-  for done, ray in rays {
-    invariant lists_counts_from(found, counts, needed)
-    invariant every other, count in counts {
-      count == (old counts)[other] + Int(rays[..done].has(other))
-    }
-
+  for ray in rays {
     counts[ray] += 1
     if counts[ray] == needed { found.push(ray) }
   }
@@ -292,9 +281,6 @@ fn Incidence.is_unrivaled(self, row: Size, rays_of_row: [Indexes], all_rows: Ind
   // A row that has this whole face goes through any one of its rays.
   rarest = face.min_by(ray => @rows_of_ray[ray].size)
   rivals = if rarest is some(ray) { @rows_of_ray[ray][..] } else { all_rows[..] }
-  prove every rival in 0..@row_count {
-    if @yields_to(row, rival) { rivals.has(rival) }
-  }
 
   not rivals.any(rival => {
     other = rays_of_row[rival]
@@ -313,10 +299,6 @@ fn Incidence.rays_of_rows(self, is_wanted: [Bool]) -> List<Indexes> {
 
   var rays_of_row = List<Indexes>.filled(@row_count, [])
   for ray, rows in @rows_of_ray {
-    invariant every row, rays in rays_of_row {
-      if is_wanted[row] { @lists_face(rays, row, ray) }
-    }
-
     for at, row in rows {
       invariant every other, rays in rays_of_row {
         if is_wanted[other] { @lists_face(rays, other, ray + Int(rows[..at].has(other))) }
@@ -330,7 +312,7 @@ fn Incidence.rays_of_rows(self, is_wanted: [Bool]) -> List<Indexes> {
 }
 
 pub fn first_indexes(count: Size) -> Indexes {
-  claim every index in 0..count { result.has(index) } by { prove result[index] == index }
+  claim every index in 0..count { result.has(index) }
 
   List<Size>.filled_by(count, index => index)
 }

@@ -9,7 +9,6 @@ proof fn face_size_shows_flatness(incidence: Incidence, face: [Size], row: Int) 
 
   pigeonhole_in_range(face, ray => ray, 0, incidence.ray_count())
   if incidence.is_flat(row) {
-    prove every ray in range_list(0, incidence.ray_count()) { incidence.is_on(ray, row) }
     pigeonhole(range_list(0, incidence.ray_count()), ray => ray, face)
   }
 }
@@ -68,9 +67,5 @@ proof fn third_ray_shares_as_many(incidence: Incidence, outer: Int, inner: Int) 
     if incidence.is_between(ray, outer, inner) {
       incidence.shared_row_count(outer, ray) >= incidence.shared_row_count(outer, inner)
     }
-  } by {
-    rows = incidence.rows_of_ray[outer]
-    prove every row in rows { incidence.is_on(outer, row) }
-    fewer_pass(rows, row => incidence.is_on(inner, row), row => incidence.is_on(ray, row))
   }
 }

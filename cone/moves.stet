@@ -86,8 +86,6 @@ spec fn largest_ratio(rises: [Int], runs: [Int], count: Int) -> Int {
 proof fn ratios_are_ordered(a: Int, b: Int, c: Int, d: Int, e: Int, f: Int) {
   require b > 0, d > 0, f > 0, a * d <= c * b, c * f <= e * d
   claim a * f <= e * b
-
-  prove a * d * f <= c * b * f and c * f * b <= e * d * b
 }
 
 // Returns the sum of the vectors that x lies on.

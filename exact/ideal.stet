@@ -58,8 +58,6 @@ pub proof fn dot_is_linear(w: Ideal, a: Int, u: Ideal, b: Int, v: Ideal) {
   claim every x: Ideal { w.dot(x) == a * u.dot(x) + b * v.dot(x) } by {
     partial_dot_is_linear(w, a, u, b, v, x, w.entries.size)
     dot_ends_by(w, x, w.entries.size)
-    dot_ends_by(u, x, w.entries.size)
-    dot_ends_by(v, x, w.entries.size)
   }
 }
 
@@ -94,12 +92,7 @@ pub spec fn Ideal.unit(axis: Int) -> Ideal {
 pub proof fn unit_picks_an_entry(unit: Ideal, axis: Int) {
   require 0 <= axis < unit.entries.size
   require every i in 0..unit.entries.size { unit.at(i) == Int(i == axis) }
-  claim every x: Ideal { x.dot(unit) == x.at(axis) } by {
-    dot_ends_by(x, unit, unit.entries.size)
-    prove every count in 0..=unit.entries.size {
-      partial_dot(x, unit, count) == if count > axis { x.at(axis) } else { 0 }
-    }
-  }
+  claim every x: Ideal { x.dot(unit) == x.at(axis) }
 }
 
 // Makes a vector of this width one longer, by repeating its last entry.
@@ -131,15 +124,6 @@ pub spec fn Ideal.is_zero(self) -> Bool {
 pub proof fn length_is_positive(x: Ideal) {
   require not x.is_zero()
   claim x.dot(x) > 0
-
-  squares_add_up(x, x.entries.size)
-}
-
-proof fn squares_add_up(x: Ideal, count: Int) {
-  claim partial_dot(x, x, count) >= 0
-  claim partial_dot(x, x, count) > 0 or every i in 0..count { x.at(i) == 0 }
-
-  if count > 0 { squares_add_up(x, count - 1) }
 }
 
 // Fewer equations than unknowns have a solution other than 0. This finds one by eliminating the
@@ -179,13 +163,9 @@ pub proof fn same_ratios_same_dot(a: Int, u: Ideal, b: Int, v: Ideal, width: Int
 
   zero = mix(a, u, -b, v)
   dot_is_linear(zero, 0, zero, 0, zero)
-  prove every x: Ideal { a * u.dot(x) == b * v.dot(x) } by { prove x.dot(zero) == 0 }
 }
 
 pub proof fn dot_is_zero_without_overlap(u: Ideal, v: Ideal, width: Int) {
   require u.fits(width), every i in 0..width { u.at(i) == 0 or v.at(i) == 0 }
   claim u.dot(v) == 0
-
-  dot_ends_by(u, v, width)
-  prove every count in 0..=width { partial_dot(u, v, count) == 0 }
 }

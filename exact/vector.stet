@@ -1,9 +1,7 @@
 // Vectors of exact integers. Only a vector's direction matters to a cone, so none needs fractions.
 
 import big { Integer }
-import ./ideal {
-  Ideal, dot_ends_by, dot_is_linear, partial_dot, same_start_same_dot, unit_picks_an_entry,
-}
+import ./ideal { Ideal, dot_ends_by, dot_is_linear, same_start_same_dot, unit_picks_an_entry }
 import ./number { Number, sign_of }
 
 part vector_lemmas
@@ -33,7 +31,7 @@ pub fn Vector.unit(size: Size, axis: Size) -> Vector {
 
 // Returns the position of the first entry that isn't 0.
 pub fn Vector.pivot(self) -> Size? {
-  claim (result else @entries.size) == @lead() by { unfold @lead() }
+  claim (result else @entries.size) == @lead()
   claim if result is none {
     every x: Ideal { product(self, x) == 0 }
   }
@@ -92,11 +90,7 @@ pub fn Vector.dot(self, other: Vector) -> Number {
   claim result.value() == product(self, other.ideal())
 
   var total = Number(0)
-  for i, entry in @entries {
-    invariant total.value() == partial_dot(@ideal(), other.ideal(), i)
-
-    total = total.add(entry.mul(other.entries[i]))
-  }
+  for i, entry in @entries { total = total.add(entry.mul(other.entries[i])) }
 
   total
 }

@@ -24,9 +24,7 @@ pub proof fn merging_keeps_short_products(short: Vector, long: Vector, size: Int
   claim every x: Ideal {
     if x.fits(size - 1) { product(short, x) == product(long, x) }
   } by {
-    dot_ends_by(short.ideal(), x, size - 1)
     dot_ends_by(long.ideal(), x, size - 1)
-    same_start_same_dot(short.ideal(), x, long.ideal(), x, size - 1)
   }
 }
 
@@ -40,7 +38,6 @@ pub proof fn adding_repeats_the_last(short: Vector, long: Vector, size: Int) {
     }
   } by {
     longer = x.with_last_repeated(size - 1)
-    dot_ends_by(short.ideal(), x, size - 1)
     dot_ends_by(long.ideal(), longer, size)
     same_start_same_dot(short.ideal(), x, long.ideal(), longer, size - 2)
   }

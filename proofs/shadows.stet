@@ -60,7 +60,6 @@ proof fn adding_lines_frees_the_axes(region: Polyhedron, axes: [Int], free: Fram
   }
 
   last_coordinate_of(region.cone)
-  last_coordinate_of(cone)
   region.cone.has_what_it_spans()
   cone.has_what_it_spans()
   prove every x: Ideal {
@@ -69,7 +68,6 @@ proof fn adding_lines_frees_the_axes(region: Polyhedron, axes: [Int], free: Fram
     parts = parts_of(x, region.cone.generators, free, cone.width)
     prove every i in 0..=last { axes.has(i) or parts.first.at(i) == parts.scale * x.at(i) } by {
       prove free.allows(Ideal.unit(i)) and free.allows(Ideal.unit(i).neg())
-      prove parts.second.dot(Ideal.unit(i)) <= 0 and parts.second.dot(Ideal.unit(i).neg()) <= 0
     }
 
     prove parts.first.at(last) == parts.scale * x.at(last) and region.includes(parts.first)
@@ -94,7 +92,6 @@ proof fn adding_lines_frees_the_axes(region: Polyhedron, axes: [Int], free: Fram
     } by {
       gap = ideal.mix(point.at(last), x, -x.at(last), point)
       prove every i in 0..=last { axes.has(i) or gap.at(i) == 0 }
-      prove every axis in axes { row.at(axis) == 0 }
       ideal.dot_is_zero_without_overlap(row, gap, cone.width)
       prove point.dot(row) <= 0
     }

@@ -36,7 +36,6 @@ proof fn last_coordinate_of(cone: Cone) {
 
   last_coordinate_is_a_row(cone.generators, cone.width - 1)
   cone.meets_what_its_points_do(Ideal.unit(cone.width - 1).neg())
-  cone.meets_what_its_points_do(Ideal.unit(cone.width - 1))
 }
 
 proof fn covering_includes_all(outer: Polyhedron, inner: Polyhedron) {
@@ -58,17 +57,6 @@ proof fn axes_span_every_point(axes: Frame, dimensions: Int) {
   claim every x: Ideal {
     if is_position(x, dimensions) { spans(axes, dimensions + 1, x) }
   }
-
-  prove every y: Ideal {
-    if y.fits(dimensions + 1) and axes.allows(y) {
-      every x: Ideal {
-        if is_position(x, dimensions) { x.dot(y) <= 0 }
-      }
-    }
-  } by {
-    prove every axis in 0..dimensions { y.at(axis) == product(axes.lines[axis], y) }
-    ideal.same_ratios_same_dot(1, y, y.at(dimensions), Ideal.unit(dimensions), dimensions + 1)
-  }
 }
 
 proof fn every_point_is_short_of_infinity(region: Polyhedron) {
@@ -82,9 +70,6 @@ proof fn every_point_is_short_of_infinity(region: Polyhedron) {
   } by {
     last = region.dimensions()
     ideal.same_ratios_same_dot(1, row.ideal(), row.ideal().at(last), Ideal.unit(last), last + 1)
-    prove any ray in region.cone.generators.rays {
-      ray.ideal().at(last) > 0 and product(row, ray.ideal()) <= 0
-    }
   }
 }
 
@@ -118,8 +103,6 @@ proof fn hull_is_smallest(a: Polyhedron, b: Polyhedron, hull: Polyhedron) {
     prove every row in rival.cone.constraints.lines {
       hull.cone.meets(row.ideal()) and hull.cone.meets(row.ideal().neg())
     }
-
-    covering_includes_all(rival, hull)
   }
 }
 
@@ -142,13 +125,6 @@ proof fn frame_spans_its_combinations(
   }
 
   vectors = ideals_of(points, rays, lines)
-  prove every at, point in points { vectors[at] == point.vector.ideal() }
-  prove every at, ray in rays { vectors[points.size + at] == ray.vector.ideal() }
-  prove every at, line in frame.lines {
-    vectors[points.size + rays.size + at] == line.ideal()
-      and vectors[points.size + rays.size + lines.size + at] == line.ideal().neg()
-  }
 
-  prove stand_for(vectors, frame, width)
   combinations.spanning_is_combining(vectors, frame, width)
 }

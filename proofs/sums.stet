@@ -39,9 +39,6 @@ proof fn diagonal_is_the_sum(
   }
 
   width = a.cone.width
-  prove every row: Ideal {
-    both.allows(row) == (ours.allows(row) and theirs.allows(row))
-  }
 
   prove every x: Ideal {
     if is_position(x, width - 1) and spans(both, width + 1, x.with_last_repeated(width)) {
@@ -94,12 +91,10 @@ proof fn diagonal_adds_no_point(
   denominator = parts.scale * x.at(last)
   prove parts.first.at(last) == denominator and parts.second.at(width) == denominator
   prove p.at(last) == p_scale * denominator and q.at(last) == q_scale * denominator
-  prove a.includes(p) and b.includes(q)
   prove every i in 0..last {
     x.at(i) * p.at(last) * q.at(last) == (p.at(i) * q.at(last) + q.at(i) * p.at(last)) * x.at(last)
   } by {
     prove p.at(i) == p_scale * parts.first.at(i) and q.at(i) == q_scale * parts.second.at(i)
-    prove parts.scale * x.at(i) == parts.first.at(i) + parts.second.at(i)
   }
 
   prove is_sum(x, p, q, last)
@@ -121,12 +116,9 @@ proof fn diagonal_loses_no_point(
   claim is_position(x, a.dimensions()) and x.with_last_repeated(a.cone.width).dot(row) <= 0
 
   (last, width) = (a.dimensions(), a.cone.width)
-  a.cone.has_what_it_spans()
-  b.cone.has_what_it_spans()
   first = a.selection(with_gap_at(width, width), ours).image_of(p)
   second = b.selection(with_gap_at(last, width), theirs).image_of(q)
   sum = ideal.mix(q.at(last), first, p.at(last), second)
-  prove first.dot(row) <= 0 and second.dot(row) <= 0
   prove sum.dot(row) <= 0
   prove every i in 0..last { sum.at(i) == p.at(i) * q.at(last) + q.at(i) * p.at(last) }
   prove sum.at(last) == p.at(last) * q.at(last) and sum.at(width) == p.at(last) * q.at(last)
