@@ -46,20 +46,27 @@ A call fails with `DimensionMismatch` or `NoSuchAxis` if its arguments don't fit
 Read a Constraint with `coefficients()`, `relation()` and `bound()`, a Point with `numerators()` and `denominator()`, and a Direction with `components()`. The numbers are `big.Integer`s, which each type's `from_big` takes too. `Point.fraction([1, 3], 2)` is (1/2, 3/2), and a Constraint's `text_with(["x", "y"])` prints it with your own names.
 
 ## What's proved
-These hold for every call that returns.
-- Sums, products and dot products of the numbers inside a region are exact, at any size.
-- Every corner, ray and line of a region meets every constraint that it reports.
-- When `a.contains(b)` gives a point, `b.has` that point and `a` doesn't. It says `:yes` exactly when all of b's generators meet a's constraints.
-- A region that's made from constraints, or by intersection, has no generator that breaks the constraints it came from.
-- A region that's made from generators that include a point, or as a hull, has no constraint that cuts off the generators it came from.
+These hold for every call that returns, in any number of dimensions and for numbers of any size. A point here is any point with rational coordinates.
+- A region's points are exactly those that meet its `constraints()`. They're also exactly the weighted averages of its `points()`, moved along its `rays()` and `lines()`. `has` and `is_empty` go by the same points, and `is_bounded` is true exactly when there are no rays or lines.
+- `from_constraints`, `from_generators`, `empty` and `universe` give exactly the points that you asked for.
+- No reported constraint is redundant. Each keeps out a point that all the others let in.
+- If `a.contains(b)` says `:yes`, every point of b is in a. Otherwise its point is in b and outside a.
+- `intersection`, `sum`, `project` and `forget` lose no point and add none.
+- A hull has every point of both regions, and lies inside any other region that contains both.
+- `widen` loses no point of either region. That alone would let it return the whole space, or never settle.
+- A Constraint, a Point or a Direction means the numbers that it was made from, and so do the numbers that you read back. Nothing is rounded.
+- A region's calls fail exactly when the dimensions differ or an axis doesn't exist.
+
+The claims are on the public functions, and the terms that they use are at the end of each file. cone/duality.stet, cone/edges.stet and cone/draft_lemmas.stet show why the conversion is right, and proofs/ carries that over to regions. They rely on the claims of Stet's `big` package.
 
 ## What's only tested
-- That the generators reach every point that the constraints allow. So it's only tested that `from_constraints` and `intersection` lose no point, that `from_generators` and `hull` add no more than they must, and that a `:yes` covers every point that `b.has`.
-- That nothing reported is redundant, and that regions with the same points are equal.
-- That sum, projection and widening give the right region, and that widening settles.
-- Turning your numbers into constraints and points and back, and that no call panics.
+- That widening keeps just the limits that the standard widening does, and that it settles.
+- That regions with the same points are `==`, and that common factors are divided out.
+- That no reported corner, ray or line is redundant, and that a flat region reports equalities.
+- How things are printed, and which numbers a failure carries.
+- That every call ends, and that none panics. Each division by a common factor is checked as it runs, and would panic if it left a remainder.
 
-The tests compare random regions of up to four dimensions with a separate model that uses Fourier–Motzkin elimination. test/large.stet checks larger regions, whose numbers of sides and corners are known.
+The tests compare random regions with a separate model that uses Fourier–Motzkin elimination. In up to four dimensions, it judges both descriptions. In five to eight, it judges the constraints of each intersection, hull, sum, projection and widening, and the generators only have to give the same region back. Settling is tested in up to eight. test/large.stet checks larger regions, whose numbers of sides and corners are known.
 
 ## Speed
 On one core, converting 5,000 corners in two dimensions or 3,700 in three takes about 0.2 s, as does finding 17,000 sides in eight. The sum of two rounded solids with 1,000 and 2,000 corners takes 3 s.
