@@ -47,6 +47,16 @@ test "a projection of many quantities is exact" (seed: u64, dimensions: Dimensio
 }
 
 test "widening of many quantities follows the textbook" (seed: u64, dimensions: Dimensions) {
+  set_time_limit(120s)
+  expect_textbook_widening(seed, dimensions)
+}
+
+test "the model can judge a widening whose hull has many sides" {
+  set_time_limit(120s)
+  expect_textbook_widening(10352757815021807083, 7)
+}
+
+fn expect_textbook_widening(seed: u64, dimensions: Dimensions) {
   var rng = random.new(seed)
   (a, b) = (sample(edit rng, dimensions, 9), sample(edit rng, dimensions, 2))
   before = region_of(dimensions, a.actual.constraints())

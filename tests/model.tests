@@ -100,7 +100,7 @@ pub fn Region.widen(self, grown: Region) -> Region {
   replacements = grown.inequalities().filter(limit => {
     before.any(replaced => {
       limits = before.filter(other => other != replaced) + [limit]
-      @contains(Region { dimensions: @dimensions, limits })
+      Region { dimensions: @dimensions, limits }.implies(replaced)
     })
   })
 
@@ -123,6 +123,8 @@ pub fn Region.is_empty(self) -> Bool { @find_point() is none }
 // A point x breaks a limit exactly when some multiple t * x, with t >= 1, exceeds t times the bound
 // by 1 or more.
 pub fn Region.implies(self, limit: Limit) -> Bool {
+  if @limits.has(limit) { return true }
+
   size = @dimensions + 1
   scaled = @limits.map(own => Limit { ..own, terms: own.terms + [own.bound.neg()], bound: zero })
     + [Limit { terms: negated(unit(size, @dimensions)), bound: one.neg() }]
