@@ -133,6 +133,8 @@ pub fn Polyhedron.from_generators(
     rays: points.map(point => point.vector) + rays.map(ray => ray.vector),
   }
 
+  prove points.size == 0 or has_point(generators)
+  prove every ray in rays { generators.rays.has(ray.vector) }
   proof frame_spans_its_combinations(generators, dimensions + 1, points, rays, lines)
   Polyhedron.generated_by(dimensions, generators)
 }
@@ -150,6 +152,7 @@ fn Polyhedron.constrained_by(dimensions: Size, rows: Frame) -> Polyhedron {
 fn Polyhedron.generated_by(dimensions: Size, generators: Frame) -> Polyhedron {
   proved require generators.fits(dimensions + 1) and is_upright(generators, dimensions)
   claim result.dimensions() == dimensions
+  claim if has_point(generators) { result.cone.constraints.allows_all(generators) }
   claim every x: Ideal {
     result.includes(x) == (is_position(x, dimensions) and spans(generators, dimensions + 1, x))
   }
