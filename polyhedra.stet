@@ -134,7 +134,6 @@ pub fn Polyhedron.from_generators(
   }
 
   prove points.size == 0 or has_point(generators)
-  prove every ray in rays { generators.rays.has(ray.vector) }
   proof frame_spans_its_combinations(generators, dimensions + 1, points, rays, lines)
   Polyhedron.generated_by(dimensions, generators)
 }

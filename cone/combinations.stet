@@ -93,7 +93,6 @@ pub proof fn Selection.spans_image(self, a: Int, image: Ideal, b: Int, source: I
     is_selection(a, image, b, source, @positions)
   claim spans(@images, @positions.size, image)
 
-  ideals_stand_for(@sources, @width)
   recipe = recipe_for(source, ideals(@sources), @width)
   recipe.makes_each_entry(source, ideals(@sources))
   @keeps_totals(recipe.weights)

@@ -227,8 +227,6 @@ pub proof fn same_contacts_are_extreme(
 
   prove every i, ray in rays {
     every j, other in rays { i == j or tells_apart(rows, ray.ideal(), other.ideal()) }
-  } by {
-    prove tells_apart(old_rows, old_rays[i].ideal(), old_rays[j].ideal())
   }
 }
 

@@ -23,8 +23,6 @@ pub proof fn merging_keeps_short_products(short: Vector, long: Vector, size: Int
   about is_merged(short, long, size)
   claim every x: Ideal {
     if x.fits(size - 1) { product(short, x) == product(long, x) }
-  } by {
-    dot_ends_by(long.ideal(), x, size - 1)
   }
 }
 

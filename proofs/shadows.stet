@@ -71,9 +71,6 @@ proof fn adding_lines_frees_the_axes(region: Polyhedron, axes: [Int], free: Fram
     }
 
     prove parts.first.at(last) == parts.scale * x.at(last) and region.includes(parts.first)
-    prove every i in 0..last {
-      axes.has(i) or x.at(i) * parts.first.at(last) == parts.first.at(i) * x.at(last)
-    }
   }
 
   prove every x: Ideal {
