@@ -5,9 +5,10 @@ import ../exact/number { Number }
 import ../exact/vector { Vector, is_added, is_merged, product, side, weighted_sum }
 import ./duality { agree, are_extreme, keeps_each_equality, leaves_no_gap, spans }
 import ./edges { crossings_are_enough, edge_passes_both_tests, is_crossing, spans_edge }
-import ./frame { Frame, is_orthogonal, echelon_basis }
+import ./frame { Frame, all_fit, is_orthogonal, echelon_basis }
 import ./incidence { Edge, Incidence, Indexes, are_indexes, first_indexes, has_edge }
 import ./moves { tells_apart, tilted }
+import ./simplex { needed_first }
 
 part draft, draft_lemmas
 
@@ -118,12 +119,7 @@ pub fn Cone.cut(self, constraints: Frame) -> Cone {
     draft.cut(equality.neg())
   }
 
-  for at, inequality in added.rays {
-    invariant draft.is_cut_from(start, Frame { ..added, rays: added.rays[..at] })
-
-    draft.cut(inequality)
-  }
-
+  draft.cut_all(added.rays)
   draft.minimize()
   cone = Cone.of_minimal(@width, draft.constraints, draft.generators)
   proof duality.generators_stand_for_all(@width, cone.constraints, cone.generators, constraints)

@@ -34,6 +34,37 @@ fn Draft.of(cone: Cone) -> Draft {
   }
 }
 
+// Keeps the part of the cone that meets all these inequalities.
+fn Draft.cut_all(edit self, rows: [Vector]) {
+  proved require @is_consistent() and @is_exact() and all_fit(rows, @width)
+  claim @is_cut_from(old self, Frame { rays: rows })
+
+  var done = 0
+  while done < rows.size and not @has_outgrown(rows.size) {
+    invariant @is_cut_from(old self, Frame { rays: rows[..done] })
+
+    @cut(rows[done])
+    done += 1
+  }
+
+  if done == rows.size { return }
+
+  // Rows that later ones make redundant can have far more rays than the answer does.
+  rest = needed_first(rows[done..], @constraints, @width)
+  spec halfway = self
+  for at, row in rest {
+    invariant @is_cut_from(halfway, Frame { rays: rest[..at] })
+
+    @cut(row)
+  }
+}
+
+// Finding out whether a row is redundant takes a few passes over the others, so it only pays once
+// the rays far outnumber the rows.
+fn Draft.has_outgrown(self, new_row_count: Size) -> Bool {
+  @generators.rays.size > @width * @constraints.rays.size + new_row_count
+}
+
 // Keeps the part of the cone where `x.dot(row) <= 0`.
 fn Draft.cut(edit self, row: Vector) {
   proved require @is_consistent() and @is_exact() and row.entries.size == @width
