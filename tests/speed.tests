@@ -1,5 +1,5 @@
 // Small questions with small answers, which take minutes or hours if the work is done in a poor
-// order. Each should take a moment, so Stet's limit on a test's steps is what catches that.
+// order. Each should take a moment, so Stet's limits on a test are what catch that.
 
 import polyhedra { Constraint, Direction, Point, Polyhedron }
 import random { Rng }
@@ -51,4 +51,22 @@ test "redundant points and rays cost little" {
     expect Polyhedron.from_generators(8, [origin], (inside + far).map(x => Direction(x)))
       == Polyhedron.from_generators(8, [origin], far.map(x => Direction(x)))
   }
+}
+
+// With 25 sides in eight dimensions, this has about 2,000 corners. Finding those is quick, but the
+// hull of just some of them can have far more sides.
+fn many_cornered(edit rng: Rng, dimensions: Size) -> Polyhedron {
+  Polyhedron.from_constraints(dimensions, loose_limits(edit rng, dimensions, 25))
+}
+
+fn with_bounds_raised(region: Polyhedron) -> Polyhedron {
+  limits = region.constraints()
+    .map(limit => Constraint.from_big(limit.coefficients(), :at_most, limit.bound().add_int(1000)))
+  Polyhedron.from_constraints(region.dimensions(), limits)
+}
+
+test "widening is quick when all 25 limits have moved outward" {
+  var rng = random.new(1)
+  region = many_cornered(edit rng, 8)
+  expect region.widen(with_bounds_raised(region)) == Polyhedron.universe(8)
 }
