@@ -70,3 +70,24 @@ test "widening is quick when all 25 limits have moved outward" {
   region = many_cornered(edit rng, 8)
   expect region.widen(with_bounds_raised(region)) == Polyhedron.universe(8)
 }
+
+test "a hull is quick when one region is inside the other" {
+  var rng = random.new(each(2, 3))
+  inner = many_cornered(edit rng, each(7, 8))
+  outer = with_bounds_raised(inner)
+  expect inner.hull(outer) == outer and outer.hull(inner) == outer
+}
+
+// The hull of these points and their opposites, made smaller by some factor.
+fn centered_hull(corners: [List<Int>], factor: Int) -> Polyhedron {
+  points =
+    corners.map(x => Point.fraction(x, factor)) + corners.map(x => Point.fraction(x, -factor))
+  Polyhedron.from_generators(8, points)
+}
+
+test "an intersection is quick when one region is inside the other" {
+  var rng = random.new(each(2, 3))
+  corners = List.filled_by(13, _ => numbers(edit rng, 8))
+  (outer, inner) = (centered_hull(corners, 1), centered_hull(corners, 2))
+  expect outer.intersection(inner) == inner and inner.intersection(outer) == inner
+}
