@@ -146,8 +146,7 @@ pub fn Cone.intersection(self, other: Cone) -> Cone {
     and other.constraints.allows_all(result.generators)
   claim every x: Ideal { result.has(x) == (@has(x) and other.has(x)) }
 
-  // Each added constraint costs a cut, so it's faster to start from the cone that has more.
-  if @constraints.rays.size >= other.constraints.rays.size {
+  if is_better_start(@constraints, @generators, other.constraints, other.generators) {
     @cut(other.constraints)
   } else {
     other.cut(@constraints)
@@ -161,10 +160,21 @@ pub fn Cone.hull(self, other: Cone) -> Cone {
     and result.constraints.allows_all(other.generators)
   claim every row: Ideal { result.meets(row) == (@meets(row) and other.meets(row)) }
 
-  if @generators.rays.size >= other.generators.rays.size {
+  if is_better_start(@generators, @constraints, other.generators, other.constraints) {
     @extend(other.generators)
   } else {
     other.extend(@generators)
+  }
+}
+
+// Says whether to cut our cone by their rows, or theirs by ours. Each row costs a cut, so it's
+// faster to start from the cone that has more, unless the other is inside it and so is already the
+// answer.
+fn is_better_start(our_rows: Frame, our_rays: Frame, their_rows: Frame, their_rays: Frame) -> Bool {
+  if our_rows.rays.size >= their_rows.rays.size {
+    not our_rows.is_met_by(their_rays)
+  } else {
+    their_rows.is_met_by(our_rays)
   }
 }
 

@@ -44,6 +44,11 @@ pub fn Frame.broken_row(self, vector: Vector) -> Vector? {
   @rays.first_where(ray => ray.dot(vector).sign() > 0)
 }
 
+// Reads the frame as constraints, and returns true if none of these generators breaks one.
+pub fn Frame.is_met_by(self, generators: Frame) -> Bool {
+  generators.as_rays().all(ray => @broken_row(ray) is none)
+}
+
 // Returns a frame for the same cone. If two frames for one cone have no redundant rays, and none
 // that should be lines, then their canonical forms are equal.
 pub fn Frame.canonical(self) -> Frame {
