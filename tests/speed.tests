@@ -91,3 +91,9 @@ test "an intersection is quick when one region is inside the other" {
   (outer, inner) = (centered_hull(corners, 1), centered_hull(corners, 2))
   expect outer.intersection(inner) == inner and inner.intersection(outer) == inner
 }
+
+test "dropping one of eight quantities is quick" {
+  var rng = random.new(1)
+  region = many_cornered(edit rng, 8)
+  expect "{region.project([0, 1, 2, 3, 4, 5, 6])}" == "{region.forget([7])}"
+}
