@@ -97,3 +97,33 @@ test "dropping one of eight quantities is quick" {
   region = many_cornered(edit rng, 8)
   expect "{region.project([0, 1, 2, 3, 4, 5, 6])}" == "{region.forget([7])}"
 }
+
+test "a projection is quick, however its axes are ordered, repeated or left out" {
+  var rng = random.new(each(2..8))
+  region = many_cornered(edit rng, 8)
+  var shuffled = List.filled_by(8, axis => Int(axis))
+  rng.shuffle(edit shuffled)
+  axes = shuffled[rng.below(4)..] + List.filled_by(rng.below(3), _ => rng.below(8))
+  shadow = region.project(axes)
+  images = Set.of(
+    region.points()
+      .map(point => Point.from_big(axes.map(axis => point.numerators()[axis]), point.denominator()))
+  )
+  expect shadow.points().all(corner => images.has(corner))
+  expect images.all(image => shadow.has(image))
+}
+
+test "a sum is quick when one region is a point, a segment or a ray" {
+  var rng = random.new(each(2, 3))
+  region = many_cornered(edit rng, 8)
+  (origin, way) = (Point(List.filled(8, 0)), numbers(edit rng, 8))
+  step = each(
+    Polyhedron.from_generators(8, [Point(way)]),
+    Polyhedron.from_generators(8, [origin, Point(way)]),
+    Polyhedron.from_generators(8, [origin], [Direction(way)]),
+  )
+  moved = region.sum(step)
+  expect step.sum(region) == moved
+  expect moved.project([5, 2]) == region.project([5, 2]).sum(step.project([5, 2]))
+  expect region.sum(Polyhedron.empty(8)).is_empty()
+}
