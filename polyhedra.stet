@@ -12,8 +12,8 @@
 
 pub module
 
-import ./cone/combinations { Selection, parts_of }
-import ./cone/cone { Cone }
+import ./cone/combinations { is_selection, parts_of }
+import ./cone/cone { Cone, Source }
 import ./cone/duality { spans }
 import ./cone/frame { Frame, all_fit, is_cleared, is_echelon, is_orthogonal }
 import ./cone/moves { is_beneath, outweighed, sum_through, tells_apart }
@@ -378,10 +378,10 @@ pub fn Polyhedron.project(self, axes: [Int]) -> Polyhedron fails NoSuchAxis {
     every x: Ideal { result.includes(x) == @casts_shadow_at(x, axes) }
   }
 
-  kept = @checked_axes(axes) + [@dimensions()]
-  shadows = @cone.generators.map(vector => vector.select(kept))
-  proof selecting_gives_the_shadow(self, axes, shadows)
-  Polyhedron.generated_by(axes.size, shadows)
+  @check_axes(axes)
+  shadow = @cone.select(axes + [@dimensions()])
+  proof selecting_gives_the_shadow(self, axes, shadow)
+  Polyhedron.of_cone(shadow)
 }
 
 // Projects these axes away but keeps their places, so that they can have any values.
@@ -392,21 +392,19 @@ pub fn Polyhedron.forget(self, axes: [Int]) -> Polyhedron fails NoSuchAxis {
     every x: Ideal { result.includes(x) == @includes_apart_from(x, axes) }
   }
 
-  free = Frame { lines: @checked_axes(axes).map(axis => Vector.unit(@cone.width, axis)) }
+  @check_axes(axes)
+  free = Frame { lines: axes.map(axis => Vector.unit(@cone.width, Size(axis))) }
   cone = @cone.extend(free)
   proof adding_lines_frees_the_axes(self, axes, free, cone)
   Polyhedron.of_cone(cone)
 }
 
-fn Polyhedron.checked_axes(self, axes: [Int]) -> List<Size> {
+fn Polyhedron.check_axes(self, axes: [Int]) {
   claim fails == axes.any(axis => axis < 0 or axis >= @dimensions())
-  claim if succeeds { result == axes }
 
   for axis in axes {
     if axis < 0 or axis >= @dimensions() { fail NoSuchAxis { axis, dimensions: @dimensions() } }
   }
-
-  axes.map(axis => Size(axis))
 }
 
 // Returns a region that contains this one and `next`, without the limits that moved between them.

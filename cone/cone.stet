@@ -3,6 +3,7 @@
 import ../exact/ideal { Ideal }
 import ../exact/number { Number }
 import ../exact/vector { Vector, is_added, is_merged, product, side, weighted_sum }
+import ./combinations { Selection, is_selection, parts_of }
 import ./duality { agree, are_extreme, keeps_each_equality, leaves_no_gap, spans }
 import ./edges { crossings_are_enough, edge_passes_both_tests, is_crossing, spans_edge }
 import ./frame { Frame, all_fit, is_orthogonal, echelon_basis }
@@ -10,7 +11,7 @@ import ./incidence { Edge, Incidence, Indexes, are_indexes, first_indexes, has_e
 import ./moves { tells_apart, tilted }
 import ./simplex { needed_first }
 
-part draft, draft_lemmas
+part draft, draft_lemmas, select, select_lemmas
 
 // Both frames are minimal and canonical, so equal cones are `==`. The width is the size of each
 // vector.

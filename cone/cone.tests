@@ -1,3 +1,5 @@
+import random
+
 fn vectors(rows: [[Int; 3]]) -> List<Vector> { rows.map(row => Vector(row)) }
 
 fn cut_space(rows: [[Int; 3]]) -> Cone { Cone.origin(3).polar().cut(Frame { rays: vectors(rows) }) }
@@ -35,4 +37,20 @@ test "the order of cuts doesn't matter, and each description gives the other" (
   for row in rows { stepwise = stepwise.cut(Frame { rays: [Vector(row)] }) }
   expect stepwise == cone
   expect Cone.origin(3).extend(cone.generators) == cone
+}
+
+// `select` only rearranges cones that are too large for the model in tests/ to judge.
+test "rearranging both descriptions gives the cone that the selected generators do" (seed: u64) {
+  var rng = random.new(seed)
+  for width in 1..=5 {
+    positions = List.filled_by(rng.below(8), _ => rng.below(width + 1) - 1)
+    dropped = first_indexes(width).filter(axis => not positions.has(axis))
+    generators = Frame {
+      lines: dropped.map(axis => Vector.unit(width, axis)),
+      rays: List.filled_by(rng.below(8), _ => Vector(List.filled_by(width, _ => rng.below(5) - 2))),
+    }
+
+    expect Cone.generated_by(width, generators).rearranged(positions)
+      == Cone.generated_by(positions.size, generators.select(positions))
+  }
 }

@@ -237,3 +237,20 @@ pub proof fn rewriting_keeps_agreement(width: Int, frame: Frame, other: Frame, r
 
   generators_stand_for_all(width, frame, other, rewritten)
 }
+
+pub proof fn spanning_makes_agreement(width: Int, rows: Frame, generators: Frame) {
+  require width >= 0, rows.fits(width), generators.fits(width), rows.allows_all(generators)
+  require every x: Ideal {
+    if x.fits(width) and rows.allows(x) { spans(generators, width, x) }
+  }
+
+  claim agree(width, rows, generators)
+  claim every x: Ideal {
+    spans(generators, width, x) == (x.fits(width) and rows.allows(x))
+  }
+
+  prove every row in rows.rays { row.ideal().fits(width) and generators.allows(row.ideal()) }
+  prove every row in rows.lines {
+    generators.allows(row.ideal()) and generators.allows(row.ideal().neg())
+  }
+}

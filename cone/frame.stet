@@ -14,6 +14,8 @@ pub fn Frame.map(self, change: fn(Vector) -> Vector) -> Frame {
   Frame { lines: @lines.map(change), rays: @rays.map(change) }
 }
 
+pub fn Frame.select(self, positions: [Int]) -> Frame { @map(vector => vector.select(positions)) }
+
 // Returns the rays, and then each line as two opposite rays.
 pub fn Frame.as_rays(self) -> List<Vector> {
   claim every rows: Frame {

@@ -39,9 +39,12 @@ pub fn Vector.pivot(self) -> Size? {
   @entries.find_where(entry => not entry.is_zero())
 }
 
-// Returns the entries at these positions.
-pub fn Vector.select(self, positions: [Size]) -> Vector {
-  Vector { entries: positions.map(at => @entries[at]) }
+// Returns the entries at these positions. A position of -1 gives 0.
+pub fn Vector.select(self, positions: [Int]) -> Vector {
+  claim result.entries.size == positions.size
+  claim every i, at in positions { result.ideal().at(i) == @ideal().at(at) }
+
+  Vector { entries: positions.map(at => if at == -1 { Number(0) } else { @entries[at] }) }
 }
 
 // Inserts a 0 at this position.

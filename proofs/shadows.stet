@@ -2,38 +2,54 @@
 
 part of polyhedra
 
-proof fn selecting_gives_the_shadow(region: Polyhedron, axes: [Int], images: Frame) {
-  require region.selection(axes + [region.dimensions()], images).is_valid()
-  claim is_upright(images, axes.size)
+proof fn selecting_gives_the_shadow(region: Polyhedron, axes: [Int], shadow: Cone) {
+  spec last = region.dimensions()
+
+  require shadow.width == axes.size + 1
+  require every x: Ideal { shadow.has(x) == region.cone.has_image(x, axes + [last]) }
+
+  claim stays_upright(shadow)
   claim every x: Ideal {
-    region.casts_shadow_at(x, axes)
-      == (is_position(x, axes.size) and spans(images, axes.size + 1, x))
-  } by {
-    last = region.dimensions()
-    selection = region.selection(axes + [last], images)
-    region.cone.has_what_it_spans()
-    if is_position(x, axes.size) and spans(images, axes.size + 1, x) {
-      (scale, source) = selection.source_of(x)
-      prove source.at(last) == scale * x.at(axes.size) and region.includes(source)
-      prove every i, axis in axes {
-        x.at(i) * source.at(last) == source.at(axis) * x.at(axes.size)
-      } by {
-        prove source.at(axis) == scale * x.at(i)
+    region.casts_shadow_at(x, axes) == (is_position(x, axes.size) and shadow.has(x))
+  }
+
+  prove every x: Ideal {
+    every source: Source {
+      if region.cone.has(source.point) and source.gives(x, axes + [last]) {
+        x.at(axes.size) == 0 or region.casts_shadow_at(x, axes)
       }
-    } else {
-      prove every point: Ideal {
-        if region.includes(point) and is_position(x, axes.size) {
-          any i, axis in axes { x.at(i) * point.at(last) != point.at(axis) * x.at(axes.size) }
-        }
+    }
+  } by {
+    (point, a, b) = (source.point, source.a, source.b)
+    prove a * x.at(axes.size) == b * point.at(last) and point.at(last) >= 0
+    if x.at(axes.size) != 0 {
+      prove is_position(x, axes.size) and region.includes(point)
+      prove every i, axis in axes {
+        x.at(i) * point.at(last) == point.at(axis) * x.at(axes.size)
       } by {
-        selection.spans_image(point.at(last), x, x.at(axes.size), point)
+        prove a * x.at(i) == b * point.at(axis)
+        prove a * (x.at(i) * point.at(last)) == a * (point.at(axis) * x.at(axes.size))
       }
     }
   }
-}
 
-spec fn Polyhedron.selection(self, positions: [Int], images: Frame) -> Selection {
-  Selection { sources: @cone.generators, width: @cone.width, positions, images }
+  prove every x: Ideal {
+    if shadow.has(x) { x.at(axes.size) == 0 or region.casts_shadow_at(x, axes) }
+  }
+
+  prove every x: Ideal {
+    every point: Ideal {
+      if is_position(x, axes.size)
+          and region.includes(point)
+          and (every i, axis in axes {
+            x.at(i) * point.at(last) == point.at(axis) * x.at(axes.size)
+          }) {
+        shadow.has(x)
+      }
+    }
+  } by {
+    region.cone.has_image_of(point.at(last), x, x.at(axes.size), point, axes + [last])
+  }
 }
 
 proof fn adding_lines_frees_the_axes(region: Polyhedron, axes: [Int], free: Frame, cone: Cone) {

@@ -19,8 +19,8 @@ spec fn with_gap_at(gap: Int, width: Int) -> [Int] {
 spec fn are_lifted(a: Polyhedron, b: Polyhedron, ours: Frame, theirs: Frame) -> Bool {
   width = a.cone.width
   b.cone.width == width
-    and a.selection(with_gap_at(width, width), ours).is_valid()
-    and b.selection(with_gap_at(width - 1, width), theirs).is_valid()
+    and a.cone.selection(with_gap_at(width, width), ours).is_valid()
+    and b.cone.selection(with_gap_at(width - 1, width), theirs).is_valid()
 }
 
 proof fn diagonal_is_the_sum(
@@ -85,8 +85,8 @@ proof fn diagonal_adds_no_point(
   a.cone.has_what_it_spans()
   b.cone.has_what_it_spans()
   parts = parts_of(x.with_last_repeated(width), ours, theirs, width + 1)
-  (p_scale, p) = a.selection(with_gap_at(width, width), ours).source_of(parts.first)
-  (q_scale, q) = b.selection(with_gap_at(last, width), theirs).source_of(parts.second)
+  (p_scale, p) = a.cone.selection(with_gap_at(width, width), ours).source_of(parts.first)
+  (q_scale, q) = b.cone.selection(with_gap_at(last, width), theirs).source_of(parts.second)
   prove parts.first.at(width) == 0 and parts.second.at(last) == 0
   denominator = parts.scale * x.at(last)
   prove parts.first.at(last) == denominator and parts.second.at(width) == denominator
@@ -116,8 +116,8 @@ proof fn diagonal_loses_no_point(
   claim is_position(x, a.dimensions()) and x.with_last_repeated(a.cone.width).dot(row) <= 0
 
   (last, width) = (a.dimensions(), a.cone.width)
-  first = a.selection(with_gap_at(width, width), ours).image_of(p)
-  second = b.selection(with_gap_at(last, width), theirs).image_of(q)
+  first = a.cone.selection(with_gap_at(width, width), ours).image_of(p)
+  second = b.cone.selection(with_gap_at(last, width), theirs).image_of(q)
   sum = ideal.mix(q.at(last), first, p.at(last), second)
   prove sum.dot(row) <= 0
   prove every i in 0..last { sum.at(i) == p.at(i) * q.at(last) + q.at(i) * p.at(last) }
