@@ -49,6 +49,22 @@ pub proof fn Cone.meets_what_its_points_do(self, row: Ideal) {
   prove every line in @generators.lines { @has(line.ideal()) and @has(line.ideal().neg()) }
 }
 
+pub proof fn Cone.meets_what_spans_it(self, generators: Frame) {
+  require generators.fits(@width), every x: Ideal { @has(x) == spans(generators, @width, x) }
+  claim every row: Ideal { @meets(row) == (row.fits(@width) and generators.allows(row)) } by {
+    prove every ray in generators.rays {
+      spans(generators, @width, ray.ideal()) and @has(ray.ideal())
+    }
+
+    prove every line in generators.lines {
+      spans(generators, @width, line.ideal()) and spans(generators, @width, line.ideal().neg())
+    }
+
+    prove every line in generators.lines { @has(line.ideal()) and @has(line.ideal().neg()) }
+    if row.fits(@width) { @meets_what_its_points_do(row) }
+  }
+}
+
 // Returns the cone that holds only the origin.
 pub fn Cone.origin(width: Size) -> Cone {
   claim result.width == width and result.generators == Frame {}

@@ -47,11 +47,6 @@ pub fn Vector.select(self, positions: [Int]) -> Vector {
   Vector { entries: positions.map(at => if at == -1 { Number(0) } else { @entries[at] }) }
 }
 
-// Inserts a 0 at this position.
-pub fn Vector.with_zero_at(self, at: Size) -> Vector {
-  Vector { entries: @entries[..at] + [Number(0)] + @entries[at..] }
-}
-
 // Replaces the last two entries, which are equal, with one.
 pub fn Vector.with_last_two_merged(self, size: Size) -> Vector {
   require @entries.size == size, size >= 2, @entries[size - 2] == @entries[size - 1]
