@@ -53,7 +53,7 @@ These hold for every call that returns, in any number of dimensions and for numb
 - If `a.contains(b)` says `:yes`, every point of b is in a. Otherwise its point is in b and outside a.
 - `intersection`, `sum`, `project` and `forget` lose no point and add none.
 - A hull has every point of both regions, and lies inside any other region that contains both.
-- `widen` loses no point of either region. That alone would let it return the whole space, or never settle.
+- `a.widen(next)` loses no point of either region. If a has any points, the answer still meets each of a's `constraints()` that `next` does. That would let it keep too many limits, and never settle.
 - A Constraint, a Point or a Direction means the numbers that it was made from, and so do the numbers that you read back. Nothing is rounded.
 - A region's calls fail exactly when the dimensions differ or an axis doesn't exist.
 

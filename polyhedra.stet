@@ -24,7 +24,7 @@ import ./exact/ideal
 import ./exact/number { Number }
 import ./exact/vector { Vector, product, weighted_sum }
 
-part proofs/slices, proofs/shadows, proofs/sums, proofs/redundancy
+part proofs/slices, proofs/shadows, proofs/sums, proofs/redundancy, proofs/widening
 
 pub type Constraint = constraint.Constraint
 pub type Relation = constraint.Relation
@@ -184,6 +184,7 @@ pub fn Polyhedron.dimensions(self) -> Size { @cone.width - 1 }
 // inequality could be an equality. An empty region has the one constraint `0 <= -1`.
 pub fn Polyhedron.constraints(self) -> List<Constraint> {
   claim every limit in result { limit.dimensions() == @dimensions() and @stays_within(limit) }
+  claim @is_empty() or every limit in result { @has_limit(limit) }
   claim @is_described_by(result) and are_all_needed(result, @dimensions())
   claim every limit in result {
     (every point in @points() { limit.is_met_by(point) })
@@ -205,6 +206,7 @@ pub fn Polyhedron.constraints(self) -> List<Constraint> {
 fn Polyhedron.facets(self) -> List<Vector> {
   proved require has_point(@cone.generators)
   claim result.all_distinct(row => row)
+  claim every row in @cone.constraints.rays { result.has(row) or row.lead() == @dimensions() }
   claim every row in result {
     @cone.constraints.rays.has(row) and row.lead() != @dimensions()
   }
@@ -334,12 +336,14 @@ pub fn Polyhedron.hull(self, other: Polyhedron) -> Polyhedron fails DimensionMis
   claim if succeeds { result.covers(self) and result.covers(other) }
   claim if succeeds { result.dimensions() == @dimensions() }
   claim if succeeds { result.is_smallest_around(self, other) }
+  claim if succeeds { result.keeps_shared_limits(self, other) }
 
   check_dimensions(@dimensions(), other.dimensions())
   cone = @cone.hull(other.cone)
   proof hull_is_upright(self, other, cone)
   hull = Polyhedron { cone }
   proof hull_is_smallest(self, other, hull)
+  proof hull_keeps_shared_limits(self, other, hull)
   hull
 }
 
@@ -447,10 +451,19 @@ pub fn Polyhedron.widen(self, next: Polyhedron) -> Polyhedron fails DimensionMis
   claim if succeeds { result.dimensions() == @dimensions() }
   claim if succeeds { result.includes_all(self) and result.includes_all(next) }
 
+  // A limit that hasn't moved is never lost.
+  claim if succeeds {
+    every limit: Constraint {
+      if @has_limit(limit) and next.stays_within(limit) { result.implies(limit) }
+    }
+  }
+
   grown = @hull(next)
   if @is_empty() or grown == self { return grown }
 
-  Polyhedron.constrained_by(@dimensions(), @stable_rows(grown))
+  widened = Polyhedron.constrained_by(@dimensions(), @stable_rows(grown))
+  proof unmoved_limits_are_kept(self, next, grown, widened)
+  widened
 }
 
 // A flat region's limits can be written in many ways, and only some of those may still hold. So
@@ -458,13 +471,19 @@ pub fn Polyhedron.widen(self, next: Polyhedron) -> Polyhedron fails DimensionMis
 // along all of it.
 fn Polyhedron.stable_rows(self, grown: Polyhedron) -> Frame {
   proved require has_point(grown.cone.generators) and has_point(@cone.generators)
+  proved require grown.cone.width == @cone.width
   claim result.fits(grown.cone.width)
   claim every x: Ideal {
     if grown.includes(x) { result.allows(x) }
   }
 
+  claim every x: Ideal {
+    if result.allows(x) { meets_stable_rows(x, self, grown) }
+  }
+
   var faces = Set.of(@facets().map(row => @contacts(row)))
   faces.add(List.filled(@cone.generators.rays.size, true))
+  proof faces_have_each_stable_row(self, faces)
   Frame {
     lines: grown.cone.constraints.lines,
     rays: grown.facets().filter(row => faces.has(@contacts(row))),
@@ -473,6 +492,8 @@ fn Polyhedron.stable_rows(self, grown: Polyhedron) -> Frame {
 
 // Says, for each point and ray, whether it lies on this row.
 fn Polyhedron.contacts(self, row: Vector) -> List<Bool> {
+  claim result == @face_of(row)
+
   @cone.generators.rays.map(ray => row.dot(ray).is_zero())
 }
 
@@ -504,11 +525,36 @@ pub spec fn Polyhedron.includes_all(self, other: Polyhedron) -> Bool {
   }
 }
 
+pub spec fn Polyhedron.implies(self, limit: Constraint) -> Bool {
+  every x: Ideal {
+    if @includes(x) { limit.allows(x) }
+  }
+}
+
+// Whether the region has points, and this is one of its `constraints()`.
+pub spec fn Polyhedron.has_limit(self, limit: Constraint) -> Bool {
+  has_point(@cone.generators)
+    and if limit.is_equality {
+      @cone.constraints.lines.has(limit.row)
+    } else {
+      @cone.constraints.rays.has(limit.row) and limit.row.lead() != @dimensions()
+    }
+}
+
 // Whether it includes both regions, and nothing that any other such region leaves out.
 pub spec fn Polyhedron.is_smallest_around(self, a: Polyhedron, b: Polyhedron) -> Bool {
   @includes_all(a) and @includes_all(b) and every rival: Polyhedron {
     if rival.dimensions() == @dimensions() and rival.covers(a) and rival.covers(b) {
       rival.includes_all(self)
+    }
+  }
+}
+
+// Whether it stays within every limit that both regions do.
+pub spec fn Polyhedron.keeps_shared_limits(self, a: Polyhedron, b: Polyhedron) -> Bool {
+  every limit: Constraint {
+    if limit.dimensions() == @dimensions() and a.stays_within(limit) and b.stays_within(limit) {
+      @stays_within(limit)
     }
   }
 }
