@@ -77,7 +77,12 @@ pub fn Constraint.relation(self) -> Relation {
   if @is_equality { :equal } else { :at_most }
 }
 
-pub fn Constraint.bound(self) -> Integer { @row.entries[@dimensions()].neg().to_big() }
+pub fn Constraint.bound(self) -> Integer {
+  claim never panics
+  claim terminates
+
+  @row.entries[@dimensions()].to_big().neg()
+}
 
 pub fn Constraint.is_met_by(self, point: Point) -> Bool fails DimensionMismatch {
   claim fails == (point.dimensions() != @dimensions())
@@ -90,6 +95,8 @@ pub fn Constraint.is_met_by(self, point: Point) -> Bool fails DimensionMismatch 
 
 // Writes the constraint with a name for each quantity, as in "2*tables + chairs <= 12".
 pub fn Constraint.text_with(self, names: [Str]) -> Text fails DimensionMismatch {
+  claim fails == (names.size != @dimensions())
+
   check_dimensions(@dimensions(), names.size)
   @format(axis => names[axis])
 }
