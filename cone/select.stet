@@ -9,13 +9,16 @@ pub fn Cone.select(self, positions: [Int]) -> Cone {
   claim result.width == positions.size
   claim every x: Ideal { result.has(x) == @has_image(x, positions) }
 
-  if not @is_slow_to_rebuild(positions.size) {
+  dropped = first_indexes(@width).filter(axis => not positions.has(axis))
+
+  // Freeing axes lists the facets of a shadow for each, so it doesn't pay if most of them go.
+  kept_count = @width - dropped.size
+  if kept_count <= dropped.size or not @is_slow_to_rebuild(kept_count) {
     images = @generators.select(positions)
     proof @images_are_spanned(positions, images)
     return Cone.generated_by(positions.size, images)
   }
 
-  dropped = first_indexes(@width).filter(axis => not positions.has(axis))
   free = Frame { lines: dropped.map(axis => Vector.unit(@width, axis)) }
   freed = @extend(free)
   proof freeing_keeps_images(self, positions, dropped, free, freed)
@@ -24,9 +27,10 @@ pub fn Cone.select(self, positions: [Int]) -> Cone {
 
 // Returns true if finding the constraints again, from just the generators, could take far longer
 // than the answer's size suggests. Up to a width of 4, a cone has at most twice as many facets as
-// rays. Beyond that, some of a cone's rays can span many more facets than all of them do.
-pub fn Cone.is_slow_to_rebuild(self, new_width: Size) -> Bool {
-  new_width > 4 and @generators.rays.size > @width * @width
+// rays. Beyond that, some of a cone's rays can span many more facets than all of them do, which
+// matters if it has a lot of rays and fewer facets.
+pub fn Cone.is_slow_to_rebuild(self, new_width: Int) -> Bool {
+  new_width > 4 and @generators.rays.size > max(@width * @width, @constraints.rays.size)
 }
 
 // Selects from both descriptions, when no constraint involves a coordinate that's left out.

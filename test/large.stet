@@ -29,6 +29,24 @@ fn main() {
   check("a polygon widened", 1999, 1998, () => polygon.widen(cyclic(2, 2001)))
   check("a bowl in a box", 30 * 30 + 5, 31 * 31, () => cube(3, 1000).intersection(shape))
   check("a bowl with a box", 6, 8, () => shape.hull(cube(3, 1000)))
+  check_shadow_of_many_sides()
+}
+
+// This region has far more sides than corners. Its shadow comes from the corners hundreds of times
+// faster than the region did, but would take about as long if it came from the sides.
+fn check_shadow_of_many_sides() {
+  var rng = random.new(1)
+  points = List.filled_by(90, _ => List.filled_by(8, _ => rng.below(201) - 100))
+  start = Clock.monotonic()
+  region = Polyhedron.from_generators(8, points.map(x => Point(x)))
+  built = Clock.monotonic()
+  shadow = region.project([0, 1, 2, 3])
+  taken = Clock.monotonic() - built
+  Console.print("a shadow of many sides: {taken.ms()} ms")
+  if taken * 10 > built - start { panic("the shadow of many sides was slow") }
+  if shadow != Polyhedron.from_generators(4, points.map(x => Point(x[..4]))) {
+    panic("the shadow of many sides is wrong")
+  }
 }
 
 fn check<E>(name: Str, constraints: Int, corners: Int, build: fn() -> Polyhedron fails E) fails E {

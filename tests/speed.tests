@@ -128,13 +128,6 @@ test "a sum is quick when one region is a point, a segment or a ray" {
   expect region.sum(Polyhedron.empty(8)).is_empty()
 }
 
-test "a projection is quick when the region has far more sides than corners" {
-  var rng = random.new(1)
-  points = List.filled_by(90, _ => numbers(edit rng, 8))
-  expect Polyhedron.from_generators(8, points.map(x => Point(x))).project([0, 1, 2, 3])
-    == Polyhedron.from_generators(4, points.map(x => Point(x[..4])))
-}
-
 test "a projection is quick when it keeps only a few of many axes" {
   var rng = random.new(1)
   region = Polyhedron.from_constraints(22, loose_limits(edit rng, 22, 25))
