@@ -60,7 +60,6 @@ pub proof fn Cone.meets_what_spans_it(self, generators: Frame) {
       spans(generators, @width, line.ideal()) and spans(generators, @width, line.ideal().neg())
     }
 
-    prove every line in generators.lines { @has(line.ideal()) and @has(line.ideal().neg()) }
     if row.fits(@width) { @meets_what_its_points_do(row) }
   }
 }

@@ -41,6 +41,7 @@ fn Draft.cut_all(edit self, rows: [Vector]) {
 
   var done = 0
   while done < rows.size and not @has_outgrown(rows.size) {
+    // Whenever this stops, just the rows from `done` on are left.
     invariant @is_cut_from(old self, Frame { rays: rows[..done] })
 
     @cut(rows[done])

@@ -249,7 +249,6 @@ pub proof fn spanning_makes_agreement(width: Int, rows: Frame, generators: Frame
     spans(generators, width, x) == (x.fits(width) and rows.allows(x))
   }
 
-  prove every row in rows.rays { row.ideal().fits(width) and generators.allows(row.ideal()) }
   prove every row in rows.lines {
     generators.allows(row.ideal()) and generators.allows(row.ideal().neg())
   }

@@ -19,8 +19,6 @@ pub spec fn Source.gives(self, x: Ideal, positions: [Int]) -> Bool {
 pub proof fn Cone.has_image_of(self, a: Int, x: Ideal, b: Int, point: Ideal, positions: [Int]) {
   require @has(point), is_selection(a, x, b, point, positions)
   claim @has_image(x, positions)
-
-  prove Source { point, a, b }.gives(x, positions)
 }
 
 pub spec fn Cone.selection(self, positions: [Int], images: Frame) -> Selection {
@@ -82,13 +80,6 @@ proof fn freeing_keeps_images(
 
   cone.has_what_it_spans()
   freed.has_what_it_spans()
-  prove every source: Ideal {
-    if cone.has(source) { freed.has(source) }
-  }
-
-  prove every x: Ideal {
-    if cone.has_image(x, positions) { freed.has_image(x, positions) }
-  }
 
   prove every x: Ideal {
     every source: Source {

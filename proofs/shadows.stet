@@ -19,22 +19,6 @@ proof fn selecting_gives_the_shadow(region: Polyhedron, axes: [Int], shadow: Con
         x.at(axes.size) == 0 or region.casts_shadow_at(x, axes)
       }
     }
-  } by {
-    (point, a, b) = (source.point, source.a, source.b)
-    prove a * x.at(axes.size) == b * point.at(last) and point.at(last) >= 0
-    if x.at(axes.size) != 0 {
-      prove is_position(x, axes.size) and region.includes(point)
-      prove every i, axis in axes {
-        x.at(i) * point.at(last) == point.at(axis) * x.at(axes.size)
-      } by {
-        prove a * x.at(i) == b * point.at(axis)
-        prove a * (x.at(i) * point.at(last)) == a * (point.at(axis) * x.at(axes.size))
-      }
-    }
-  }
-
-  prove every x: Ideal {
-    if shadow.has(x) { x.at(axes.size) == 0 or region.casts_shadow_at(x, axes) }
   }
 
   prove every x: Ideal {

@@ -30,14 +30,6 @@ proof fn faces_have_each_stable_row(region: Polyhedron, faces: Set<List<Bool>>) 
 
   claim every row: Vector {
     if region.runs_along(row) { faces.has(region.face_of(row)) }
-  } by {
-    if is_orthogonal(rays, row.ideal()) {
-      prove region.face_of(row) == List.filled(rays.size, true)
-    } else {
-      prove every side in region.cone.constraints.rays {
-        if has_same_contacts(rays, row, side) { region.face_of(row) == region.face_of(side) }
-      }
-    }
   }
 }
 
@@ -66,7 +58,6 @@ proof fn unmoved_limits_are_kept(
     if region.has_limit(limit) and next.stays_within(limit) { widened.implies(limit) }
   } by {
     prove limit.row.entries.size == region.cone.width and region.stays_within(limit)
-    prove grown.stays_within(limit)
     prove every x: Ideal {
       if widened.includes(x) { limit.allows(x) }
     } by {
@@ -120,7 +111,6 @@ proof fn facet_is_a_largest_face(cone: Cone, facet: Vector, row: Vector) {
 
   if not tells_apart(rays, row.ideal(), facet.ideal()) { return }
   middle = sum_through(row.ideal(), rays, cone.width)
-  prove is_beneath(row.ideal(), rays) and product(row, middle) == 0
   prove every line in cone.constraints.lines {
     is_beneath(line.ideal(), rays) and product(line, middle) == 0
   }
