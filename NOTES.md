@@ -4,13 +4,14 @@
 - **Are the quantities rational, or whole?** Taken as rational, since the spec speaks of convex regions. So `2x = 1` isn't empty, and a point that's found outside a region may be a fraction.
 - **Are strict inequalities wanted?** Taken as no. Every region includes its boundary.
 - **Which widening?** Taken as the standard one (Halbwachs, 1979), whose answer doesn't depend on how a flat region's limits were written.
+- **How many is "a few" dimensions?** Taken as up to about eight. From about seven, some conversions and hulls take minutes or more (see Speed in README.md). Avoiding that would take a second method of conversion, or a limit on work at which a call fails.
 
 ## Rules that must always hold
 1. A region's inequalities and its generators describe exactly the same points, and those are the points that I asked for, even if the region is flat, unbounded or empty.
 2. No reported inequality is redundant: leaving any one out gives a larger region.
 3. If I'm told that one region contains another, it does. If it doesn't, I get an exact point that's in the second and outside the first.
 4. Intersection, hull, sum and projection lose no point that belongs in the answer, and add none that doesn't.
-5. Widening never loses a point of either region, and a calculation that keeps widening always settles.
+5. Widening never loses a point of either region or a limit that hasn't moved, and a calculation that keeps widening always settles.
 6. No number is ever rounded or overflows, however large it grows.
 7. Two regions are equal exactly when they have the same points, however each was made.
 
@@ -19,7 +20,7 @@
 - Rays or lines with no point make an empty region. A direction of all zeros adds nothing.
 - A flat region reports equalities, and not pairs of inequalities. Each is solved for its first quantity, which then appears in no other constraint.
 - A region that has lines has no true corners, so `points()` gives one point of each of its smallest faces.
-- Common factors are divided out of constraints, points and directions. An `at_least` reads back as an `at_most`, with both sides negated.
+- Common factors are divided out of constraints, points and directions. An `at_least` reads back as an `at_most`, with both sides negated. An equality is negated if its first nonzero coefficient is negative.
 - A hull includes its boundary, so that of a line and a point beside it is a closed strip.
 - `project` keeps the axes in the order given, and an axis may be named twice. A region may have 0 dimensions.
 - `a.widen(next)` doesn't need `next` to contain `a`, since it takes their hull first.

@@ -60,15 +60,17 @@ These hold for every call that returns, in any number of dimensions and for numb
 The claims are on the public functions, and the terms that they use are at the end of each file. cone/duality.stet, cone/edges.stet and cone/draft_lemmas.stet show why the conversion is right, and proofs/ carries that over to regions. They rely on the claims of Stet's `big` package.
 
 ## What's only tested
-- That widening keeps just the limits that the standard widening does, and that it settles.
+- That widening drops the limits that moved, treats a flat region as the standard widening does, and settles.
 - That regions with the same points are `==`, and that common factors are divided out.
 - That no reported corner, ray or line is redundant, and that a flat region reports equalities.
 - How things are printed, and which numbers a failure carries.
-- That every call ends, and that none panics. Each division by a common factor is checked as it runs, and would panic if it left a remainder.
+- That every call ends, how long it takes, and that none panics. Each division by a common factor is checked as it runs, and would panic if it left a remainder.
 
-The tests compare random regions with a separate model that uses Fourier–Motzkin elimination. In up to four dimensions, it judges both descriptions. In five to eight, it judges the constraints of each intersection, hull, sum, projection and widening, and the generators only have to give the same region back. Settling is tested in up to eight. test/large.stet checks larger regions, whose numbers of sides and corners are known.
+The tests compare random regions with a separate model that uses Fourier–Motzkin elimination. In up to four dimensions, it judges both descriptions. In five to eight, it judges the constraints of each intersection, hull, sum, projection and widening, and the generators only have to give the same region back. Settling is tested in up to eight. test/large.stet checks larger regions, whose numbers of sides and corners are known, and tests/speed.tests has the cases that a poor order of work makes very slow.
 
 ## Speed
 On one core, converting 5,000 corners in two dimensions or 3,700 in three takes about 0.2 s, as does finding 17,000 sides in eight. The sum of two rounded solids with 1,000 and 2,000 corners takes 3 s.
 
 The package sets no limits, and one description can be exponentially larger than the other: a cube has 2n sides and 2^n corners. So limit the size of any input from outside.
+
+From about seven dimensions, a call can also be slow when both its input and its answer are modest, because the regions along the way are far larger. A region with 25 random sides in eight dimensions gives its 2,000 corners in 0.04 s, and takes at most 0.2 s to project or to add a segment to. But rebuilding it from those corners takes minutes or more, and so can a hull or a widening with another such region, when neither contains the other. So keep a region as a value, and don't rebuild it from what it reports.
