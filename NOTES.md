@@ -1,10 +1,11 @@
 # Notes
 
 ## Open questions about the spec
-- **Are the quantities rational, or whole?** Taken as rational, since the spec speaks of convex regions. So `2x = 1` isn't empty, and a point that's found outside a region may be a fraction.
-- **Are strict inequalities wanted?** Taken as no. Every region includes its boundary.
-- **Which widening?** Taken as the standard one (Halbwachs, 1979), whose answer doesn't depend on how a flat region's limits were written.
-- **How many is "a few" dimensions?** Taken as up to about eight. From about seven, some conversions and hulls take minutes or more (see Speed in README.md). Avoiding that would take a second method of conversion, or a limit on work at which a call fails.
+None. The owner has settled these:
+- Quantities are rational. So `2x = 1` isn't empty, and a point that's found outside a region may be a fraction.
+- Every region includes its boundary, so there are no strict inequalities.
+- The widening is the standard one (Halbwachs, 1979), whose answer doesn't depend on how a flat region's limits were written.
+- "A few" dimensions means up to eight. More are still allowed.
 
 ## Rules that must always hold
 1. A region's inequalities and its generators describe exactly the same points, and those are the points that I asked for, even if the region is flat, unbounded or empty.
@@ -14,6 +15,7 @@
 5. Widening never loses a point of either region or a limit that hasn't moved, and a calculation that keeps widening always settles.
 6. No number is ever rounded or overflows, however large it grows.
 7. Two regions are equal exactly when they have the same points, however each was made.
+8. There's no limit on size or work. No call fails, or gives a larger region, in order to save time.
 
 ## Other rules that a user would notice
 - An empty region reports the one constraint `0 <= -1` and no generators. It counts as bounded, and every region of as many dimensions contains it.
