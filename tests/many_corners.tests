@@ -3,6 +3,7 @@
 // through one takes minutes. Stet's limits on a test are what catch that.
 
 import polyhedra { Constraint, Direction, Polyhedron }
+import random { Rng }
 
 // Says that terms . x <= bound.
 data Limit { terms: List<Int>, bound: Int }
@@ -61,4 +62,74 @@ test "widening is quick on a loop's first pass, when its counter makes the regio
   expect widened == region(tilted + [Limit { terms: [0, 0, 0, 0, 0, 0, 0, -1], bound: 0 }])
   expect sizes(widened) == (25, 1072, 1)
   expect widened.rays() == [Direction([1, 0, 0, 0, 0, 0, 0, 1])]
+}
+
+type Shape = solid | unbounded | flat
+
+// The limits of some region in eight dimensions.
+fn limits_of(shape: Shape, count: Size, seed: Int) -> List<Limit> {
+  match shape {
+    :solid => drawn_limits(8, count, 1000, seed)
+    :flat => with_counter(drawn_limits(7, count, 20, seed), 0)
+    :unbounded => {
+      var limits = drawn_limits(8, count, 9, seed)
+      for edit limit in limits { limit.terms[1] = limit.terms[1].abs() }
+      limits
+    }
+  }
+}
+
+// Moves each limit on its own, so that the region changes its shape.
+fn shaken(edit rng: Rng, limits: [Limit]) -> List<Limit> {
+  limits.map(limit => Limit { ..limit, bound: limit.bound + rng.below(2) })
+}
+
+fn small_step(edit rng: Rng) -> List<Int> { List.filled_by(7, _ => rng.below(5) - 2) }
+
+test "widening quickly keeps just the limits that still hold, whatever the next region is" {
+  (shape, seed) = (each(Shape.all), each(2, 3))
+  var rng = random.new(u64(seed))
+  limits = limits_of(shape, 22, seed)
+  next = region(
+    each(moved(limits, small_step(edit rng)), limits[..5] + limits_of(shape, 17, seed + 100))
+  )
+  before = region(limits)
+  unmoved = before.constraints()
+    .filter(limit => Polyhedron.from_constraints(8, [limit]).contains(next) == :yes)
+  expect before.widen(next) == Polyhedron.from_constraints(8, unmoved)
+}
+
+test "widening quickly tilts a flat region's sides until they touch any next region" {
+  seed = each(2, 3)
+  var rng = random.new(u64(seed))
+  limits = drawn_limits(7, 24, each(9, 1000), seed)
+  others = each(shaken(edit rng, moved(limits, small_step(edit rng))), drawn_limits(7, 24, 9))
+  (before, next) = (region(with_counter(limits, 0)), region(with_counter(others, 1)))
+  widened = before.widen(next)
+  counter = [0, 0, 0, 0, 0, 0, 0, 1]
+  expect widened.intersection(Polyhedron.from_constraints(8, [Constraint.at_most(counter, 0)]))
+    == before
+  expect widened.contains(next) == :yes
+
+  tilted = widened.constraints().filter(side => side != Constraint.at_least(counter, 0))
+  expect tilted.size == region(limits).constraints().size
+  corners = next.points()
+  for side in tilted {
+    boundary = Polyhedron.from_constraints(8, [
+      Constraint.from_big(side.coefficients(), :equal, side.bound()),
+    ])
+    expect corners.any(corner => boundary.has(corner))
+  }
+}
+
+test "a slice of a region is quickly widened to those of the region's sides that bound it" {
+  limits = drawn_limits(8, 20, 9, 2)
+  planes = drawn_limits(8, each(1..=6), 9, 3).map(limit => Constraint.equal(limit.terms, 1))
+  span = Polyhedron.from_constraints(8, planes)
+  slice = region(limits).intersection(span)
+  sides = Set.of(slice.constraints())
+  bounding = limits.filter(
+    limit => region([limit]).intersection(span).constraints().all(side => sides.has(side))
+  )
+  expect slice.widen(region(limits)) == region(bounding)
 }
