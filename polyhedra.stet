@@ -24,7 +24,7 @@ import ./exact/ideal
 import ./exact/number { Number }
 import ./exact/vector { Vector, product, weighted_sum }
 
-part proofs/slices, proofs/shadows, proofs/sums, proofs/redundancy, proofs/widening
+part proofs/slices, proofs/shadows, proofs/sums, proofs/redundancy
 
 pub type Constraint = constraint.Constraint
 pub type Relation = constraint.Relation
@@ -458,43 +458,10 @@ pub fn Polyhedron.widen(self, next: Polyhedron) -> Polyhedron fails DimensionMis
     }
   }
 
-  grown = @hull(next)
-  if @is_empty() or grown == self { return grown }
+  if @contains(next) is :yes { return self }
+  if @is_empty() { return next }
 
-  widened = Polyhedron.constrained_by(@dimensions(), @stable_rows(grown))
-  proof unmoved_limits_are_kept(self, next, grown, widened)
-  widened
-}
-
-// A flat region's limits can be written in many ways, and only some of those may still hold. So
-// this picks from the grown region's limits: those that run along a whole side of this one, or
-// along all of it.
-fn Polyhedron.stable_rows(self, grown: Polyhedron) -> Frame {
-  proved require has_point(grown.cone.generators) and has_point(@cone.generators)
-  proved require grown.cone.width == @cone.width
-  claim result.fits(grown.cone.width)
-  claim every x: Ideal {
-    if grown.includes(x) { result.allows(x) }
-  }
-
-  claim every x: Ideal {
-    if result.allows(x) { meets_stable_rows(x, self, grown) }
-  }
-
-  var faces = Set.of(@facets().map(row => @contacts(row)))
-  faces.add(List.filled(@cone.generators.rays.size, true))
-  proof faces_have_each_stable_row(self, faces)
-  Frame {
-    lines: grown.cone.constraints.lines,
-    rays: grown.facets().filter(row => faces.has(@contacts(row))),
-  }
-}
-
-// Says, for each point and ray, whether it lies on this row.
-fn Polyhedron.contacts(self, row: Vector) -> List<Bool> {
-  claim result == @face_of(row)
-
-  @cone.generators.rays.map(ray => row.dot(ray).is_zero())
+  Polyhedron.constrained_by(@dimensions(), @cone.stable_rows(@facets(), next.cone))
 }
 
 // A region prints as its constraints, as in "{x0 >= 0, 2*x0 + x1 <= 5}".

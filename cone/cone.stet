@@ -11,7 +11,7 @@ import ./incidence { Edge, Incidence, Indexes, are_indexes, first_indexes, has_e
 import ./moves { tells_apart, tilted }
 import ./simplex { needed_first }
 
-part draft, draft_lemmas, select, select_lemmas
+part draft, draft_lemmas, select, select_lemmas, widening
 
 // Both frames are minimal and canonical, so equal cones are `==`. The width is the size of each
 // vector.
@@ -82,6 +82,9 @@ pub fn Cone.origin(width: Size) -> Cone {
 
   Cone { width, constraints: Frame { lines: axes }, generators: Frame {} }
 }
+
+// Returns the cone that holds every point.
+fn Cone.space(width: Size) -> Cone { Cone.origin(width).polar() }
 
 // Returns the smallest cone that holds these generators.
 pub fn Cone.generated_by(width: Size, generators: Frame) -> Cone {

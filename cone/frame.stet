@@ -16,6 +16,13 @@ pub fn Frame.map(self, change: fn(Vector) -> Vector) -> Frame {
 
 pub fn Frame.select(self, positions: [Int]) -> Frame { @map(vector => vector.select(positions)) }
 
+pub fn Frame.add_all(edit self, other: Frame) {
+  claim every x: Ideal { @allows(x) == ((old self).allows(x) and other.allows(x)) }
+
+  @lines.extend(other.lines)
+  @rays.extend(other.rays)
+}
+
 // Returns the rays, and then each line as two opposite rays.
 pub fn Frame.as_rays(self) -> List<Vector> {
   claim every rows: Frame {
@@ -48,6 +55,8 @@ pub fn Frame.broken_row(self, vector: Vector) -> Vector? {
 
 // Reads the frame as constraints, and returns true if none of these generators breaks one.
 pub fn Frame.is_met_by(self, generators: Frame) -> Bool {
+  claim result == @allows_all(generators)
+
   generators.as_rays().all(ray => @broken_row(ray) is none)
 }
 

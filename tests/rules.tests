@@ -1,7 +1,7 @@
 // The rules in NOTES.md, tried on random regions and judged by the model.
 
 import big { Integer }
-import polyhedra { Point, Polyhedron }
+import polyhedra { Constraint, Point, Polyhedron }
 import random
 import ./model { Limit, Region, negated }
 import ./samples { generator_of, generators_of, numbers, region_of, sample }
@@ -121,6 +121,22 @@ test "widening follows the textbook, and loses no point" (seed: u64) {
     expected = before.widen(region_of(dimensions, a.actual.hull(b.actual).constraints()))
     expect_region(a.actual.widen(b.actual), expected)
     expect expected.contains(a.expected) and expected.contains(b.expected)
+  }
+}
+
+test "widening follows the textbook when the next region adds dimensions" (seed: u64) {
+  var rng = random.new(seed)
+  for dimensions in 2..=4 {
+    planes = List.filled_by(
+      1 + rng.below(dimensions - 1),
+      _ => Constraint.from_big(numbers(edit rng, dimensions, 1), :equal, model.zero),
+    )
+    flat = sample(edit rng, dimensions, 8).actual
+      .intersection(Polyhedron.from_constraints(dimensions, planes))
+    next = sample(edit rng, dimensions, 5).actual
+    grown = region_of(dimensions, flat.hull(next).constraints())
+    expected = region_of(dimensions, flat.constraints()).widen(grown)
+    expect region_of(dimensions, flat.widen(next).constraints()).is_same_as(expected)
   }
 }
 
