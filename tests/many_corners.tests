@@ -2,7 +2,7 @@
 // has. The hull of just some of their corners can have vastly more sides, so a call that goes
 // through one takes minutes. Stet's limits on a test are what catch that.
 
-import polyhedra { Constraint, Direction, Polyhedron }
+import polyhedra { Constraint, Direction, Point, Polyhedron }
 import random { Rng }
 
 // Says that terms . x <= bound.
@@ -132,4 +132,34 @@ test "a slice of a region is quickly widened to those of the region's sides that
     limit => region([limit]).intersection(span).constraints().all(side => sides.has(side))
   )
   expect slice.widen(region(limits)) == region(bounding)
+}
+
+test "the hull of a region and its moved copy is quick, in either order" {
+  (dimensions, count, expected) = each((7, 24, (145, 2073, 0)), (8, 20, (88, 1999, 0)))
+  limits = drawn_limits(Size(dimensions), Size(count), 9)
+  (first, second) = (region(limits), region(moved(limits, [1])))
+  hull = if each(true, false) { first.hull(second) } else { second.hull(first) }
+  expect sizes(hull) == expected
+  expect hull == first.sum(segment_to(List.filled_by(Size(dimensions), axis => Int(axis == 0))))
+}
+
+fn segment_to(end: [Int]) -> Polyhedron {
+  Polyhedron.from_generators(end.size, [Point(List.filled(end.size, 0)), Point(end)])
+}
+
+test "a region with 56 sides in six dimensions is quickly made from its corners" {
+  limits = drawn_limits(6, 60, 1000)
+  expect limits[0].terms == [-753, -463, 512, 756, -774, -893]
+  original = region(limits)
+  expect sizes(original) == (56, 2117, 0)
+  expect Polyhedron.from_generators(6, original.points()) == original
+}
+
+test "a region with 25 sides in eight dimensions is quickly made from its corners, in any order" {
+  original = region(drawn_limits(8, 25, 9))
+  expect sizes(original) == (25, 2510, 0)
+  var shuffled = original.points(), rng = random.new(1)
+  rng.shuffle(edit shuffled)
+  corners = each(original.points(), original.points().reversed(), shuffled)
+  expect Polyhedron.from_generators(8, corners) == original
 }
