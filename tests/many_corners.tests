@@ -163,3 +163,40 @@ test "a region with 25 sides in eight dimensions is quickly made from its corner
   corners = each(original.points(), original.points().reversed(), shuffled)
   expect Polyhedron.from_generators(8, corners) == original
 }
+
+test "the hull of a region and a copy that's moved any way is quick" {
+  var rng = random.new(4)
+  (limits, way) = (limits_of(each(Shape.all), 17, 4), small_step(edit rng))
+  expect region(limits).hull(region(moved(limits, way)))
+    == region(limits).sum(segment_to(way + [0]))
+}
+
+test "the hull of two regions of slightly different shapes is quick" {
+  var rng = random.new(5)
+  limits = limits_of(each(Shape.all), 17, 5)
+  (first, second) = (region(limits), region(shaken(edit rng, moved(limits, small_step(edit rng)))))
+  hull = first.hull(second)
+  expect hull.contains(first) == :yes and hull.contains(second) == :yes
+  expect Set.of(first.points() + second.points()).has_all(Set.of(hull.points()))
+  expect hull.rays() == first.rays() and hull.lines().is_empty()
+}
+
+test "a region with few sides is quickly made from its generators, and some redundant points" {
+  seed = each(2, 3)
+  var rng = random.new(u64(seed))
+  original = region(limits_of(each(Shape.all), 24, seed))
+  inside = List.filled_by(200, _ => Point.fraction(small_step(edit rng) + [0], 1000))
+  expect Polyhedron.from_generators(8, inside + original.points(), original.rays()) == original
+}
+
+test "a region is quickly made from many corners and rays that go both ways" {
+  original = region(drawn_limits(8, 20, 9, 6))
+  rays = original.rays() + [1, -1].map(sign => Direction([0, 0, sign, 0, 0, 0, 0, 0]))
+  expect Polyhedron.from_generators(8, original.points(), rays) == original.forget([2])
+}
+
+test "a region with few corners is quickly made from its thousands of sides" {
+  corners = drawn_limits(8, 25, 9, each(2, 3)).map(limit => Point(limit.terms))
+  original = Polyhedron.from_generators(8, corners)
+  expect Polyhedron.from_constraints(8, original.constraints()) == original
+}
