@@ -9,9 +9,9 @@ import ./edges { crossings_are_enough, edge_passes_both_tests, is_crossing, span
 import ./frame { Frame, all_fit, is_orthogonal, echelon_basis }
 import ./incidence { Edge, Incidence, Indexes, are_indexes, first_indexes, has_edge }
 import ./moves { tells_apart, tilted }
-import ./simplex { needed_first }
+import ./simplex { RayFinder, needed_first }
 
-part draft, draft_lemmas, select, select_lemmas, widening
+part draft, draft_lemmas, inner, search, select, select_lemmas, widening
 
 // Both frames are minimal and canonical, so equal cones are `==`. The width is the size of each
 // vector.
@@ -138,9 +138,7 @@ pub fn Cone.cut(self, constraints: Frame) -> Cone {
     draft.cut(equality.neg())
   }
 
-  draft.cut_all(added.rays)
-  draft.minimize()
-  cone = Cone.of_minimal(@width, draft.constraints, draft.generators)
+  cone = draft.cut_all(added.rays)
   proof duality.generators_stand_for_all(@width, cone.constraints, cone.generators, constraints)
   cone
 }

@@ -54,3 +54,43 @@ test "rearranging both descriptions gives the cone that the selected generators 
       == Cone.generated_by(positions.size, generators.select(positions))
   }
 }
+
+// With tiny numbers many rows meet at each ray, and the cone is often flat or has lines. With huge
+// ones, the rows are too nearly alike for floats to tell apart.
+fn random_rows(edit rng: random.Rng, width: Size) -> Frame {
+  (scale, least) = ([0, 0, 1 << 60][rng.below(3)], -1 - rng.below(2))
+  rows = List.filled_by(rng.below(3 * width + 2), _ => {
+    Vector(List.filled_by(width, _ => rng.below(2) * scale + least + rng.below(4)))
+  })
+
+  equality_count = min(rows.size, rng.below(5) / 3)
+  Frame { lines: rows[..equality_count], rays: rows[equality_count..] }
+}
+
+// A search only gets far on cones that are too large for the model in tests/ to judge.
+test "building from the inside ends with the cone that cutting gives, and no sooner" (seed: u64) {
+  var rng = random.new(seed)
+  for width in 0..=6 {
+    rows = random_rows(edit rng, width)
+    expected = Cone.space(width).cut(rows)
+    var inner = Inner(width, rows)
+    while inner.next_ray() is some(ray) {
+      expect inner.checked_cone(width, rows) is none
+      inner.add(ray)
+    }
+
+    expect inner.checked_cone(width, rows) == expected
+
+    // Each ray that it found was extreme.
+    expect inner.polar.constraints.rays.size == expected.generators.rays.size
+  }
+}
+
+test "a hull that's too large, too small or too flat isn't accepted" {
+  octant = vectors([[-1, 0, 0], [0, -1, 0], [0, 0, -1]])
+  wrong = each(copy octant[1..], octant + vectors([[1, -1, 0]]), octant + vectors([[1, 0, 0]]))
+  var inner = Inner(3, Frame { rays: wrong })
+  while inner.next_ray() is some(ray) { inner.add(ray) }
+  inner.finder = RayFinder(3, Frame { rays: octant })
+  expect inner.checked_cone(3, Frame { rays: octant }) is none
+}

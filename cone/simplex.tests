@@ -22,3 +22,11 @@ test "the rows that aren't implied are enough, and each of them is needed" (seed
     }
   }
 }
+
+test "a ray is found even if its numbers are too large for a float" {
+  huge = Number.from_big(Number(3).to_big().pow(1000))
+  steep = Vector { entries: [huge.neg(), Number(1)] }
+  finder = RayFinder(2, Frame { rays: [Vector([0, 0]), Vector([0, -1]), steep] })
+  expect finder.look_beyond(Vector([0, 1])) == :ray(Vector { entries: [Number(1), huge] })
+  expect finder.look_beyond(Vector([-1, 0])) is :implied_by(rows) and rows.sorted() == [1, 2]
+}

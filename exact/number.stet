@@ -43,6 +43,9 @@ pub fn Number.is_zero(self) -> Bool {
   @sign() == 0
 }
 
+// Returns how many bits its magnitude takes.
+pub fn Number.bit_length(self) -> Int { @to_big().magnitude.bit_length() }
+
 pub fn Number.is_less_than(self, other: Number) -> Bool {
   claim result == (@value() < other.value())
 

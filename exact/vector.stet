@@ -39,6 +39,9 @@ pub fn Vector.pivot(self) -> Size? {
   @entries.find_where(entry => not entry.is_zero())
 }
 
+// Returns how many bits its longest entry takes.
+pub fn Vector.bit_length(self) -> Int { @entries.map(entry => entry.bit_length()).max() else 0 }
+
 // Returns the entries at these positions. A position of -1 gives 0.
 pub fn Vector.select(self, positions: [Int]) -> Vector {
   claim result.entries.size == positions.size
