@@ -86,7 +86,6 @@ proof fn Cone.lies_within(self, larger: Cone) {
     if @has(x) { larger.has(x) }
   }
 
-  @has_what_it_spans()
   larger.has_what_it_spans()
 }
 
