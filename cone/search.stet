@@ -79,9 +79,13 @@ fn Draft.cost_of_cut(self, row: Vector) -> Int {
   total
 }
 
-// `needed_first` runs the simplex method for each row. Its numbers are determinants of the rows.
+// `needed_first` runs the simplex method for each row, and checks each step against about half of
+// the draft's rows. Its numbers are determinants of the rows.
 fn Draft.cost_of_ordering(self, rows: [Vector]) -> Int {
-  rows.sum(row => cost_of_simplex(@width, @width * row.bit_length()))
+  rows.sum(row => {
+    bits = @width * row.bit_length()
+    cost_of_simplex(@width, bits) + 2 * @width * @constraints.rays.size * slowdown(bits)
+  })
 }
 
 // Each step also takes a rough look at every row. The numbers along the way are seldom small, even
