@@ -57,20 +57,45 @@ These hold for every call that returns, in any number of dimensions and for numb
 - A Constraint, a Point or a Direction means the numbers that it was made from, and so do the numbers that you read back. Nothing is rounded.
 - A region's calls fail exactly when the dimensions differ or an axis doesn't exist.
 
-The claims are on the public functions, and the terms that they use are at the end of each file. cone/duality.stet, cone/edges.stet and cone/draft_lemmas.stet show why the conversion is right, and proofs/ carries that over to regions. They rely on the claims of Stet's `big` package.
+The claims are on the public functions, and the terms that they use are at the end of each file. cone/duality.stet, cone/edges.stet and cone/draft_lemmas.stet show why the conversion is right, and proofs/ carries that over to regions. A second method, in cone/inner.stet, may finish a conversion first. Its search isn't proved, so its answer is only used once a proved check has accepted it. The proofs rely on the claims of Stet's `big` package.
 
 ## What's only tested
 - That widening drops the limits that moved, treats a flat region as the standard widening does, and settles.
 - That regions with the same points are `==`, and that common factors are divided out.
 - That no reported corner, ray or line is redundant, and that a flat region reports equalities.
 - How things are printed, and which numbers a failure carries.
+- That the second method finds an answer that passes its check. If it didn't, the first would carry on.
 - That every call ends, how long it takes, and that none panics. Each division by a common factor is checked as it runs, and would panic if it left a remainder.
 
-The tests compare random regions with a separate model that uses Fourier–Motzkin elimination. In up to four dimensions, it judges both descriptions. In five to eight, it judges the constraints of each intersection, hull, sum, projection and widening, and the generators only have to give the same region back. Settling is tested in up to eight. test/large.stet checks larger regions, whose numbers of sides and corners are known, and tests/speed.tests has the cases that a poor order of work makes very slow.
+The tests compare random regions with a separate model that uses Fourier–Motzkin elimination. In up to four dimensions, it judges both descriptions. In five to eight, it judges the constraints of each intersection, hull, sum, projection and widening, and the generators only have to give the same region back. Settling is tested in up to eight. test/large.stet checks larger regions, whose numbers of sides and corners are known, and tests/speed.tests and tests/many_corners.tests have the cases that a poor order of work makes very slow.
 
 ## Speed
 On one core, converting 5,000 corners in two dimensions or 3,700 in three takes about 0.2 s, as does finding 17,000 sides in eight. The sum of two rounded solids with 1,000 and 2,000 corners takes 3 s.
 
+These times are for regions with 20 to 25 random sides in seven or eight dimensions, which have 1,000 to 2,500 corners.
+
+| Call | Time |
+|-|-|
+| Making one from its sides | 0.02 s |
+| Making one from its corners, in any order | 0.15 s |
+| Widening one by another, even if a loop's counter makes it flat | Up to 0.05 s |
+| Projecting one, or adding a segment to it | Up to 0.2 s |
+| The hull of one and a moved or slightly reshaped copy, which has 80 to 220 sides | 0.5 to 3 s |
+
+### What can still be slow
 The package sets no limits, and one description can be exponentially larger than the other: a cube has 2n sides and 2^n corners. So limit the size of any input from outside.
 
-From about seven dimensions, a call can also be slow when both its input and its answer are modest, because the regions along the way are far larger. A region with 25 random sides in eight dimensions gives its 2,000 corners in 0.04 s, and takes at most 0.2 s to project or to add a segment to. But rebuilding it from those corners takes minutes or more, and so can a hull or a widening with another such region, when neither contains the other. So keep a region as a value, and don't rebuild it from what it reports.
+A call is slow if its answer is huge, or has both many hundreds of sides and thousands of corners, since the regions along the way are then larger still. That can come of small inputs. These are all in eight dimensions.
+
+| Call | Sides | Corners | Time |
+|-|-|-|-|
+| Making a region from 90 random points | 50,000 | 88 | 8 s |
+| The hull of a 20-sided region and a moved copy that one more limit cuts into | 440 | 2,100 | 6 s |
+| The same, with a deeper cut | 680 | 2,100 | 17 s |
+| The same, deeper still | 2,100 | 2,300 | 4 minutes |
+| The hull of two unrelated regions with 14 sides each | 14,000 | 350 | 1 minute |
+| The sum of those two | Unknown | Unknown | Over 2 minutes |
+| Widening a polygon by a 25-sided solid that doesn't contain it | 340 | 19,000 | 45 s |
+| Widening a five-dimensional slice of such a solid by the solid's moved copy | Unknown | Unknown | Over 8 minutes |
+
+A widening can only gain sides like that when `next` adds two or more dimensions at once. Long numbers cost more too: a hull takes three times as long with coefficients of nine digits as with one.
