@@ -80,12 +80,12 @@ These times are for regions with 20 to 25 random sides in seven or eight dimensi
 | Making one from its corners, in any order | 0.15 s |
 | Widening one by another, even if a loop's counter makes it flat | Up to 0.05 s |
 | Projecting one, or adding a segment to it | Up to 0.2 s |
-| The hull of one and a moved or slightly reshaped copy, which has 80 to 220 sides | 0.5 to 3 s |
+| The hull of one and a moved copy, even with slightly different bounds (80 to 220 sides) | 0.5 to 3 s |
 
 ### What can still be slow
 The package sets no limits, and one description can be exponentially larger than the other: a cube has 2n sides and 2^n corners. So limit the size of any input from outside.
 
-A call is slow if its answer is huge, or has both many hundreds of sides and thousands of corners, since the regions along the way are then larger still. That can come of small inputs. These are all in eight dimensions.
+A call is slow if its answer is huge, or has both many hundreds of sides and thousands of corners, since the regions along the way are then larger still. Small inputs can have such answers. In seven dimensions, changing two of a moved copy's coefficients by 1 took a hull from 145 sides to 10,000, and from 1 s to over 2 minutes. The calls below are all in eight dimensions.
 
 | Call | Sides | Corners | Time |
 |-|-|-|-|
