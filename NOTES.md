@@ -16,6 +16,8 @@ None. The owner has settled these:
 6. No number is ever rounded or overflows, however large it grows.
 7. Two regions are equal exactly when they have the same points, however each was made.
 8. There's no limit on size or work. No call fails, or gives a larger region, in order to save time.
+9. A step or an assignment, forward or backward, loses no point that belongs in the answer and adds none, even if the region is flat, unbounded or empty.
+10. A best value is reached by its point, and beaten by no point of the region. If I'm told that there's no bound, the point and the direction really show it.
 
 ## Other rules that a user would notice
 - An empty region reports the one constraint `0 <= -1` and no generators. It counts as bounded, and every region of as many dimensions contains it.
@@ -28,3 +30,6 @@ None. The owner has settled these:
 - `a.widen(next)` doesn't need `next` to contain `a`, since it takes their hull first.
 - A point that `contains` gives isn't always a corner, or the nearest one outside.
 - A point with a denominator of 0 is refused with `ZeroDenominator`.
+- A formula with a denominator of 0 is refused with `ZeroFormulaDenominator`, since `ZeroDenominator`'s message is about a point.
+- If an assignment has several faults, a missing axis is reported first, then a formula over the wrong number of quantities, and then an axis that's assigned twice. The failure describes the first pair that has that fault.
+- A backward step with the wrong number of formulas is reported before a formula over the wrong number of quantities. Its `DimensionMismatch` expects the region's dimensions, and finds the number of formulas.
