@@ -82,7 +82,7 @@ pub Point is Shown {
   }
 }
 
-fn fraction_text(numerator: Number, denominator: Number) -> Text {
+internal fn fraction_text(numerator: Number, denominator: Number) -> Text {
   common = numerator.gcd(denominator)
   top = numerator.div_exact(common).to_big()
   if common == denominator { "{top}" } else { "{top}/{denominator.div_exact(common).to_big()}" }

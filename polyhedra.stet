@@ -23,6 +23,7 @@ import ./exact/farkas { is_combination }
 import ./exact/ideal
 import ./exact/number { Number }
 import ./exact/vector { Vector, product, weighted_sum }
+import ./formula
 
 part proofs/slices, proofs/shadows, proofs/sums, proofs/redundancy
 
@@ -30,8 +31,11 @@ pub type Constraint = constraint.Constraint
 pub type Relation = constraint.Relation
 pub type Point = coordinates.Point
 pub type Direction = coordinates.Direction
+pub type Formula = formula.Formula
+pub type Fraction = formula.Fraction
 pub type DimensionMismatch = coordinates.DimensionMismatch
 pub type ZeroDenominator = coordinates.ZeroDenominator
+pub type ZeroFormulaDenominator = formula.ZeroFormulaDenominator
 pub type Ideal = ideal.Ideal  // Only claims use this.
 
 // A closed convex region, which may be flat, unbounded or empty. It never changes once it's made.
