@@ -25,6 +25,7 @@ import ./exact/number { Number }
 import ./exact/vector { Vector, product, weighted_sum }
 import ./formula
 
+part best_values
 part proofs/slices, proofs/shadows, proofs/sums, proofs/redundancy
 
 pub type Constraint = constraint.Constraint

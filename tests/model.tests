@@ -13,6 +13,9 @@ pub data Region { dimensions: Size, limits: List<Limit> }
 // The point `coordinates / weight` if the weight is positive, and a ray if it's 0.
 pub data Generator { coordinates: List<Integer>, weight: Integer }
 
+// The value `(terms . x + constant) / denominator`. The denominator may be negative.
+pub data Expression { terms: List<Integer>, constant: Integer, denominator: Integer }
+
 pub const zero = Integer.from_int(0)
 const one = Integer.from_int(1)
 
@@ -88,6 +91,17 @@ pub fn Region.rearranged(self, sources: [Size?]) -> Region {
   }
 
   Region { dimensions: sources.size + @dimensions, limits }.shadow(sources.size)
+}
+
+// Each x for which some y is in self, and each x[i] is the value of step[i] at y.
+pub fn Region.forward(self, step: [Expression]) -> Region {
+  var limits = @limits.map(limit => Limit { ..limit, terms: zeros(step.size) + limit.terms })
+  for i, value in step {
+    terms = unit(step.size, i).map(n => n.mul(value.denominator)) + negated(value.terms)
+    limits.push(Limit { terms, bound: value.constant, is_equality: true })
+  }
+
+  Region { dimensions: step.size + @dimensions, limits }.shadow(step.size)
 }
 
 // Halbwachs's definition: the old inequalities that still hold, and the new ones that could replace

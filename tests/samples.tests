@@ -1,11 +1,21 @@
-// Random regions, each made both by the package and by the model.
+// Random regions and formulas, each made both by the package and by the model, and two fixed regions.
 
 import big { Integer }
-import polyhedra { Constraint, Direction, Point, Polyhedron }
+import polyhedra { Constraint, Direction, Formula, Point, Polyhedron }
 import random { Rng }
-import ./model { Generator, Limit, Region, negated, zero }
+import ./model { Expression, Generator, Limit, Region, negated, zero }
 
 pub data Sample { actual: Polyhedron, expected: Region }
+
+// x >= 0 and y >= 0.
+pub fn quadrant() -> Polyhedron {
+  Polyhedron.from_constraints(2, [Constraint.at_least([1, 0], 0), Constraint.at_least([0, 1], 0)])
+}
+
+// The part of the quadrant where 2x + y <= 5.
+pub fn triangle() -> Polyhedron {
+  Polyhedron.from_constraints(2, quadrant().constraints() + [Constraint.at_most([2, 1], 5)])
+}
 
 // Makes a region from up to `size` constraints or generators. The numbers are usually tiny, so that
 // corners and sides often coincide, but sometimes they nearly fill an Int.
@@ -64,6 +74,20 @@ pub fn numbers(edit rng: Rng, count: Size, range: Int) -> List<Integer> {
   List.filled_by(count, _ => {
     if rng.below(count) < 4 { Integer.from_int(rng.below(2 * range + 1) - range) } else { zero }
   })
+}
+
+// The numbers are usually tiny, so that steps often flatten a region and corners often tie.
+pub fn expression(edit rng: Rng, dimensions: Size) -> Expression {
+  range = [0, 1, 1, 1, 1, 2, 5, 1 << 61][rng.below(8)]
+  Expression {
+    terms: numbers(edit rng, dimensions, range),
+    constant: Integer.from_int(rng.below(5) - 2),
+    denominator: Integer.from_int((1 + rng.below(range + 2)) * [1, -1][rng.below(2)]),
+  }
+}
+
+pub fn formula_of(value: Expression) -> Formula {
+  Formula.from_big(value.terms, value.constant, value.denominator)
 }
 
 fn limit_of(constraint: Constraint) -> Limit {
