@@ -4,8 +4,8 @@ part of polyhedra
 
 // A formula's greatest or least value on a region.
 pub type Best =
-  | empty  // The region has no points.
-  | reached(Fraction, Point)  // The value, and the first of the region's `points()` that has it.
+  | empty                        // The region has no points.
+  | reached(Fraction, Point)     // The value, and the first of the region's `points()` that has it.
   | unbounded(Point, Direction)  // From this point, going this way, the value gets ever better.
 
 // Returns the greatest value that the formula takes on the region, or shows that it has none.
@@ -31,8 +31,11 @@ fn Polyhedron.best_along(self, up: Vector, goal: Formula) -> Best {
   points = @points()
   if points.is_empty() { return :empty }
 
-  directions =
-    Frame { lines: @cone.generators.lines, rays: @cone.generators.rays.filter(is_direction) }
+  directions = Frame {
+    lines: @cone.generators.lines,
+    rays: @cone.generators.rays.filter(is_direction),
+  }
+
   if directions.broken_row(up) is some(vector) {
     return :unbounded(points[0], Direction { vector })
   }
@@ -61,16 +64,14 @@ fn first_highest(points: [Point], up: Vector) -> Size {
 pub spec fn Polyhedron.has_best(self, answer: Best, goal: Formula, sense: Int) -> Bool {
   match answer {
     :empty => every x: Ideal { not @includes(x) }
-    :reached(value, point) =>
-      @holds(point)
-        and @first_reaches(point, goal, value)
-        and every x: Ideal {
-          if @includes(x) { sense * goal.compare_at(x, value) <= 0 }
-        }
-    :unbounded(point, direction) =>
-      @holds(point)
-        and @goes_on_along(direction)
-        and sense * product(goal.row, direction.vector.ideal()) > 0
+    :reached(value, point) => @holds(point)
+      and @first_reaches(point, goal, value)
+      and every x: Ideal {
+        if @includes(x) { sense * goal.compare_at(x, value) <= 0 }
+      }
+    :unbounded(point, direction) => @holds(point)
+      and @goes_on_along(direction)
+      and sense * product(goal.row, direction.vector.ideal()) > 0
   }
 }
 

@@ -115,3 +115,8 @@ pub spec fn Formula.compare_at(self, x: Ideal, value: Fraction) -> Int {
   product(@row, x) * value.bottom.value()
     - value.top.value() * @denominator.value() * x.at(@dimensions())
 }
+
+// Whether the formula's value at x is top / bottom.
+pub spec fn Formula.has_value(self, x: Ideal, top: Int, bottom: Int) -> Bool {
+  product(@row, x) * bottom == top * @denominator.value() * x.at(@dimensions())
+}

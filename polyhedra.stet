@@ -21,11 +21,12 @@ import ./constraint
 import ./coordinates { check_dimensions, is_direction, is_point }
 import ./exact/farkas { is_combination }
 import ./exact/ideal
-import ./exact/number { Number }
+import ./exact/matrix { Matrix }
+import ./exact/number { Number, common_multiple }
 import ./exact/vector { Vector, product, weighted_sum }
 import ./formula
 
-part best_values
+part best_values, steps
 part proofs/slices, proofs/shadows, proofs/sums, proofs/redundancy
 
 pub type Constraint = constraint.Constraint

@@ -1,6 +1,7 @@
 // Polyhedral cones, each held both as constraints and as generators.
 
 import ../exact/ideal { Ideal }
+import ../exact/matrix { Matrix }
 import ../exact/number { Number }
 import ../exact/vector { Vector, is_added, is_merged, product, side, weighted_sum }
 import ./combinations { Selection, is_selection, parts_of }
@@ -11,7 +12,7 @@ import ./incidence { Edge, Incidence, Indexes, are_indexes, first_indexes, has_e
 import ./moves { tells_apart, tilted }
 import ./simplex { RayFinder, needed_first }
 
-part draft, draft_lemmas, inner, search, select, select_lemmas, widening
+part draft, draft_lemmas, image, inner, search, select, select_lemmas, widening
 
 // Both frames are minimal and canonical, so equal cones are `==`. The width is the size of each
 // vector.

@@ -113,6 +113,17 @@ pub fn Number.gcd(self, other: Number) -> Number {
   Number.from_big(@to_big().magnitude.gcd(other.to_big().magnitude).to_integer())
 }
 
+// Returns the least common multiple of some positive numbers.
+pub fn common_multiple(numbers: [Number]) -> Number {
+  proved require every n in numbers { n.value() > 0 }
+  claim result.value() > 0
+
+  var multiple = Number(1)
+  for n in numbers { multiple = multiple.mul(n.div_exact(multiple.gcd(n))) }
+
+  multiple
+}
+
 // Division is slow in 128 bits, so this only uses it until both numbers fit in 64.
 fn small_gcd(first: i128, second: i128) -> i128 {
   var a = first, b = second

@@ -75,6 +75,15 @@ pub fn Vector.neg(self) -> Vector {
   opposite
 }
 
+pub fn Vector.scaled(self, factor: Number) -> Vector {
+  claim result.entries.size == @entries.size
+  claim every x: Ideal { product(result, x) == factor.value() * product(self, x) }
+
+  multiple = Vector { entries: @entries.map(entry => factor.mul(entry)) }
+  proof dot_is_linear(multiple.ideal(), factor.value(), @ideal(), 0, @ideal())
+  multiple
+}
+
 // Returns this vector or its opposite. That picks one way to write a line or an equality.
 pub fn Vector.with_positive_pivot(self) -> Vector {
   claim result.entries.size == @entries.size

@@ -3,7 +3,7 @@
 import polyhedra { Constraint, Point, Polyhedron }
 import random { Rng }
 import ./model { Region }
-import ./samples { region_of, sample }
+import ./samples { expression, formula_of, region_of, sample }
 
 type Dimensions = Size where 5 <= it <= 8
 
@@ -44,6 +44,17 @@ test "a projection of many quantities is exact" (seed: u64, dimensions: Dimensio
 
   remembered = List<Size?>.filled_by(dimensions, axis => if axes.has(axis) { none } else { axis })
   expect_same_points(region.actual.forget(axes), region.expected.rearranged(remembered))
+}
+
+test "a step over many quantities is exact" (seed: u64, dimensions: Dimensions) {
+  var rng = random.new(seed)
+  step = List.filled_by(rng.below(dimensions + 3), _ => expression(edit rng, dimensions))
+  (start, goal) = (sample(edit rng, dimensions, 8), sample(edit rng, step.size, 8))
+  expect_same_points(start.actual.forward(step.map(formula_of)), start.expected.forward(step))
+  expect_same_points(
+    goal.actual.backward(step.map(formula_of), dimensions),
+    goal.expected.backward(step, dimensions),
+  )
 }
 
 test "widening of many quantities follows the textbook" (seed: u64, dimensions: Dimensions) {

@@ -104,6 +104,17 @@ pub fn Region.forward(self, step: [Expression]) -> Region {
   Region { dimensions: step.size + @dimensions, limits }.shadow(step.size)
 }
 
+// Each x for which some y is in self, and each y[i] is the value of step[i] at x.
+pub fn Region.backward(self, step: [Expression], dimensions: Size) -> Region {
+  var limits = @limits.map(limit => Limit { ..limit, terms: zeros(dimensions) + limit.terms })
+  for i, value in step {
+    terms = negated(value.terms) + unit(step.size, i).map(n => n.mul(value.denominator))
+    limits.push(Limit { terms, bound: value.constant, is_equality: true })
+  }
+
+  Region { dimensions: dimensions + @dimensions, limits }.shadow(dimensions)
+}
+
 // Halbwachs's definition: the old inequalities that still hold, and the new ones that could replace
 // an old one without changing the old region. That has to be inside `grown`, with no redundant
 // limits.

@@ -4,7 +4,7 @@ import big { Integer }
 import polyhedra { Constraint, Point, Polyhedron }
 import random
 import ./model { Limit, Region, negated }
-import ./samples { generator_of, generators_of, numbers, region_of, sample }
+import ./samples { expression, formula_of, generator_of, generators_of, numbers, region_of, sample }
 
 // Expects both descriptions to be exactly the model's region, to be minimal and to be canonical.
 fn expect_region(actual: Polyhedron, expected: Region) {
@@ -110,6 +110,19 @@ test "a projection is exact" (seed: u64) {
 
     remembered = List<Size?>.filled_by(dimensions, axis => if axes.has(axis) { none } else { axis })
     expect_region(region.actual.forget(axes), region.expected.rearranged(remembered))
+  }
+}
+
+test "a step is exact, forward and backward" (seed: u64) {
+  var rng = random.new(seed)
+  for dimensions in 0..=4 {
+    step = List.filled_by(rng.below(5), _ => expression(edit rng, dimensions))
+    (start, goal) = (sample(edit rng, dimensions, 7), sample(edit rng, step.size, 7))
+    expect_region(start.actual.forward(step.map(formula_of)), start.expected.forward(step))
+    expect_region(
+      goal.actual.backward(step.map(formula_of), dimensions),
+      goal.expected.backward(step, dimensions),
+    )
   }
 }
 

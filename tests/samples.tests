@@ -1,4 +1,5 @@
-// Random regions and formulas, each made both by the package and by the model, and two fixed regions.
+// Random regions and formulas, each made both by the package and by the model, and two fixed
+// regions.
 
 import big { Integer }
 import polyhedra { Constraint, Direction, Formula, Point, Polyhedron }

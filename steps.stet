@@ -1,0 +1,63 @@
+// Runs a region forward or backward through linear formulas.
+
+part of polyhedra
+
+// Returns every point that the step sends one of this region's points to. The answer has a
+// dimension for each formula.
+pub fn Polyhedron.forward(self, step: [Formula]) -> Polyhedron fails DimensionMismatch {
+  claim fails == step.any(value => value.dimensions() != @dimensions())
+  claim if succeeds { result.dimensions() == step.size }
+  claim if succeeds {
+    every y: Ideal { result.includes(y) == @leads_to(y, step) }
+  }
+
+  check_step(step, @dimensions())
+  Polyhedron.of_cone(@cone.image(matrix_of(step, @dimensions())))
+}
+
+// Returns every point in this many dimensions that the step sends into this region. The step
+// needn't be reversible.
+pub fn Polyhedron.backward(self, step: [Formula], dimensions: Size) -> Polyhedron
+    fails DimensionMismatch {
+  claim fails == (step.size != @dimensions() or step.any(value => value.dimensions() != dimensions))
+  claim if succeeds { result.dimensions() == dimensions }
+  claim if succeeds {
+    every x: Ideal { result.includes(x) == @is_reached_from(x, step, dimensions) }
+  }
+
+  check_dimensions(@dimensions(), step.size)
+  check_step(step, dimensions)
+  Polyhedron.of_cone(@cone.preimage(matrix_of(step, dimensions)))
+}
+
+fn check_step(step: [Formula], dimensions: Size) fails DimensionMismatch {
+  claim fails == step.any(value => value.dimensions() != dimensions)
+
+  for value in step { check_dimensions(dimensions, value.dimensions()) }
+}
+
+// Puts the formulas over a common denominator, by which a last row multiplies a point's own.
+fn matrix_of(step: [Formula], dimensions: Size) -> Matrix {
+  common = common_multiple(step.map(value => value.denominator))
+  rows = step.map(value => value.row.scaled(common.div_exact(value.denominator)))
+  Matrix(dimensions + 1, rows + [Vector.unit(dimensions + 1, dimensions).scaled(common)])
+}
+
+// The claims above are written in these terms.
+
+// Whether y's coordinates are the formulas' values at x, which is in this many dimensions.
+pub spec fn sends(step: [Formula], dimensions: Int, x: Ideal, y: Ideal) -> Bool {
+  is_position(x, dimensions)
+    and is_position(y, step.size)
+    and every axis, value in step { value.has_value(x, y.at(axis), y.at(step.size)) }
+}
+
+// Whether the step sends some point of the region to y.
+pub spec fn Polyhedron.leads_to(self, y: Ideal, step: [Formula]) -> Bool {
+  any x: Ideal { @includes(x) and sends(step, @dimensions(), x, y) }
+}
+
+// Whether the step sends x to some point of the region.
+pub spec fn Polyhedron.is_reached_from(self, x: Ideal, step: [Formula], dimensions: Int) -> Bool {
+  any y: Ideal { @includes(y) and sends(step, dimensions, x, y) }
+}
