@@ -59,6 +59,15 @@ pub fn Formula.from_big(
   }
 }
 
+// Returns the formula whose value is just the quantity on this axis.
+internal fn Formula.quantity(dimensions: Size, axis: Size) -> Formula {
+  proved require axis < dimensions
+  claim result.dimensions() == dimensions and result.denominator.value() == 1
+  claim every x: Ideal { product(result.row, x) == x.at(axis) }
+
+  Formula { row: Vector.unit(dimensions + 1, axis), denominator: Number(1) }
+}
+
 // Returns how many quantities it's over.
 pub fn Formula.dimensions(self) -> Size { @row.entries.size - 1 }
 

@@ -2,6 +2,13 @@
 
 part of polyhedra
 
+// An assignment gave two formulas for one axis.
+pub data AxisAssignedTwice { axis: Int }
+
+pub AxisAssignedTwice is Shown {
+  fn text(self) -> Text { "axis {@axis} is assigned twice" }
+}
+
 // Returns every point that the step sends one of this region's points to. The answer has a
 // dimension for each formula.
 pub fn Polyhedron.forward(self, step: [Formula]) -> Polyhedron fails DimensionMismatch {
@@ -43,6 +50,47 @@ fn matrix_of(step: [Formula], dimensions: Size) -> Matrix {
   Matrix(dimensions + 1, rows + [Vector.unit(dimensions + 1, dimensions).scaled(common)])
 }
 
+// Goes forward through the step in which each of these axes takes its formula's value, and the rest
+// keep theirs. All the formulas read the old values.
+pub fn Polyhedron.assign(self, pairs: [(Int, Formula)]) -> Polyhedron
+    fails DimensionMismatch | NoSuchAxis | AxisAssignedTwice {
+  claim fails == not is_assignment(pairs, @dimensions())
+  claim if succeeds { result.dimensions() == @dimensions() }
+  claim if succeeds {
+    every y: Ideal {
+      result.includes(y) == any x: Ideal { @includes(x) and assigns(pairs, @dimensions(), x, y) }
+    }
+  }
+
+  @forward(@step_of(pairs))
+}
+
+// Returns every point that the assignment sends into this region.
+pub fn Polyhedron.assign_backward(self, pairs: [(Int, Formula)]) -> Polyhedron
+    fails DimensionMismatch | NoSuchAxis | AxisAssignedTwice {
+  claim fails == not is_assignment(pairs, @dimensions())
+  claim if succeeds { result.dimensions() == @dimensions() }
+  claim if succeeds {
+    every x: Ideal {
+      result.includes(x) == any y: Ideal { @includes(y) and assigns(pairs, @dimensions(), x, y) }
+    }
+  }
+
+  @backward(@step_of(pairs), @dimensions())
+}
+
+fn Polyhedron.step_of(self, pairs: [(Int, Formula)]) -> List<Formula> {
+  @check_axes(pairs.map(pair => pair.0))
+  check_step(pairs.map(pair => pair.1), @dimensions())
+  var step = List.filled_by(@dimensions(), axis => Formula.quantity(@dimensions(), axis))
+  for at, (axis, value) in pairs {
+    if pairs[..at].any(earlier => earlier.0 == axis) { fail AxisAssignedTwice { axis } }
+    step[axis] = value
+  }
+
+  step
+}
+
 // The claims above are written in these terms.
 
 // Whether y's coordinates are the formulas' values at x, which is in this many dimensions.
@@ -60,4 +108,22 @@ pub spec fn Polyhedron.leads_to(self, y: Ideal, step: [Formula]) -> Bool {
 // Whether the step sends x to some point of the region.
 pub spec fn Polyhedron.is_reached_from(self, x: Ideal, step: [Formula], dimensions: Int) -> Bool {
   any y: Ideal { @includes(y) and sends(step, dimensions, x, y) }
+}
+
+// Whether each pair has an axis of its own, and a formula over the right number of quantities.
+pub spec fn is_assignment(pairs: [(Int, Formula)], dimensions: Int) -> Bool {
+  (every pair in pairs {
+    0 <= pair.0 < dimensions and pair.1.dimensions() == dimensions
+  }) and pairs.all_distinct(pair => pair.0)
+}
+
+// Whether y has each formula's value at x on its axis, and is the same as x on the other axes.
+pub spec fn assigns(pairs: [(Int, Formula)], dimensions: Int, x: Ideal, y: Ideal) -> Bool {
+  is_position(x, dimensions)
+    and is_position(y, dimensions)
+    and (every pair in pairs { pair.1.has_value(x, y.at(pair.0), y.at(dimensions)) })
+    and every axis in 0..dimensions {
+      (any pair in pairs { pair.0 == axis })
+        or x.at(axis) * y.at(dimensions) == y.at(axis) * x.at(dimensions)
+    }
 }

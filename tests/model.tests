@@ -115,6 +115,14 @@ pub fn Region.backward(self, step: [Expression], dimensions: Size) -> Region {
   Region { dimensions: dimensions + @dimensions, limits }.shadow(dimensions)
 }
 
+// The step in which these axes take their values, and the others keep theirs.
+pub fn assignment(dimensions: Size, pairs: [(Int, Expression)]) -> List<Expression> {
+  List.filled_by(dimensions, axis => {
+    kept = Expression { terms: unit(dimensions, axis), constant: zero, denominator: one }
+    if pairs.first_where(pair => pair.0 == axis) is some(pair) { pair.1 } else { kept }
+  })
+}
+
 // Halbwachs's definition: the old inequalities that still hold, and the new ones that could replace
 // an old one without changing the old region. That has to be inside `grown`, with no redundant
 // limits.

@@ -126,6 +126,20 @@ test "a step is exact, forward and backward" (seed: u64) {
   }
 }
 
+test "an assignment is exact, forward and backward, with its pairs in any order" (seed: u64) {
+  var rng = random.new(seed)
+  for dimensions in 0..=4 {
+    var pairs = List.filled_by(dimensions, axis => (Int(axis), expression(edit rng, dimensions)))
+    rng.shuffle(edit pairs)
+    pairs.truncate(rng.below(dimensions + 1))
+    step = model.assignment(dimensions, pairs)
+    given = pairs.map(pair => (pair.0, formula_of(pair.1)))
+    region = sample(edit rng, dimensions, 7)
+    expect_region(region.actual.assign(given), region.expected.forward(step))
+    expect_region(region.actual.assign_backward(given), region.expected.backward(step, dimensions))
+  }
+}
+
 test "widening follows the textbook, and loses no point" (seed: u64) {
   var rng = random.new(seed)
   for dimensions in 0..=4 {

@@ -1,6 +1,9 @@
 // Steps and assignments that were worked out by hand.
 
-import polyhedra { Constraint, DimensionMismatch, Formula, Point, Polyhedron }
+import big { Integer }
+import polyhedra {
+  AxisAssignedTwice, Constraint, DimensionMismatch, Formula, NoSuchAxis, Point, Polyhedron,
+}
 import ./samples { quadrant, triangle }
 
 fn generators(region: Polyhedron) -> Text { "{region.points()} {region.rays()} {region.lines()}" }
@@ -74,3 +77,67 @@ test "a step that doesn't fit is refused, even by an empty region" {
   expect region.backward([fits, fits, fits], 2) fails DimensionMismatch { expected: 2, found: 3 }
   expect region.backward([too_long], 4) fails DimensionMismatch { expected: 2, found: 1 }
 }
+
+test "an assignment's formulas all read the old values, in either order" {
+  (sum, difference) = (Formula([1, 1]), Formula([1, -1]))
+  pairs = each([(0, sum), (1, difference)], [(1, difference), (0, sum)])
+  turned = triangle().assign(pairs)
+  expect generators(turned) == "[(0, 0), (5, -5), (5/2, 5/2)] [] []"
+  expect "{turned}" == "\{x0 + x1 >= 0, x0 - x1 >= 0, 3*x0 + x1 <= 10}"
+  expect turned.assign_backward(pairs) == triangle()
+
+  expect triangle().assign([(0, Formula([0, 1])), (1, Formula([1, 0]))])
+    == triangle().project([1, 0])
+}
+
+test "an assignment with no pairs changes nothing" {
+  region = each(triangle(), quadrant(), Polyhedron.empty(2), Polyhedron.universe(0))
+  expect region.assign([]) == region and region.assign_backward([]) == region
+}
+
+test "an assignment needn't be reversible" {
+  half = [(0, Formula.fraction([0, 1], 1, 2))]
+  segment = triangle().assign(half)
+  expect generators(segment) == "[(1/2, 0), (3, 5)] [] []"
+  expect segment.constraints()[0] == Constraint.equal([2, -1], 1)
+
+  strip = triangle().assign_backward(half)
+  expect "{strip}" == "\{x1 >= 0, x1 <= 2}" and "{strip.lines()}" == "[(1, 0)]"
+  expect triangle().assign_backward([(0, Formula([0, 0], 3))]) == Polyhedron.empty(2)
+}
+
+test "200 assignments in a row round nothing" {
+  start = Polyhedron.from_generators(1, [Point([0]), Point([1])])
+  grow = [(0, Formula.fraction([3], 1, 2))]
+  var region = start
+  for _ in 0..200 { region = region.assign(grow) }
+
+  (threes, twos) = (Integer.from_int(3).pow(200), Integer.from_int(2).pow(199))
+  expect region.least(Formula([1])) is :reached(least, _)
+    and "{least}" == "{threes.sub(twos.mul_int(2))}/{twos.mul_int(2)}"
+  expect region.greatest(Formula([1])) is :reached(greatest, _)
+    and "{greatest}" == "{threes.sub(twos)}/{twos}"
+
+  for _ in 0..200 { region = region.assign_backward(grow) }
+  expect region == start
+}
+
+test "an assignment that doesn't fit is refused, even by an empty region" {
+  (region, is_forward) = (each(triangle(), Polyhedron.empty(2)), each(true, false))
+  (y, too_long) = (Formula([0, 1]), Formula([1, 1, 1]))
+  expect run(region, is_forward, [(0, too_long)]) fails DimensionMismatch { expected: 2, found: 3 }
+  expect run(region, is_forward, [(2, y)]) fails NoSuchAxis { axis: 2, dimensions: 2 }
+  expect run(region, is_forward, [(-1, y)]) fails NoSuchAxis { axis: -1, dimensions: 2 }
+  expect run(region, is_forward, [(0, y), (0, y)]) fails AxisAssignedTwice { axis: 0 }
+  expect run(region, is_forward, [(1, y), (0, y), (1, y)]) fails AxisAssignedTwice { axis: 1 }
+
+  // With several faults, the kind of failure doesn't depend on which comes first.
+  expect run(region, is_forward, [(0, y), (0, too_long), (2, y)]) fails NoSuchAxis { .. }
+  expect run(region, is_forward, [(0, y), (0, y), (1, too_long)]) fails DimensionMismatch { .. }
+}
+
+fn run(region: Polyhedron, is_forward: Bool, pairs: [(Int, Formula)]) -> Polyhedron {
+  if is_forward { region.assign(pairs) } else { region.assign_backward(pairs) }
+}
+
+expect "{AxisAssignedTwice { axis: 0 }}" == "axis 0 is assigned twice"
