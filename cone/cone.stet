@@ -9,6 +9,7 @@ import ./duality { agree, are_extreme, keeps_each_equality, leaves_no_gap, spans
 import ./edges { crossings_are_enough, edge_passes_both_tests, is_crossing, spans_edge }
 import ./frame { Frame, all_fit, is_orthogonal, echelon_basis }
 import ./incidence { Edge, Incidence, Indexes, are_indexes, first_indexes, has_edge }
+import ./inverse { Inverse }
 import ./moves { tells_apart, tilted }
 import ./simplex { RayFinder, needed_first }
 

@@ -94,3 +94,20 @@ test "a hull that's too large, too small or too flat isn't accepted" {
   inner.finder = RayFinder(3, Frame { rays: octant })
   expect inner.checked_cone(3, Frame { rays: octant }) is none
 }
+
+// `image` rebuilds most of the cones that are small enough for the model in tests/ to judge.
+test "carrying both descriptions gives the cone that the generators' images do" (seed: u64) {
+  var rng = random.new(seed)
+  for width in 0..=6 {
+    range = [1, 1, 3, 1 << 60][rng.below(4)]
+    rows = List.filled_by(rng.below(8), _ => {
+      Vector(List.filled_by(width, _ => rng.below(2) * (rng.below(2 * range + 1) - range)))
+    })
+
+    (matrix, generators) = (Matrix(width, rows), random_rows(edit rng, width))
+    inverse = Inverse.of(matrix)
+    freed = Cone.generated_by(width, generators).extend(Frame { lines: inverse.kernel })
+    expect freed.carried(matrix, inverse)
+      == Cone.generated_by(rows.size, generators.map(generator => matrix.times(generator)))
+  }
+}

@@ -2,7 +2,7 @@
 // has. The hull of just some of their corners can have vastly more sides, so a call that goes
 // through one takes minutes. Stet's limits on a test are what catch that.
 
-import polyhedra { Constraint, Direction, Point, Polyhedron }
+import polyhedra { Constraint, Direction, Formula, Point, Polyhedron }
 import random { Rng }
 
 // Says that terms . x <= bound.
@@ -199,4 +199,66 @@ test "a region with few corners is quickly made from its thousands of sides" {
   corners = drawn_limits(8, 25, 9, each(2, 3)).map(limit => Point(limit.terms))
   original = Polyhedron.from_generators(8, corners)
   expect Polyhedron.from_constraints(8, original.constraints()) == original
+}
+
+// The sum of the quantities on these axes, out of eight.
+fn sum_of(axes: [Int]) -> Formula { Formula(List.filled_by(8, axis => Int(axes.has(axis)))) }
+
+test "a reversible assignment or step is quick, both ways" {
+  original = region(drawn_limits(8, 25, 9))
+  pairs = [(0, Formula([1, 2, -1, 0, 0, 0, 0, 0], 3))]
+  assigned = original.assign(pairs)
+  expect sizes(assigned) == (25, 2510, 0) and assigned.assign_backward(pairs) == original
+
+  step = List.filled_by(8, axis => sum_of([axis, axis + 1]))
+  stepped = original.forward(step)
+  expect sizes(stepped) == (25, 2510, 0) and stepped.backward(step, 8) == original
+}
+
+test "an assignment that loses a quantity is quick, both ways" {
+  original = region(drawn_limits(8, 25, 9))
+  pairs = [(0, sum_of([1, 2]))]
+  after = original.assign(pairs)
+  expect sizes(after) == (1 + 109, 2332, 0)
+  expect after.constraints().count(limit => limit.relation() == :equal) == 1
+
+  before = original.assign_backward(pairs)
+  expect sizes(before) == (25, 1224, 0) and before.lines().size == 1
+  expect before.constraints().all(limit => limit.relation() == :at_most)
+  expect after.assign_backward(pairs) == original.forget([0])
+}
+
+test "a best value is quickly found among thousands of corners" {
+  original = region(drawn_limits(8, 25, 9))
+  total = Formula(List.filled(8, 1))
+  expect original.least(total) is :reached(least, _) and "{least}" == "-22486084150/458638591"
+  expect original.greatest(total) is :reached(most, _) and "{most}" == "11821373550/264011779"
+}
+
+test "a step that loses any number of dimensions is quick, and agrees with a projection" {
+  original = region(limits_of(each(Shape.all), 22, 2))
+  kept = Size(each(1..=7))
+  step = drawn_limits(8, 8, 9, 3).map(limit => Formula.fraction(limit.terms, 1, 3))
+  axes = List.filled_by(kept, axis => Int(axis))
+  turned = original.forward(step)
+  shadow = original.forward(step[..kept])
+  expect shadow == turned.project(axes)
+
+  others = List.filled_by(8 - kept, at => kept + at)
+  expect shadow.backward(step[..kept], 8) == turned.forget(others).backward(step, 8)
+}
+
+test "a step is quick on a region with thousands of both sides and corners" {
+  var original = region(drawn_limits(8, 17, 9))
+  for axis in 0..4 {
+    original = original.sum(segment_to(List.filled_by(8, i => Int(i == axis))))
+  }
+
+  expect sizes(original) == (2195, 7084, 0)
+
+  step = drawn_limits(8, Size(each(8, 11)), 1 << 29, 3).map(limit => Formula(limit.terms, 1))
+  expect original.forward(step).backward(step, 8) == original
+
+  reset = [(7, Formula(List.filled(8, 0)))]
+  expect original.assign(reset).assign_backward(reset) == original.forget([7])
 }

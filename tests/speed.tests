@@ -1,7 +1,7 @@
 // Small questions with small answers, which take minutes or hours if the work is done in a poor
 // order. Each should take a moment, so Stet's limits on a test are what catch that.
 
-import polyhedra { Constraint, Direction, Point, Polyhedron }
+import polyhedra { Constraint, Direction, Formula, Point, Polyhedron }
 import random { Rng }
 
 fn unit(dimensions: Size, axis: Size) -> List<Int> {
@@ -132,4 +132,11 @@ test "a projection is quick when it keeps only a few of many axes" {
   var rng = random.new(1)
   region = Polyhedron.from_constraints(22, loose_limits(edit rng, 22, 25))
   expect region.project([0, 1, 2, 3]).project([0, 3]) == region.project([0, 3])
+}
+
+test "a step is quick when it keeps only a few of many quantities" {
+  var rng = random.new(1)
+  region = Polyhedron.from_constraints(22, loose_limits(edit rng, 22, 25))
+  expect region.forward(List.filled_by(4, axis => Formula(unit(22, axis))))
+    == region.project([0, 1, 2, 3])
 }
