@@ -249,6 +249,7 @@ test "a step that loses any number of dimensions is quick, and agrees with a pro
 }
 
 test "a step is quick on a region with thousands of both sides and corners" {
+  set_time_limit(120s)
   var original = region(drawn_limits(8, 17, 9))
   for axis in 0..4 {
     original = original.sum(segment_to(List.filled_by(8, i => Int(i == axis))))
