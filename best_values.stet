@@ -14,7 +14,7 @@ pub fn Polyhedron.greatest(self, goal: Formula) -> Best fails DimensionMismatch 
   claim if succeeds { @has_best(result, goal, 1) }
 
   check_dimensions(@dimensions(), goal.dimensions())
-  @best_along(goal.row, goal)
+  @best(goal, 1)
 }
 
 // The same for the least value.
@@ -23,38 +23,56 @@ pub fn Polyhedron.least(self, goal: Formula) -> Best fails DimensionMismatch {
   claim if succeeds { @has_best(result, goal, -1) }
 
   check_dimensions(@dimensions(), goal.dimensions())
-  @best_along(goal.row.neg(), goal)
+  @best(goal, -1)
 }
 
-// `up` is the formula's row or its opposite, whichever rises as the value gets better.
-fn Polyhedron.best_along(self, up: Vector, goal: Formula) -> Best {
-  points = @points()
-  if points.is_empty() { return :empty }
+// The sense is 1 for the greatest value, and -1 for the least.
+fn Polyhedron.best(self, goal: Formula, sense: Int) -> Best {
+  proved require goal.dimensions() == @dimensions() and (sense == 1 or sense == -1)
+  claim @has_best(result, goal, sense)
 
+  up = goal.row.scaled(Number(sense))
+  if @is_empty() { return :empty }
+
+  corners = @cone.generators.rays.filter(is_point)
   directions = Frame {
     lines: @cone.generators.lines,
     rays: @cone.generators.rays.filter(is_direction),
   }
 
   if directions.broken_row(up) is some(vector) {
-    return :unbounded(points[0], Direction { vector })
+    proof a_direction_never_leaves(self, directions, vector)
+    return :unbounded(Point { vector: corners[0] }, Direction { vector })
   }
 
-  point = points[first_highest(points, up)]
-  :reached(goal.value_at(point), point)
+  at = first_highest(corners, up)
+  point = Point { vector: corners[at] }
+  value = goal.value_at(point)
+  proof the_highest_corner_is_best(self, goal, sense, up, at, value)
+  :reached(value, point)
 }
 
-// Returns the position of the first point that no other is higher than.
-fn first_highest(points: [Point], up: Vector) -> Size {
-  last = up.entries.size - 1
-  heights = points.map(point => up.dot(point.vector))
-  weights = points.map(point => point.vector.entries[last])
+// Returns the position of the first corner that no other is higher than.
+fn first_highest(corners: [Vector], up: Vector) -> Size {
+  proved require corners.size > 0 and all_fit(corners, up.entries.size) and corners.all(is_point)
+  claim is_first_highest(result, corners, up)
+
   var best: Size = 0
-  for at in 0..points.size {
-    if heights[best].mul(weights[at]).is_less_than(heights[at].mul(weights[best])) { best = at }
+  for at in 1..corners.size {
+    invariant is_first_highest(best, corners[..at], up)
+
+    proof rising_is_transitive(corners[..at], best, corners[at], up)
+    if is_higher(corners[at], corners[best], up) { best = at }
   }
 
   best
+}
+
+fn is_higher(corner: Vector, other: Vector, up: Vector) -> Bool {
+  claim result == (rise(corner, other, up) > 0)
+
+  last = up.entries.size - 1
+  up.dot(other).mul(corner.entries[last]).is_less_than(up.dot(corner).mul(other.entries[last]))
 }
 
 // The claims above are written in these terms. The sense is 1 for the greatest value, and -1 for

@@ -3,7 +3,7 @@
 import big { Integer }
 import ./coordinates { Point, fraction_text }
 import ./exact/ideal { Ideal }
-import ./exact/number { Number }
+import ./exact/number { Number, sign_of }
 import ./exact/vector { Vector, product, values }
 
 // A formula such as (3x + y + 1)/2.
@@ -62,8 +62,7 @@ pub fn Formula.from_big(
 // Returns the formula whose value is just the quantity on this axis.
 internal fn Formula.quantity(dimensions: Size, axis: Size) -> Formula {
   proved require axis < dimensions
-  claim result.dimensions() == dimensions and result.denominator.value() == 1
-  claim every x: Ideal { product(result.row, x) == x.at(axis) }
+  claim result.dimensions() == dimensions and result.is_quantity(axis)
 
   Formula { row: Vector.unit(dimensions + 1, axis), denominator: Number(1) }
 }
@@ -128,4 +127,29 @@ pub spec fn Formula.compare_at(self, x: Ideal, value: Fraction) -> Int {
 // Whether the formula's value at x is top / bottom.
 pub spec fn Formula.has_value(self, x: Ideal, top: Int, bottom: Int) -> Bool {
   product(@row, x) * bottom == top * @denominator.value() * x.at(@dimensions())
+}
+
+internal spec fn Formula.is_quantity(self, axis: Int) -> Bool {
+  @denominator.value() == 1 and every x: Ideal { product(@row, x) == x.at(axis) }
+}
+
+// Comparing with the value at a point is the same as comparing with that point's height.
+internal proof fn Formula.compares_as_heights_do(
+  self,
+  value: Fraction,
+  sense: Int,
+  point: Ideal,
+  x: Ideal,
+) {
+  spec last = @dimensions()
+
+  require @compare_at(point, value) == 0, point.at(last) > 0
+
+  claim sign_of(sense * @compare_at(x, value)) == sign_of(
+    point.at(last) * (sense * product(@row, x)) - sense * product(@row, point) * x.at(last)
+  )
+
+  prove point.at(last) * (sense * @compare_at(x, value))
+    == value.bottom.value()
+      * (point.at(last) * (sense * product(@row, x)) - sense * product(@row, point) * x.at(last))
 }

@@ -12,7 +12,7 @@
 
 pub module
 
-import ./cone/combinations { is_selection, parts_of }
+import ./cone/combinations { is_selection, parts_of, source_through }
 import ./cone/cone { Cone, Source }
 import ./cone/duality { spans }
 import ./cone/frame { Frame, all_fit, is_cleared, is_echelon, is_orthogonal }
@@ -22,12 +22,12 @@ import ./coordinates { check_dimensions, is_direction, is_point }
 import ./exact/farkas { is_combination }
 import ./exact/ideal
 import ./exact/matrix { Matrix }
-import ./exact/number { Number, common_multiple }
+import ./exact/number { Number, common_multiple, sign_of }
 import ./exact/vector { Vector, product, weighted_sum }
 import ./formula
 
 part best_values, steps
-part proofs/slices, proofs/shadows, proofs/sums, proofs/redundancy
+part proofs/slices, proofs/shadows, proofs/sums, proofs/redundancy, proofs/images, proofs/heights
 
 pub type Constraint = constraint.Constraint
 pub type Relation = constraint.Relation
@@ -231,6 +231,7 @@ fn Polyhedron.facets(self) -> List<Vector> {
 // each of its smallest faces.
 pub fn Polyhedron.points(self) -> List<Point> {
   claim every point in result { @holds(point) }
+  claim result.map(point => point.vector) == @cone.generators.rays.filter(is_point)
   claim @is_generated_by(result, @rays(), @lines()) by {
     frame_spans_its_combinations(@cone.generators, @cone.width, result, @rays(), @lines())
     @cone.has_what_it_spans()

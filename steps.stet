@@ -19,7 +19,10 @@ pub fn Polyhedron.forward(self, step: [Formula]) -> Polyhedron fails DimensionMi
   }
 
   check_step(step, @dimensions())
-  Polyhedron.of_cone(@cone.image(matrix_of(step, @dimensions())))
+  matrix = matrix_of(step, @dimensions())
+  image = @cone.image(matrix)
+  proof the_image_goes_forward(self, step, matrix, image)
+  Polyhedron.of_cone(image)
 }
 
 // Returns every point in this many dimensions that the step sends into this region. The step
@@ -34,7 +37,10 @@ pub fn Polyhedron.backward(self, step: [Formula], dimensions: Size) -> Polyhedro
 
   check_dimensions(@dimensions(), step.size)
   check_step(step, dimensions)
-  Polyhedron.of_cone(@cone.preimage(matrix_of(step, dimensions)))
+  matrix = matrix_of(step, dimensions)
+  preimage = @cone.preimage(matrix)
+  proof the_preimage_goes_backward(self, step, matrix, preimage)
+  Polyhedron.of_cone(preimage)
 }
 
 fn check_step(step: [Formula], dimensions: Size) fails DimensionMismatch {
@@ -45,9 +51,14 @@ fn check_step(step: [Formula], dimensions: Size) fails DimensionMismatch {
 
 // Puts the formulas over a common denominator, by which a last row multiplies a point's own.
 fn matrix_of(step: [Formula], dimensions: Size) -> Matrix {
+  proved require every value in step { value.dimensions() == dimensions }
+  claim result.width() == dimensions + 1 and is_matrix_of(result, step)
+
   common = common_multiple(step.map(value => value.denominator))
   rows = step.map(value => value.row.scaled(common.div_exact(value.denominator)))
-  Matrix(dimensions + 1, rows + [Vector.unit(dimensions + 1, dimensions).scaled(common)])
+  matrix = Matrix(dimensions + 1, rows + [Vector.unit(dimensions + 1, dimensions).scaled(common)])
+  proof scaling_makes_the_matrix(matrix, step, common.value())
+  matrix
 }
 
 // Goes forward through the step in which each of these axes takes its formula's value, and the rest
@@ -62,7 +73,9 @@ pub fn Polyhedron.assign(self, pairs: [(Int, Formula)]) -> Polyhedron
     }
   }
 
-  @forward(@step_of(pairs))
+  step = @step_of(pairs)
+  proof the_step_assigns(step, pairs, @dimensions())
+  @forward(step)
 }
 
 // Returns every point that the assignment sends into this region.
@@ -76,14 +89,22 @@ pub fn Polyhedron.assign_backward(self, pairs: [(Int, Formula)]) -> Polyhedron
     }
   }
 
-  @backward(@step_of(pairs), @dimensions())
+  step = @step_of(pairs)
+  proof the_step_assigns(step, pairs, @dimensions())
+  @backward(step, @dimensions())
 }
 
 fn Polyhedron.step_of(self, pairs: [(Int, Formula)]) -> List<Formula> {
+  claim fails == not is_assignment(pairs, @dimensions())
+  claim if succeeds { is_step_of(result, pairs, @dimensions()) }
+
   @check_axes(pairs.map(pair => pair.0))
   check_step(pairs.map(pair => pair.1), @dimensions())
   var step = List.filled_by(@dimensions(), axis => Formula.quantity(@dimensions(), axis))
   for at, (axis, value) in pairs {
+    invariant is_step_of(step, pairs[..at], @dimensions())
+    invariant pairs[..at].all_distinct(pair => pair.0)
+
     if pairs[..at].any(earlier => earlier.0 == axis) { fail AxisAssignedTwice { axis } }
     step[axis] = value
   }

@@ -2,6 +2,7 @@
 
 import ../exact/farkas { Recipe, all_meet, is_combination, recipe_for, total }
 import ../exact/ideal { Ideal }
+import ../exact/matrix { Matrix }
 import ./duality { spans }
 import ./frame { Frame }
 
@@ -126,6 +127,40 @@ pub spec fn Selection.source_of(self, image: Ideal) -> (Int, Ideal) {
   @keeps_totals(recipe.weights)
   total_is_spanned(recipe.weights, ideals(@sources), @sources, @width)
   (recipe.scale, total(recipe.weights, ideals(@sources)))
+}
+
+// Returns a scale, and something spanned that the matrix sends to that multiple of y.
+pub spec fn source_through(y: Ideal, matrix: Matrix, generators: Frame) -> (Int, Ideal) {
+  opaque
+
+  require generators.fits(matrix.width()), y.fits(matrix.height())
+  require every row: Ideal {
+    if row.fits(matrix.height()) and generators.allows(matrix.pull(row)) { y.dot(row) <= 0 }
+  }
+
+  claim result.0 > 0 and spans(generators, matrix.width(), result.1)
+  claim every i in 0..matrix.height() { result.0 * y.at(i) == matrix.apply(result.1).at(i) }
+
+  ideals_stand_for(generators, matrix.width())
+  sources = ideals(generators)
+  images = sources.map(source => matrix.apply(source))
+  prove every row: Ideal {
+    if all_meet(images, row) { all_meet(sources, matrix.pull(row)) }
+  } by {
+    prove every at, source in sources { source.dot(matrix.pull(row)) == images[at].dot(row) } by {
+      matrix.moves_across(source, row)
+    }
+  }
+
+  recipe = recipe_for(y, images, matrix.height())
+  source = total(recipe.weights, sources)
+  total_is_spanned(recipe.weights, sources, generators, matrix.width())
+  prove every i, row in matrix.rows { recipe.scale * y.at(i) == source.dot(row.ideal()) } by {
+    farkas.totals_match(recipe.weights, images, Ideal.unit(i), sources, row.ideal())
+    prove recipe.scale * y.dot(Ideal.unit(i)) == total(recipe.weights, images).dot(Ideal.unit(i))
+  }
+
+  (recipe.scale, source)
 }
 
 // Two vectors that add up to `scale` times another.

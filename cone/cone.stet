@@ -9,11 +9,11 @@ import ./duality { agree, are_extreme, keeps_each_equality, leaves_no_gap, spans
 import ./edges { crossings_are_enough, edge_passes_both_tests, is_crossing, spans_edge }
 import ./frame { Frame, all_fit, is_orthogonal, echelon_basis }
 import ./incidence { Edge, Incidence, Indexes, are_indexes, first_indexes, has_edge }
-import ./inverse { Inverse }
+import ./inverse { Inverse, comes_back }
 import ./moves { tells_apart, tilted }
 import ./simplex { RayFinder, needed_first }
 
-part draft, draft_lemmas, image, inner, search, select, select_lemmas, widening
+part draft, draft_lemmas, image, image_lemmas, inner, search, select, select_lemmas, widening
 
 // Both frames are minimal and canonical, so equal cones are `==`. The width is the size of each
 // vector.
@@ -107,6 +107,7 @@ fn Cone.of_minimal(width: Size, constraints: Frame, generators: Frame) -> Cone {
   proved require agree(width, constraints, generators) and are_minimal(constraints, generators)
   claim result.width == width
   claim every x: Ideal { result.constraints.allows(x) == constraints.allows(x) }
+  claim every row: Ideal { result.generators.allows(row) == generators.allows(row) }
 
   canonical_constraints = constraints.canonical()
   canonical_generators = generators.canonical()

@@ -1,6 +1,7 @@
 // One description of a cone, and the canonical way to write it.
 
 import ../exact/ideal { Ideal }
+import ../exact/matrix { Matrix, products }
 import ../exact/vector { Vector, product, side }
 import ./duality { are_extreme, same_contacts_are_extreme, some_are_extreme }
 
@@ -15,6 +16,13 @@ pub fn Frame.map(self, change: fn(Vector) -> Vector) -> Frame {
 }
 
 pub fn Frame.select(self, positions: [Int]) -> Frame { @map(vector => vector.select(positions)) }
+
+// Multiplies each vector by the matrix.
+pub fn Frame.through(self, matrix: Matrix) -> Frame {
+  claim result.is_image_of(self, matrix.rows) and result.fits(matrix.height())
+
+  @map(vector => matrix.times(vector))
+}
 
 pub fn Frame.add_all(edit self, other: Frame) {
   claim every x: Ideal { @allows(x) == ((old self).allows(x) and other.allows(x)) }
@@ -43,6 +51,8 @@ pub fn Frame.broken_row(self, vector: Vector) -> Vector? {
       if @allows(x) { product(row, x) <= 0 }
     }
   }
+
+  claim if result is some(row) { row.entries.size == vector.entries.size }
 
   for line in @lines {
     side = line.dot(vector).sign()
@@ -195,6 +205,31 @@ pub spec fn Frame.matches(self, other: Frame, are_related: fn(Vector, Vector) ->
     and @rays.size == other.rays.size
     and (every i in 0..@lines.size { are_related(@lines[i], other.lines[i]) })
     and every i in 0..@rays.size { are_related(@rays[i], other.rays[i]) }
+}
+
+// Whether each vector is the other frame's, sent through the matrix that has these rows.
+pub spec fn Frame.is_image_of(self, other: Frame, rows: [Vector]) -> Bool {
+  @matches(other, (image, source) => image.ideal() == products(rows, source.ideal()))
+}
+
+pub proof fn Frame.allows_what_is_pulled(self, source: Frame, matrix: Matrix) {
+  require @is_image_of(source, matrix.rows)
+  claim every row: Ideal {
+    @allows(row) == source.allows(matrix.pull(row))
+      and @allows_line(row) == source.allows_line(matrix.pull(row))
+  } by {
+    prove every i, line in @lines {
+      product(line, row) == product(source.lines[i], matrix.pull(row))
+    } by {
+      matrix.moves_across(source.lines[i].ideal(), row)
+    }
+
+    prove every i, ray in @rays {
+      product(ray, row) == product(source.rays[i], matrix.pull(row))
+    } by {
+      matrix.moves_across(source.rays[i].ideal(), row)
+    }
+  }
 }
 
 // Whether each line has a pivot, at which all the frame's other vectors are 0.

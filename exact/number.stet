@@ -115,7 +115,7 @@ pub fn Number.gcd(self, other: Number) -> Number {
 
 // Returns the least common multiple of some positive numbers.
 pub fn common_multiple(numbers: [Number]) -> Number {
-  proved require every n in numbers { n.value() > 0 }
+  require numbers.all(n => n.sign() > 0)
   claim result.value() > 0
 
   var multiple = Number(1)
