@@ -59,6 +59,7 @@ fn first_highest(corners: [Vector], up: Vector) -> Size {
 
   var best: Size = 0
   for at in 1..corners.size {
+    // Only a higher corner takes over, so a tie goes to the earlier one.
     invariant is_first_highest(best, corners[..at], up)
 
     proof rising_is_transitive(corners[..at], best, corners[at], up)

@@ -258,8 +258,6 @@ pub fn Polyhedron.lines(self) -> List<Direction> {
 pub fn Polyhedron.is_empty(self) -> Bool {
   claim result == every x: Ideal { not @includes(x) }
 
-  proof @cone.meets_what_its_points_do(Ideal.unit(@dimensions()))
-
   @cone.generators.rays.is_empty()
 }
 

@@ -103,7 +103,6 @@ fn Polyhedron.step_of(self, pairs: [(Int, Formula)]) -> List<Formula> {
   var step = List.filled_by(@dimensions(), axis => Formula.quantity(@dimensions(), axis))
   for at, (axis, value) in pairs {
     invariant is_step_of(step, pairs[..at], @dimensions())
-    invariant pairs[..at].all_distinct(pair => pair.0)
 
     if pairs[..at].any(earlier => earlier.0 == axis) { fail AxisAssignedTwice { axis } }
     step[axis] = value

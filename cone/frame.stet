@@ -217,18 +217,6 @@ pub proof fn Frame.allows_what_is_pulled(self, source: Frame, matrix: Matrix) {
   claim every row: Ideal {
     @allows(row) == source.allows(matrix.pull(row))
       and @allows_line(row) == source.allows_line(matrix.pull(row))
-  } by {
-    prove every i, line in @lines {
-      product(line, row) == product(source.lines[i], matrix.pull(row))
-    } by {
-      matrix.moves_across(source.lines[i].ideal(), row)
-    }
-
-    prove every i, ray in @rays {
-      product(ray, row) == product(source.rays[i], matrix.pull(row))
-    } by {
-      matrix.moves_across(source.rays[i].ideal(), row)
-    }
   }
 }
 

@@ -46,11 +46,8 @@ proof fn carrying_keeps_agreement(
       and (not cone.constraints.allows_line(x) or moved.allows_line(matrix.apply(x)))
   }
 
-  prove rows.allows_all(generators)
-
   // A point that the new rows allow is the image of one that the old rows do.
   generators.allows_what_is_pulled(cone.generators, matrix)
-  moved.allows_what_is_pulled(cone.constraints, inverse.back.transposed())
   prove every x: Ideal {
     every y: Ideal {
       if x.fits(width) and y.fits(width) and rows.allows(x) and generators.allows(y) {
@@ -64,6 +61,7 @@ proof fn carrying_keeps_agreement(
     matrix.moves_across(source, y)
   }
 
+  // Each ray still lies on just the rows that it did, so nothing has become redundant.
   prove every i, row in rows.rays {
     every j, ray in generators.rays {
       side(row, ray.ideal()) == side(cone.constraints.rays[i], cone.generators.rays[j].ideal())
@@ -89,11 +87,6 @@ proof fn carrying_keeps_sides(moved: Vector, row: Vector, matrix: Matrix, invers
   claim is_carried(moved, row, matrix)
 
   inverse.keeps_row(matrix, row.ideal())
-  prove every x: Ideal {
-    product(moved, matrix.apply(x)) == inverse.scale.value() * product(row, x)
-  } by {
-    inverse.back.moves_across(matrix.apply(x), row.ideal())
-  }
 }
 
 pub proof fn Cone.has_each_image(self, source: Cone, matrix: Matrix, x: Ideal) {
@@ -101,10 +94,4 @@ pub proof fn Cone.has_each_image(self, source: Cone, matrix: Matrix, x: Ideal) {
   claim @has(matrix.apply(x))
 
   @has_what_it_spans()
-  prove every row: Ideal {
-    if @meets(row) { matrix.apply(x).dot(row) <= 0 }
-  } by {
-    source.meets_what_its_points_do(matrix.pull(row))
-    matrix.moves_across(x, row)
-  }
 }

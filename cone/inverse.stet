@@ -47,8 +47,6 @@ fn solve(matrix: Matrix) -> (Matrix, Number) {
   scale = common_multiple(solved.map(((axis, row)) => row.entries[axis]))
   var rows = List.filled(width, Vector(List.filled(height, 0)))
   for (axis, row) in solved {
-    invariant rows.size == width and all_fit(rows, height)
-
     record = Vector { entries: row.entries[width..width + height] }
     rows[axis] = record.scaled(scale.div_exact(row.entries[axis]))
   }
@@ -60,14 +58,6 @@ fn solve(matrix: Matrix) -> (Matrix, Number) {
 fn drifts(there: Matrix, back: Matrix, scale: Number) -> List<Vector> {
   proved require back.width() == there.height() and back.height() == there.width()
   claim are_drifts(result, there.columns, back.columns, scale.value())
-
-  prove every column in there.columns {
-    every y: Ideal {
-      back.apply(column.ideal()).dot(y) == product(column, back.pull(y))
-    }
-  } by {
-    back.moves_across(column.ideal(), y)
-  }
 
   List.filled_by(there.width(), axis => {
     unit = Vector.unit(there.width(), axis)
@@ -102,8 +92,6 @@ pub proof fn comes_back(found: [Vector], outer: [Vector], inner: [Vector], scale
     products(outer, products(inner, y)).dot(x) == scale * y.dot(x)
   }
 
-  prove every axis in 0..outer.size { product(found[axis], y) == 0 }
-
   ideal.same_ratios_same_dot(1, products(outer, products(inner, y)), scale, y, outer.size)
 }
 
@@ -115,8 +103,6 @@ pub proof fn Inverse.keeps_row(self, matrix: Matrix, row: Ideal) {
     row.dot(@back.apply(matrix.apply(x))) == @scale.value() * row.dot(x)
   } by {
     comes_back(@kernel, matrix.columns, @back.columns, @scale.value(), row)
-    @back.moves_across(matrix.apply(x), row)
-    matrix.moves_across(x, @back.pull(row))
   }
 }
 
@@ -129,11 +115,7 @@ proof fn vanishing_drifts_undo(inverse: Inverse, matrix: Matrix) {
     every row: Ideal { matrix.apply(line.ideal()).dot(row) == 0 }
   }
 
-  claim every row: Ideal { is_orthogonal(inverse.kernel, matrix.pull(row)) } by {
-    prove every line in inverse.kernel { product(line, matrix.pull(row)) == 0 } by {
-      matrix.moves_across(line.ideal(), row)
-    }
-  }
+  claim every row: Ideal { is_orthogonal(inverse.kernel, matrix.pull(row)) }
 
   claim every x: Ideal { is_orthogonal(inverse.equalities, matrix.apply(x)) } by {
     prove every axis, equality in inverse.equalities {

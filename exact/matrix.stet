@@ -81,12 +81,9 @@ proof fn exchanging_entries_transposes(rows: [Vector], columns: [Vector]) {
     prove every j, column in columns { sum.at(j) == product(column, y) } by {
       same_start_same_dot(products(rows, Ideal.unit(j)), y, column.ideal(), y, rows.size)
       dot_ends_by(column.ideal(), y, rows.size)
-      prove sum.dot(Ideal.unit(j)) == product(column, y)
     }
 
     same_ratios_same_dot(1, sum, 1, products(columns, y), columns.size)
-    dot_ends_by(products(rows, x), y, rows.size)
-    prove sum.dot(x) == products(rows, x).dot(y)
   }
 }
 

@@ -36,7 +36,6 @@ proof fn scaling_makes_the_matrix(matrix: Matrix, step: [Formula], common: Int) 
 
   claim is_matrix_of(matrix, step)
 
-  prove every x: Ideal { matrix.apply(x).at(step.size) == common * x.at(last) }
   prove every x: Ideal {
     every y: Ideal {
       every axis, value in step {
@@ -69,9 +68,6 @@ proof fn scaling_keeps_a_value(
 ) {
   require denominator > 0, common > 0, scaled * denominator == common * sum
   claim (sum * bottom == top * denominator * weight) == (bottom * scaled == common * weight * top)
-
-  prove denominator * (bottom * scaled - common * weight * top)
-    == common * (sum * bottom - top * denominator * weight)
 }
 
 proof fn same_point_is_inside(cone: Cone, x: Ideal, y: Ideal) {
@@ -82,9 +78,7 @@ proof fn same_point_is_inside(cone: Cone, x: Ideal, y: Ideal) {
   claim cone.has(x) == cone.has(y)
 
   ideal.same_ratios_same_dot(y.at(last), x, x.at(last), y, cone.width)
-  prove every row: Ideal { sign_of(row.dot(x)) == sign_of(row.dot(y)) } by {
-    prove y.at(last) * x.dot(row) == x.at(last) * y.dot(row)
-  }
+  prove every row: Ideal { sign_of(row.dot(x)) == sign_of(row.dot(y)) }
 }
 
 proof fn the_image_goes_forward(region: Polyhedron, step: [Formula], matrix: Matrix, image: Cone) {
@@ -122,17 +116,10 @@ proof fn image_adds_no_point(
   claim y.at(step.size) == 0 or region.leads_to(y, step)
 
   region.cone.has_what_it_spans()
-  image.has_what_it_spans()
-  prove every row: Ideal {
-    if image.meets(row) { y.dot(row) <= 0 }
-  }
 
   (scale, x) = source_through(y, matrix, region.cone.generators)
-  prove region.cone.has(x) and scale * y.at(step.size) == matrix.apply(x).at(step.size)
   if y.at(step.size) == 0 { return }
-  prove region.includes(x) and is_position(y, step.size)
   prove is_same_point(matrix.apply(x), y, step.size)
-  prove sends(step, region.dimensions(), x, y)
 }
 
 proof fn the_preimage_goes_backward(
@@ -153,12 +140,6 @@ proof fn the_preimage_goes_backward(
   claim stays_upright(preimage)
   claim every x: Ideal {
     region.is_reached_from(x, step, last) == (is_position(x, last) and preimage.has(x))
-  }
-
-  prove every x: Ideal {
-    if is_position(x, last) and preimage.has(x) {
-      region.includes(matrix.apply(x)) and sends(step, last, x, matrix.apply(x))
-    }
   }
 
   prove every x: Ideal {
