@@ -1,6 +1,6 @@
 // Builds large regions whose numbers of sides and corners are known, and prints how long each took.
 
-import polyhedra { Constraint, Point, Polyhedron }
+import polyhedra { Constraint, Formula, Point, Polyhedron }
 import random
 
 fn main() {
@@ -30,6 +30,24 @@ fn main() {
   check("a bowl in a box", 30 * 30 + 5, 31 * 31, () => cube(3, 1000).intersection(shape))
   check("a bowl with a box", 6, 8, () => shape.hull(cube(3, 1000)))
   check_shadow_of_many_sides()
+  check_steps()
+}
+
+// A reversible step keeps the numbers of sides and corners.
+fn check_steps() {
+  (curved, solid) = (cyclic(8, 30), cube(12, 1))
+  shear = [(0, Formula.fraction([3, 2, -1, 0, 0, 0, 0, 1], 1, -2))]
+  check("cyclic in 8, assigned", 17_250, 30, () => curved.assign(shear))
+  check("cyclic in 8, assigned backward", 17_250, 30, () => curved.assign_backward(shear))
+
+  firsts = List.filled_by(6, axis => Formula(List.filled_by(8, i => Int(i == axis))))
+  check("cyclic in 8, sent to 6", 3250, 30, () => curved.forward(firsts))
+
+  sum = [(0, Formula(List.filled_by(12, axis => Int(axis > 0))))]
+  check("12-cube with a sum assigned", 1 + 22, 2048, () => solid.assign(sum))
+
+  // The 11-cube has 462 corners whose sum is 1, and as many for -1. No edge passes those levels.
+  check("12-cube with a sum assigned backward", 24, 2 * 462, () => solid.assign_backward(sum))
 }
 
 // This region has far more sides than corners. Its shadow comes from the corners hundreds of times
