@@ -26,6 +26,32 @@ fn main() {
 }
 ```
 
+Linear formulas run a region forward or backward through a statement, and have a greatest and a least value on it.
+
+```stet
+import geometry/polyhedra { Formula, Point, Polyhedron }
+
+fn main() {
+  corners = [Point([0, 0]), Point([0, 5]), Point.fraction([5, 0], 2)]
+  triangle = Polyhedron.from_generators(2, corners)
+
+  // x := x + y, y := x - y
+  turned = triangle.assign([(0, Formula([1, 1])), (1, Formula([1, -1]))])
+  Console.print("{turned.points()}")  // [(0, 0), (5, -5), (5/2, 5/2)]
+
+  // Which (x, y) does the step ((y + 1)/2, y) send into the triangle?
+  sources = triangle.backward([Formula.fraction([0, 1], 1, 2), Formula([0, 1])], 2)
+  Console.print("{sources}")  // {x1 >= 0, x1 <= 2}
+
+  // 3x + y + 1
+  match triangle.greatest(Formula([3, 1], 1)) {
+    :reached(value, point) => Console.print("{value} at {point}")  // 17/2 at (5/2, 0)
+    :unbounded(point, direction) => Console.print("no bound, from {point} along {direction}")
+    :empty => Console.print("no points")
+  }
+}
+```
+
 demo/main.stet is a small verifier, which uses widening to find a loop's invariant.
 
 | Call | What it gives |
@@ -40,10 +66,16 @@ demo/main.stet is a small verifier, which uses widening to find a loop's invaria
 | `project(axes)` | The shadow on those axes, with a dimension for each |
 | `forget(axes)` | The same space, with those axes free to take any value |
 | `a.widen(next)` | A region that contains both, without the limits that moved |
+| `forward(step)` | Every point that a list of formulas sends one of its points to, with a dimension for each formula |
+| `backward(step, n)` | Every point in n dimensions that those formulas send into it |
+| `assign(pairs)`, `assign_backward(pairs)` | The same, for the step in which each pair's axis takes its formula's value and the others keep theirs. All formulas read the old values |
+| `greatest(formula)`, `least(formula)` | `:reached(value, point)` with the first of `points()` that reaches it, `:unbounded(point, direction)` or `:empty` |
 
-A call fails with `DimensionMismatch` or `NoSuchAxis` if its arguments don't fit together.
+A call fails with `DimensionMismatch`, `NoSuchAxis` or `AxisAssignedTwice` if its arguments don't fit together.
 
 Read a Constraint with `coefficients()`, `relation()` and `bound()`, a Point with `numerators()` and `denominator()`, and a Direction with `components()`. The numbers are `big.Integer`s, which each type's `from_big` takes too. `Point.fraction([1, 3], 2)` is (1/2, 3/2), and a Constraint's `text_with(["x", "y"])` prints it with your own names.
+
+`Formula([3, 1], 1)` is 3x + y + 1, and `Formula.fraction([3, 1], 1, 2)` is half of that. `Formula.from_big` takes numbers of any size, and a denominator of 0 fails with `ZeroFormulaDenominator`. A best value is a Fraction in lowest terms, which has a `numerator()` and a positive `denominator()`.
 
 ## What's proved
 These hold for every call that returns, in any number of dimensions and for numbers of any size. A point here is any point with rational coordinates.
@@ -54,20 +86,23 @@ These hold for every call that returns, in any number of dimensions and for numb
 - `intersection`, `sum`, `project` and `forget` lose no point and add none.
 - A hull has every point of both regions, and lies inside any other region that contains both.
 - `a.widen(next)` loses no point of either region. If a has any points, the answer still meets each of a's `constraints()` that `next` does. That would let it keep too many limits, and never settle.
-- A Constraint, a Point or a Direction means the numbers that it was made from, and so do the numbers that you read back. Nothing is rounded.
-- A region's calls fail exactly when the dimensions differ or an axis doesn't exist.
+- `forward`, `backward`, `assign` and `assign_backward` lose no point and add none.
+- A value that `greatest` or `least` gives is the formula's value at its point, and no point of the region beats it. That point is the first of `points()` that reaches it.
+- If they say `:unbounded`, the point is in the region, which goes on forever in that direction while the formula rises (or for `least`, falls). They say `:empty` exactly when the region has no points.
+- A Constraint, a Point, a Direction or a Formula means the numbers that it was made from, and so do the numbers that you read back. Nothing is rounded.
+- A region's calls fail exactly when the dimensions differ, an axis doesn't exist or one is assigned twice. Making a Formula fails exactly when its denominator is 0.
 
-The claims are on the public functions, and the terms that they use are at the end of each file. cone/duality.stet, cone/edges.stet and cone/draft_lemmas.stet show why the conversion is right, and proofs/ carries that over to regions. A second method, in cone/inner.stet, may finish a conversion first. Its search isn't proved, so its answer is only used once a proved check has accepted it. The proofs rely on the claims of Stet's `big` package.
+The claims are on the public functions, and the terms that they use are at the end of each file. cone/duality.stet, cone/edges.stet and cone/draft_lemmas.stet show why the conversion is right, and proofs/ carries that over to regions. A second method, in cone/inner.stet, may finish a conversion first. Its search isn't proved, so its answer is only used once a proved check has accepted it. Likewise, the inverse that cone/inverse.stet finds for a step is checked on every call that uses one. The proofs rely on the claims of Stet's `big` package.
 
 ## What's only tested
 - That widening drops the limits that moved, treats a flat region as the standard widening does, and settles.
-- That regions with the same points are `==`, and that common factors are divided out.
+- That regions with the same points are `==`, and that common factors are divided out, as from a best value.
 - That no reported corner, ray or line is redundant, and that a flat region reports equalities.
-- How things are printed, and which numbers a failure carries.
+- How things are printed, which failure a call gives, and which numbers that carries.
 - That the second method finds an answer that passes its check. If it didn't, the first would carry on.
-- That every call ends, how long it takes, and that none panics. Each division by a common factor is checked as it runs, and would panic if it left a remainder.
+- That every call ends, how long it takes, and that none panics. Each division by a common factor is checked as it runs, and would panic if it left a remainder. So would a step whose inverse didn't pass its check.
 
-The tests compare random regions with a separate model that uses Fourier–Motzkin elimination. In up to four dimensions, it judges both descriptions. In five to eight, it judges the constraints of each intersection, hull, sum, projection and widening, and the generators only have to give the same region back. Settling is tested in up to eight. test/large.stet checks larger regions, whose numbers of sides and corners are known, and tests/speed.tests and tests/many_corners.tests have the cases that a poor order of work makes very slow.
+The tests compare random regions with a separate model that uses Fourier–Motzkin elimination. In up to four dimensions, it judges both descriptions. In five to eight, it judges the constraints of each intersection, hull, sum, projection, step and widening, and the generators only have to give the same region back. Best values and settling are tested in up to eight. test/large.stet checks larger regions, whose numbers of sides and corners are known, and tests/speed.tests and tests/many_corners.tests have the cases that a poor order of work makes very slow. test/readme.sh runs the examples above.
 
 ## Speed
 On one core, converting 5,000 corners in two dimensions or 3,700 in three takes about 0.2 s, as does finding 17,000 sides in eight. The sum of two rounded solids with 1,000 and 2,000 corners takes 3 s.
@@ -80,6 +115,9 @@ These times are for regions with 20 to 25 random sides in seven or eight dimensi
 | Making one from its corners, in any order | 0.15 s |
 | Widening one by another, even if a loop's counter makes it flat | Up to 0.05 s |
 | Projecting one, or adding a segment to it | Up to 0.2 s |
+| A reversible step or assignment, either way | Up to 0.01 s |
+| Any other step or assignment | Up to 0.2 s |
+| A best value | 0.001 s |
 | The hull of one and a moved copy, even with slightly different bounds (80 to 220 sides) | 0.5 to 3 s |
 
 ### What can still be slow
@@ -98,4 +136,4 @@ A call is slow if its answer is huge, or has both many hundreds of sides and tho
 | Widening a polygon by a 25-sided solid that doesn't contain it | 340 | 19,000 | 45 s |
 | Widening a five-dimensional slice of such a solid by the solid's moved copy | Unknown | Unknown | Over 8 minutes |
 
-A widening can only gain sides like that when `next` adds two or more dimensions at once. Long numbers cost more too: a hull takes three times as long with coefficients of nine digits as with one.
+A widening can only gain sides like that when `next` adds two or more dimensions at once. Long numbers cost more too: a hull takes three times as long with coefficients of nine digits as with one. A step that loses a dimension takes 0.3 s if all its coefficients have 100 digits, and up to 11 s if they have 1,000.
