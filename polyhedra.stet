@@ -449,10 +449,17 @@ fn Polyhedron.check_axes(self, axes: [Int]) {
 }
 
 // Returns a region that contains this one and `next`, without the limits that moved between them.
-// However `next` is chosen, repeating `region = region.widen(next)` only changes the region
-// finitely often, since each change makes it less flat or leaves it fewer inequalities.
-pub fn Polyhedron.widen(self, next: Polyhedron) -> Polyhedron fails DimensionMismatch {
-  claim fails == (next.dimensions() != @dimensions())
+// It stops at each of `limits` that both regions meet, and passes over the others. An equality
+// there counts as its two inequalities.
+//
+// However `next` is chosen, repeating `region = region.widen(next, limits)` with one list only
+// changes the region finitely often. Each change makes it less flat, takes it past one of the
+// limits for good, or leaves it fewer inequalities that aren't from the list.
+pub fn Polyhedron.widen(self, next: Polyhedron, limits: [Constraint] = []) -> Polyhedron
+    fails DimensionMismatch {
+  claim fails
+    == (next.dimensions() != @dimensions()
+      or limits.any(limit => limit.dimensions() != @dimensions()))
   claim if succeeds { result.dimensions() == @dimensions() }
   claim if succeeds { result.includes_all(self) and result.includes_all(next) }
 
@@ -463,10 +470,14 @@ pub fn Polyhedron.widen(self, next: Polyhedron) -> Polyhedron fails DimensionMis
     }
   }
 
+  check_dimensions(@dimensions(), next.dimensions())
+  for limit in limits { check_dimensions(@dimensions(), limit.dimensions()) }
   if @contains(next) is :yes { return self }
   if @is_empty() { return next }
 
-  Polyhedron.constrained_by(@dimensions(), @cone.stable_rows(@facets(), next.cone))
+  var rows = @cone.stable_rows(@facets(), next.cone)
+  rows.add_all(@cone.stops(next.cone, limits.flat_map(limit => limit.inequalities())))
+  Polyhedron.constrained_by(@dimensions(), rows)
 }
 
 // A region prints as its constraints, as in "{x0 >= 0, 2*x0 + x1 <= 5}".

@@ -44,6 +44,15 @@ pub fn Cone.stable_rows(self, facets: [Vector], next: Cone) -> Frame {
   rows
 }
 
+// Returns those of the inequalities that both cones meet. Any other would cut off a point of one.
+pub fn Cone.stops(self, next: Cone, inequalities: [Vector]) -> Frame {
+  Frame {
+    rays: inequalities.filter(
+      row => @generators.broken_row(row) is none and next.generators.broken_row(row) is none
+    ),
+  }
+}
+
 // Returns the hull's constraints. `rank` is its dimension, not counting this cone's lines. Adding
 // those lines casts a shadow of the other cone, so this chooses where to start as `select` does.
 fn Cone.rows_shared_with(self, other: Cone, rank: Int) -> Frame {

@@ -55,6 +55,19 @@ test "widening by a moved copy quickly keeps the limits that it moved away from"
   expect sizes(widened) == expected
 }
 
+// Keeps each of eight quantities between -radius and radius.
+fn box_limits(radius: Int) -> List<Constraint> {
+  normals = List.filled_by(8, axis => List.filled_by(8, i => Int(i == axis)))
+  normals.map(normal => Constraint.at_least(normal, -radius))
+    + normals.map(normal => Constraint.at_most(normal, radius))
+}
+
+test "widening by a moved copy quickly stops at a box" {
+  limits = drawn_limits(8, 25, 9)
+  widened = region(limits).widen(region(moved(limits, [1])), box_limits(1000))
+  expect widened.is_bounded() and sizes(widened) == (29, 1181, 0)
+}
+
 test "widening is quick on a loop's first pass, when its counter makes the region flat" {
   limits = drawn_limits(7, 24, 9)
   widened = region(with_counter(limits, 0)).widen(region(with_counter(moved(limits, [1]), 1)))

@@ -3,7 +3,7 @@
 import polyhedra { Constraint, Point, Polyhedron }
 import random { Rng }
 import ./model { Region }
-import ./samples { expression, formula_of, region_of, sample }
+import ./samples { expression, formula_of, limit_list, region_of, sample }
 
 type Dimensions = Size where 5 <= it <= 8
 
@@ -73,6 +73,20 @@ fn expect_textbook_widening(seed: u64, dimensions: Dimensions) {
   before = region_of(dimensions, a.actual.constraints())
   grown = region_of(dimensions, a.actual.hull(b.actual).constraints())
   expect_same_points(a.actual.widen(b.actual), before.widen(grown))
+}
+
+test "widening of many quantities stops at its limits" (seed: u64, dimensions: Dimensions) {
+  set_time_limit(120s)
+  var rng = random.new(seed)
+  (a, b) = (sample(edit rng, dimensions, 6), sample(edit rng, dimensions, 2))
+  hull = a.actual.hull(b.actual)
+  limits = limit_list(edit rng, hull)
+  grown = region_of(dimensions, hull.constraints())
+  textbook = region_of(dimensions, a.actual.constraints()).widen(grown)
+  expect_same_points(
+    a.actual.widen(b.actual, limits),
+    textbook.stopped_at(region_of(dimensions, limits), grown),
+  )
 }
 
 // The samples above are nearly all flat or unbounded. Boxes are neither, and their answers can be

@@ -143,7 +143,15 @@ pub fn Region.widen(self, grown: Region) -> Region {
   }
 }
 
-fn Region.inequalities(self) -> List<Limit> {
+// Cuts a widening back to each inequality of the list that all of `grown` meets.
+pub fn Region.stopped_at(self, list: Region, grown: Region) -> Region {
+  Region {
+    dimensions: @dimensions,
+    limits: @limits + list.inequalities().filter(limit => grown.implies(limit)),
+  }
+}
+
+pub fn Region.inequalities(self) -> List<Limit> {
   equalities = @limits.filter(limit => limit.is_equality)
   @limits.map(limit => Limit { ..limit, is_equality: false })
     + equalities.map(limit => Limit { terms: negated(limit.terms), bound: limit.bound.neg() })

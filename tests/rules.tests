@@ -4,7 +4,9 @@ import big { Integer }
 import polyhedra { Constraint, Point, Polyhedron }
 import random
 import ./model { Limit, Region, negated }
-import ./samples { expression, formula_of, generator_of, generators_of, numbers, region_of, sample }
+import ./samples {
+  expression, formula_of, generator_of, generators_of, limit_list, numbers, region_of, sample,
+}
 
 // Expects both descriptions to be exactly the model's region, to be minimal and to be canonical.
 fn expect_region(actual: Polyhedron, expected: Region) {
@@ -167,6 +169,27 @@ test "widening follows the textbook when the next region adds dimensions" (seed:
   }
 }
 
+test "widening stops at the limits that both regions meet, and loses no point" (seed: u64) {
+  var rng = random.new(seed)
+  for dimensions in 0..=4 {
+    (a, b) = (sample(edit rng, dimensions, 5), sample(edit rng, dimensions, 2))
+    hull = a.actual.hull(b.actual)
+    var limits = limit_list(edit rng, hull)
+    grown = region_of(dimensions, hull.constraints())
+    textbook = region_of(dimensions, a.actual.constraints()).widen(grown)
+    stopped = a.actual.widen(b.actual, limits)
+    expect_region(stopped, textbook.stopped_at(region_of(dimensions, limits), grown))
+
+    described = region_of(dimensions, stopped.constraints())
+    expect described.contains(a.expected) and described.contains(b.expected)
+    expect textbook.contains(described)
+    expect a.actual.widen(b.actual, []) == a.actual.widen(b.actual)
+
+    rng.shuffle(edit limits)
+    expect a.actual.widen(b.actual, limits + limits[..rng.below(limits.size + 1)]) == stopped
+  }
+}
+
 // This can't keep getting smaller forever.
 fn room_to_grow(region: Polyhedron) -> (Bool, Int, Int) {
   constraints = region.constraints()
@@ -185,6 +208,43 @@ test "each widening either changes nothing or comes closer to settling" (seed: u
         expect widened == region
       } else {
         expect room_to_grow(widened) < room_to_grow(region)
+      }
+
+      region = widened
+    }
+  }
+}
+
+// Nor can this. It counts the list's inequalities that the region still meets, and then the
+// region's own that don't follow from those.
+fn room_to_grow_within(region: Polyhedron, limits: [Constraint]) -> (Bool, Int, Int, Int) {
+  described = region_of(region.dimensions(), region.constraints())
+  met = region_of(region.dimensions(), limits)
+    .inequalities()
+    .filter(limit => described.implies(limit))
+  equalities = described.limits.filter(limit => limit.is_equality)
+  listed = Region { ..described, limits: equalities + met }
+  unlisted = described.limits.count(limit => not listed.implies(limit))
+  (region.is_empty(), equalities.size, met.size, unlisted)
+}
+
+test "each widening with one list either changes nothing or comes closer to settling" (seed: u64) {
+  set_time_limit(120s)
+  var rng = random.new(seed)
+  for dimensions in 1..=8 {
+    var region = sample(edit rng, dimensions, 4).actual
+    points = List.filled_by(
+      10,
+      at => Point.from_big(numbers(edit rng, dimensions, 1 + at), Integer.from_int(3)),
+    )
+    limits = limit_list(edit rng, region.hull(Polyhedron.from_generators(dimensions, points[..3])))
+    for point in points {
+      widened = region.widen(Polyhedron.from_generators(dimensions, [point]), limits)
+      expect widened.has(point) and widened.contains(region) == :yes
+      if region.has(point) {
+        expect widened == region
+      } else {
+        expect room_to_grow_within(widened, limits) < room_to_grow_within(region, limits)
       }
 
       region = widened

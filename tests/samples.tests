@@ -2,7 +2,7 @@
 // regions.
 
 import big { Integer }
-import polyhedra { Constraint, Direction, Formula, Point, Polyhedron }
+import polyhedra { Constraint, Direction, Formula, Point, Polyhedron, Relation }
 import random { Rng }
 import ./model { Expression, Generator, Limit, Region, negated, zero }
 
@@ -77,6 +77,21 @@ pub fn numbers(edit rng: Rng, count: Size, range: Int) -> List<Integer> {
   })
 }
 
+// Limits for a widening to stop at. Most are parallel to a side of this region, and either cut into
+// it, touch it or are just clear of it.
+pub fn limit_list(edit rng: Rng, near: Polyhedron) -> List<Constraint> {
+  others = List.filled_by(2, _ => {
+    Constraint.from_big(numbers(edit rng, near.dimensions(), 2), :at_most, Integer.from_int(7))
+  })
+
+  sides = near.constraints() + others
+  List.filled_by(rng.below(10), _ => {
+    side = sides[rng.below(sides.size)]
+    relation: Relation = if rng.chance(0.25) { :equal } else { :at_most }
+    Constraint.from_big(side.coefficients(), relation, side.bound().add_int(rng.below(5) - 1))
+  })
+}
+
 // The numbers are usually tiny, so that steps often flatten a region and corners often tie.
 pub fn expression(edit rng: Rng, dimensions: Size) -> Expression {
   range = [0, 1, 1, 1, 1, 2, 5, 1 << 61][rng.below(8)]
@@ -124,4 +139,14 @@ test "the samples include every kind of region" {
     >= 10
   expect regions.count(region => not region.rays().is_empty()) >= 10
   expect regions.count(region => not region.lines().is_empty()) >= 10
+}
+
+test "the lists of limits often cut a widening back" {
+  var rng = random.new(1), cut_back = 0
+  for _ in 0..200 {
+    (a, b) = (sample(edit rng, 3, 5).actual, sample(edit rng, 3, 2).actual)
+    if a.widen(b, limit_list(edit rng, a.hull(b))) != a.widen(b) { cut_back += 1 }
+  }
+
+  expect cut_back >= 50
 }
