@@ -45,12 +45,27 @@ pub fn Cone.stable_rows(self, facets: [Vector], next: Cone) -> Frame {
 }
 
 // Returns those of the inequalities that both cones meet. Any other would cut off a point of one.
+// A verifier's list has many that differ only in their bound, and each would cost a cut, so this
+// takes the tightest first and leaves out the rest.
 pub fn Cone.stops(self, next: Cone, inequalities: [Vector]) -> Frame {
-  Frame {
-    rays: inequalities.filter(
-      row => @generators.broken_row(row) is none and next.generators.broken_row(row) is none
-    ),
+  var rows = copy inequalities, kept = List<Vector>()
+  rows.sort_with((a, b) => b.is_before(a))
+  for row in rows {
+    if kept.last() is some(earlier) and is_loosened(row, earlier) { continue }
+    if @generators.broken_row(row) is none and next.generators.broken_row(row) is none {
+      kept.push(row)
+    }
   }
+
+  Frame { rays: kept }
+}
+
+// Returns true if the row is the original, or that with a higher bound. A row ends with its bound,
+// negated.
+fn is_loosened(row: Vector, original: Vector) -> Bool {
+  last = row.entries.size - 1
+  row.entries[..last] == original.entries[..last]
+    and not original.entries[last].is_less_than(row.entries[last])
 }
 
 // Returns the hull's constraints. `rank` is its dimension, not counting this cone's lines. Adding

@@ -68,6 +68,14 @@ test "widening by a moved copy quickly stops at a box" {
   expect widened.is_bounded() and sizes(widened) == (29, 1181, 0)
 }
 
+test "widening is quick when its list has a thousand bounds for each quantity" {
+  limits = drawn_limits(8, 25, 9)
+  var bounds = List.filled_by(1000, at => box_limits(1000 + at)).flat_map(box => box)
+  var rng = random.new(1)
+  rng.shuffle(edit bounds)
+  expect sizes(region(limits).widen(region(moved(limits, [1])), bounds)) == (29, 1181, 0)
+}
+
 test "widening is quick on a loop's first pass, when its counter makes the region flat" {
   limits = drawn_limits(7, 24, 9)
   widened = region(with_counter(limits, 0)).widen(region(with_counter(moved(limits, [1]), 1)))
