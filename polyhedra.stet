@@ -13,7 +13,7 @@
 pub module
 
 import ./cone/combinations { is_selection, parts_of, source_through }
-import ./cone/cone { Cone, Source }
+import ./cone/cone { Cone, Source, implies_those_met }
 import ./cone/duality { spans }
 import ./cone/frame { Frame, all_fit, is_cleared, is_echelon, is_orthogonal }
 import ./cone/moves { is_beneath, outweighed, sum_through, tells_apart }
@@ -28,6 +28,7 @@ import ./formula
 
 part best_values, steps
 part proofs/slices, proofs/shadows, proofs/sums, proofs/redundancy, proofs/images, proofs/heights
+part proofs/stops
 
 pub type Constraint = constraint.Constraint
 pub type Relation = constraint.Relation
@@ -470,14 +471,52 @@ pub fn Polyhedron.widen(self, next: Polyhedron, limits: [Constraint] = []) -> Po
     }
   }
 
+  // Nor is one from the list that both regions meet.
+  claim if succeeds {
+    every limit in limits {
+      if @stays_within(limit) and next.stays_within(limit) { result.implies(limit) }
+    }
+  }
+
+  // A list takes away just the points that lie beyond one of its limits, and adds none.
+  claim if succeeds and limits.is_empty() { result == @standard_widening(next) }
+  claim if succeeds { @standard_widening(next).includes_all(result) }
+  claim if succeeds {
+    every x: Ideal {
+      result.includes(x)
+        == (@standard_widening(next).includes(x)
+          and every limit in limits { not lies_beyond(x, limit, self, next) })
+    }
+  }
+
   check_dimensions(@dimensions(), next.dimensions())
   for limit in limits { check_dimensions(@dimensions(), limit.dimensions()) }
+
+  widened = @standard_widening(next)
+  if limits.is_empty() { return widened }
+
+  inequalities = limits.flat_map(limit => limit.inequalities())
+  stops = @cone.stops(next.cone, inequalities)
+  proof stops_keep_out_what_lies_beyond(self, next, limits, inequalities, stops)
+  proof shared_limits_are_stops(self, next, limits)
+  Polyhedron.of_cone(widened.cone.cut(stops))
+}
+
+// The widening without a list of limits.
+fn Polyhedron.standard_widening(self, next: Polyhedron) -> Polyhedron fails DimensionMismatch {
+  claim fails == (next.dimensions() != @dimensions())
+  claim if succeeds { result.dimensions() == @dimensions() }
+  claim if succeeds { result.includes_all(self) and result.includes_all(next) }
+  claim if succeeds {
+    every limit: Constraint {
+      if @has_limit(limit) and next.stays_within(limit) { result.implies(limit) }
+    }
+  }
+
   if @contains(next) is :yes { return self }
   if @is_empty() { return next }
 
-  var rows = @cone.stable_rows(@facets(), next.cone)
-  rows.add_all(@cone.stops(next.cone, limits.flat_map(limit => limit.inequalities())))
-  Polyhedron.constrained_by(@dimensions(), rows)
+  Polyhedron.constrained_by(@dimensions(), @cone.stable_rows(@facets(), next.cone))
 }
 
 // A region prints as its constraints, as in "{x0 >= 0, 2*x0 + x1 <= 5}".
@@ -522,6 +561,12 @@ pub spec fn Polyhedron.has_limit(self, limit: Constraint) -> Bool {
     } else {
       @cone.constraints.rays.has(limit.row) and limit.row.lead() != @dimensions()
     }
+}
+
+// Whether x breaks an inequality that both regions meet, which is the limit or one half of it.
+pub spec fn lies_beyond(x: Ideal, limit: Constraint, a: Polyhedron, b: Polyhedron) -> Bool {
+  row = if product(limit.row, x) > 0 { limit.row.ideal() } else { limit.row.ideal().neg() }
+  not limit.allows(x) and a.cone.meets(row) and b.cone.meets(row)
 }
 
 // Whether it includes both regions, and nothing that any other such region leaves out.

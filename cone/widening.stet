@@ -48,21 +48,50 @@ pub fn Cone.stable_rows(self, facets: [Vector], next: Cone) -> Frame {
 // A verifier's list has many that differ only in their bound, and each would cost a cut, so this
 // takes the tightest first and leaves out the rest.
 pub fn Cone.stops(self, next: Cone, inequalities: [Vector]) -> Frame {
+  proved require @width > 0 and next.width == @width and all_fit(inequalities, @width)
+  claim result.lines.is_empty() and is_met_by_both(result, self, next)
+  claim every row in result.rays {
+    inequalities.has(row) and @meets(row.ideal()) and next.meets(row.ideal())
+  }
+
+  claim implies_those_met(result.rays, inequalities, self, next)
+
   var rows = copy inequalities, kept = List<Vector>()
   rows.sort_with((a, b) => b.is_before(a))
-  for row in rows {
+  for at, row in rows {
+    invariant every stop in kept {
+      inequalities.has(stop) and @meets(stop.ideal()) and next.meets(stop.ideal())
+    }
+
+    invariant implies_those_met(kept, rows[..at], self, next)
+
     if kept.last() is some(earlier) and is_loosened(row, earlier) { continue }
     if @generators.broken_row(row) is none and next.generators.broken_row(row) is none {
       kept.push(row)
     }
   }
 
-  Frame { rays: kept }
+  stops = Frame { rays: kept }
+  proof duality.generators_stand_for_all(@width, @constraints, @generators, stops)
+  proof duality.generators_stand_for_all(@width, next.constraints, next.generators, stops)
+  stops
 }
 
 // Returns true if the row is the original, or that with a higher bound. A row ends with its bound,
 // negated.
 fn is_loosened(row: Vector, original: Vector) -> Bool {
+  proved require row.entries.size == original.entries.size > 0
+  claim every x: Ideal {
+    if result and x.at(row.entries.size - 1) >= 0 { product(row, x) <= product(original, x) }
+  } by {
+    size = row.entries.size
+    ideal.dot_ends_by(row.ideal(), x, size)
+    ideal.dot_ends_by(original.ideal(), x, size)
+    if result {
+      ideal.same_start_same_dot(row.ideal(), x, original.ideal(), x, size - 1)
+    }
+  }
+
   last = row.entries.size - 1
   row.entries[..last] == original.entries[..last]
     and not original.entries[last].is_less_than(row.entries[last])
@@ -140,6 +169,26 @@ spec fn implies_shared_rows(rows: Frame, first: Cone, second: Cone) -> Bool {
     every row: Ideal {
       if x.fits(first.width) and rows.allows(x) and first.meets(row) and second.meets(row) {
         row.dot(x) <= 0
+      }
+    }
+  }
+}
+
+// Whether the rows imply each of these inequalities that both cones meet, wherever the last
+// coordinate isn't negative.
+pub spec fn implies_those_met(
+  rows: [Vector],
+  inequalities: [Vector],
+  first: Cone,
+  second: Cone,
+) -> Bool {
+  every row in inequalities {
+    every x: Ideal {
+      if first.meets(row.ideal())
+          and second.meets(row.ideal())
+          and x.at(first.width - 1) >= 0
+          and (every stop in rows { product(stop, x) <= 0 }) {
+        product(row, x) <= 0
       }
     }
   }
