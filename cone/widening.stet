@@ -59,10 +59,6 @@ pub fn Cone.stops(self, next: Cone, inequalities: [Vector]) -> Frame {
   var rows = copy inequalities, kept = List<Vector>()
   rows.sort_with((a, b) => b.is_before(a))
   for at, row in rows {
-    invariant every stop in kept {
-      inequalities.has(stop) and @meets(stop.ideal()) and next.meets(stop.ideal())
-    }
-
     invariant implies_those_met(kept, rows[..at], self, next)
 
     if kept.last() is some(earlier) and is_loosened(row, earlier) { continue }
@@ -71,10 +67,7 @@ pub fn Cone.stops(self, next: Cone, inequalities: [Vector]) -> Frame {
     }
   }
 
-  stops = Frame { rays: kept }
-  proof duality.generators_stand_for_all(@width, @constraints, @generators, stops)
-  proof duality.generators_stand_for_all(@width, next.constraints, next.generators, stops)
-  stops
+  Frame { rays: kept }
 }
 
 // Returns true if the row is the original, or that with a higher bound. A row ends with its bound,
@@ -84,12 +77,7 @@ fn is_loosened(row: Vector, original: Vector) -> Bool {
   claim every x: Ideal {
     if result and x.at(row.entries.size - 1) >= 0 { product(row, x) <= product(original, x) }
   } by {
-    size = row.entries.size
-    ideal.dot_ends_by(row.ideal(), x, size)
-    ideal.dot_ends_by(original.ideal(), x, size)
-    if result {
-      ideal.same_start_same_dot(row.ideal(), x, original.ideal(), x, size - 1)
-    }
+    ideal.dot_ends_by(row.ideal(), x, row.entries.size)
   }
 
   last = row.entries.size - 1

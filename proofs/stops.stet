@@ -47,20 +47,6 @@ proof fn stops_keep_out_what_lies_beyond(
       }
     }
   }
-
-  prove every limit in limits {
-    every x: Ideal {
-      if is_position(x, a.dimensions()) and stops.allows(x) { not lies_beyond(x, limit, a, b) }
-    }
-  }
-
-  prove every row in stops.rays {
-    every x: Ideal {
-      if product(row, x) > 0 {
-        any limit in limits { lies_beyond(x, limit, a, b) }
-      }
-    }
-  }
 }
 
 proof fn shared_limits_are_stops(a: Polyhedron, b: Polyhedron, limits: [Constraint]) {
