@@ -31,6 +31,18 @@ fn main() {
   check("a bowl with a box", 6, 8, () => shape.hull(cube(3, 1000)))
   check_shadow_of_many_sides()
   check_steps()
+  check_limits()
+}
+
+// Each widening drops every side that moved, so the answer's sides come from the list.
+fn check_limits() {
+  (small, larger) = (cube(12, 1), cube(12, 2))
+  boxes = List.filled_by(5000, radius => cube_sides(12, radius)).flat_map(sides => sides)
+  check("12-cube widened with 120,000 limits", 24, 4096, () => small.widen(larger, boxes))
+
+  polygon = cyclic(2, 5000)
+  (corner, sides) = (cyclic(2, 1), polygon.constraints())
+  check("a corner widened to its polygon's sides", 5000, 5000, () => corner.widen(polygon, sides))
 }
 
 // A reversible step keeps the numbers of sides and corners.
@@ -78,13 +90,17 @@ fn check<E>(name: Str, constraints: Int, corners: Int, build: fn() -> Polyhedron
 }
 
 fn cube(dimensions: Size, radius: Int) -> Polyhedron {
+  Polyhedron.from_constraints(dimensions, cube_sides(dimensions, radius))
+}
+
+fn cube_sides(dimensions: Size, radius: Int) -> List<Constraint> {
   var sides = List<Constraint>()
   for axis in 0..dimensions {
     normal = List.filled_by(dimensions, i => Int(i == axis))
     sides.extend([Constraint.at_least(normal, -radius), Constraint.at_most(normal, radius)])
   }
 
-  Polyhedron.from_constraints(dimensions, sides)
+  sides
 }
 
 fn filled_cube(dimensions: Size, count: Size) -> Polyhedron {
