@@ -52,6 +52,39 @@ fn main() {
 }
 ```
 
+Widening drops a bound that moves, unless you give it a list of limits to stop at. This queue starts with no items. At each pass it may gain one if n <= 99, lose one if n >= 1, or stay as it is.
+
+```stet
+import geometry/polyhedra { Constraint, Formula, Point, Polyhedron }
+
+// Returns a region that holds every length that the queue can reach.
+fn lengths(limits: [Constraint]) -> Polyhedron {
+  has_room = Polyhedron.from_constraints(1, [Constraint.at_most([1], 99)])
+  has_item = Polyhedron.from_constraints(1, [Constraint.at_least([1], 1)])
+
+  var reached = Polyhedron.from_generators(1, [Point([0])])
+  loop {
+    gained = reached.intersection(has_room).assign([(0, Formula([1], 1))])
+    lost = reached.intersection(has_item).assign([(0, Formula([1], -1))])
+    next = reached.hull(gained).hull(lost)
+    if reached.contains(next) is :yes { return reached }
+    reached = reached.widen(next, limits)
+  }
+}
+
+fn main() {
+  Console.print("{lengths([])}")  // {x0 >= 0}
+
+  queue = lengths([Constraint.at_most([1], 100)])
+  Console.print("{queue}")  // {x0 >= 0, x0 <= 100}
+  if queue.greatest(Formula([1])) is :reached(most, _) {
+    Console.print("{most} slots are enough")  // 100 slots are enough
+  }
+}
+```
+
+A limit that either region breaks is passed over, so a wrong guess can't lose a point. An equality counts as its two inequalities. Give the same list at every pass, since a list that keeps changing can keep the calculation from settling.
+
 demo/main.stet is a small verifier, which uses widening to find a loop's invariant.
 
 | Call | What it gives |
@@ -66,6 +99,7 @@ demo/main.stet is a small verifier, which uses widening to find a loop's invaria
 | `project(axes)` | The shadow on those axes, with a dimension for each |
 | `forget(axes)` | The same space, with those axes free to take any value |
 | `a.widen(next)` | A region that contains both, without the limits that moved |
+| `a.widen(next, limits)` | The same, cut back by each of these Constraints that both regions meet |
 | `forward(step)` | Every point that a list of formulas sends one of its points to, with a dimension for each formula |
 | `backward(step, n)` | Every point in n dimensions that those formulas send into it |
 | `assign(pairs)`, `assign_backward(pairs)` | The same, for the step in which each pair's axis takes its formula's value and the others keep theirs. All formulas read the old values |
@@ -85,7 +119,8 @@ These hold for every call that returns, in any number of dimensions and for numb
 - If `a.contains(b)` says `:yes`, every point of b is in a. Otherwise its point is in b and outside a.
 - `intersection`, `sum`, `project` and `forget` lose no point and add none.
 - A hull has every point of both regions, and lies inside any other region that contains both.
-- `a.widen(next)` loses no point of either region. If a has any points, the answer still meets each of a's `constraints()` that `next` does. That would let it keep too many limits, and never settle.
+- `a.widen(next)` loses no point of either region, with or without a list of limits. If a has any points, the answer still meets each of a's `constraints()` that `next` does. That would let it keep too many limits, and never settle.
+- `a.widen(next, limits)` has exactly those points of `a.widen(next)` that meet each of the list's inequalities that both regions meet. So it never adds a point, and the list's order and repeats can't change its points. With an empty list, it's the same answer.
 - `forward`, `backward`, `assign` and `assign_backward` lose no point and add none.
 - A value that `greatest` or `least` gives is the formula's value at its point, and no point of the region beats it. That point is the first of `points()` that reaches it.
 - If they say `:unbounded`, the point is in the region, which goes on forever in that direction while the formula rises (or for `least`, falls). They say `:empty` exactly when the region has no points.
@@ -95,7 +130,7 @@ These hold for every call that returns, in any number of dimensions and for numb
 The claims are on the public functions, and the terms that they use are at the end of each file. cone/duality.stet, cone/edges.stet and cone/draft_lemmas.stet show why the conversion is right, and proofs/ carries that over to regions. A second method, in cone/inner.stet, may finish a conversion first. Its search isn't proved, so its answer is only used once a proved check has accepted it. Likewise, the inverse that cone/inverse.stet finds for a step is checked on every call that uses one. The proofs rely on the claims of Stet's `big` package.
 
 ## What's only tested
-- That widening drops the limits that moved, treats a flat region as the standard widening does, and settles.
+- That widening drops the limits that moved, treats a flat region as the standard widening does, and settles, with or without a list of limits.
 - That regions with the same points are `==`, and that common factors are divided out, as from a best value.
 - That no reported corner, ray or line is redundant, and that a flat region reports equalities.
 - How things are printed, which failure a call gives, and which numbers that carries.
@@ -114,6 +149,7 @@ These times are for regions with 20 to 25 random sides in seven or eight dimensi
 | Making one from its sides | 0.02 s |
 | Making one from its corners, in any order | 0.15 s |
 | Widening one by another, even if a loop's counter makes it flat | Up to 0.05 s |
+| Widening one by a moved copy, with a box of limits, even with 500 bounds for each side of the box | 0.05 s |
 | Projecting one, or adding a segment to it | Up to 0.2 s |
 | A reversible step or assignment, either way | Up to 0.01 s |
 | Any other step or assignment | Up to 0.2 s |
@@ -136,4 +172,4 @@ A call is slow if its answer is huge, or has both many hundreds of sides and tho
 | Widening a polygon by a 25-sided solid that doesn't contain it | 340 | 19,000 | 45 s |
 | Widening a five-dimensional slice of such a solid by the solid's moved copy | Unknown | Unknown | Over 8 minutes |
 
-A widening can only gain sides like that when `next` adds two or more dimensions at once. Long numbers cost more too: a hull takes three times as long with coefficients of nine digits as with one. A step that loses a dimension takes 0.3 s if all its coefficients have 100 digits, and up to 11 s if they have 1,000.
+A widening can only gain sides like that when `next` adds two or more dimensions at once. A list of limits can add sides too, and each way that its limits face takes time: widening a 25-sided region took 2 s with 200 random limits, which left 14,000 corners, and 4 s with a box and 3,000 that missed it. Long numbers cost more too: a hull takes three times as long with coefficients of nine digits as with one. A step that loses a dimension takes 0.3 s if all its coefficients have 100 digits, and up to 11 s if they have 1,000.
