@@ -119,23 +119,29 @@ These hold for every call that returns, in any number of dimensions and for numb
 - If `a.contains(b)` says `:yes`, every point of b is in a. Otherwise its point is in b and outside a.
 - `intersection`, `sum`, `project` and `forget` lose no point and add none.
 - A hull has every point of both regions, and lies inside any other region that contains both.
-- `a.widen(next)` loses no point of either region, with or without a list of limits. If a has any points, the answer still meets each of a's `constraints()` that `next` does. That would let it keep too many limits, and never settle.
-- `a.widen(next, limits)` has exactly those points of `a.widen(next)` that meet each of the list's inequalities that both regions meet. So it never adds a point, and the list's order and repeats can't change its points. With an empty list, it's the same answer.
+- `a.widen(next)` loses no point of either region, with or without a list of limits. It keeps the limits that haven't moved: unless a is empty, the answer meets each of a's `constraints()` that `next` meets. That it drops the others, and settles, is only tested.
+- `a.widen(next, limits)` is exactly `a.widen(next)`, cut back by each inequality in the list that both regions meet. So a list never adds a point, and its order and repeats can't change which points are left. An empty list changes nothing.
 - `forward`, `backward`, `assign` and `assign_backward` lose no point and add none.
 - A value that `greatest` or `least` gives is the formula's value at its point, and no point of the region beats it. That point is the first of `points()` that reaches it.
 - If they say `:unbounded`, the point is in the region, which goes on forever in that direction while the formula rises (or for `least`, falls). They say `:empty` exactly when the region has no points.
 - A Constraint, a Point, a Direction or a Formula means the numbers that it was made from, and so do the numbers that you read back. Nothing is rounded.
 - A region's calls fail exactly when the dimensions differ, an axis doesn't exist or one is assigned twice. Making a Formula fails exactly when its denominator is 0.
 
-The claims are on the public functions, and the terms that they use are at the end of each file. cone/duality.stet, cone/edges.stet and cone/draft_lemmas.stet show why the conversion is right, and proofs/ carries that over to regions. A second method, in cone/inner.stet, may finish a conversion first. Its search isn't proved, so its answer is only used once a proved check has accepted it. Likewise, the inverse that cone/inverse.stet finds for a step is checked on every call that uses one. The proofs rely on the claims of Stet's `big` package.
+The claims are on the public functions, and the terms that they use are at the end of each file. cone/duality.stet, cone/edges.stet and cone/draft_lemmas.stet show why the conversion is right, and proofs/ carries that over to regions. The proofs rely on the claims of Stet's `big` package.
+
+Three parts aren't proved, and are checked on every call that uses them, so they can't give a wrong answer.
+- A second method of conversion, in cone/inner.stet. If its answer fails the check, the first method carries on.
+- Finding a step's inverse, in cone/inverse.stet. A wrong one would panic.
+- Dividing by a common factor. A remainder would panic.
 
 ## What's only tested
 - That widening drops the limits that moved, treats a flat region as the standard widening does, and settles, with or without a list of limits.
+- That widening keeps the half of an equality that hasn't moved, as when n = 0, widened by 0 <= n <= 1, keeps n >= 0.
 - That regions with the same points are `==`, and that common factors are divided out, as from a best value.
 - That no reported corner, ray or line is redundant, and that a flat region reports equalities.
 - How things are printed, which failure a call gives, and which numbers that carries.
-- That the second method finds an answer that passes its check. If it didn't, the first would carry on.
-- That every call ends, how long it takes, and that none panics. Each division by a common factor is checked as it runs, and would panic if it left a remainder. So would a step whose inverse didn't pass its check.
+- That the three parts above pass their checks.
+- That every call ends, how long it takes, and that none panics.
 
 The tests compare random regions with a separate model that uses Fourier–Motzkin elimination. In up to four dimensions, it judges both descriptions. In five to eight, it judges the constraints of each intersection, hull, sum, projection, step and widening, and the generators only have to give the same region back. Best values and settling are tested in up to eight. test/large.stet checks larger regions, whose numbers of sides and corners are known, and tests/speed.tests and tests/many_corners.tests have the cases that a poor order of work makes very slow. test/readme.sh runs the examples above.
 
