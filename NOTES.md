@@ -1,13 +1,14 @@
 # Notes
 
 ## Open questions about the spec
-- Should widening stop at an equality in its list? For now, one counts as its two inequalities, so [0, 0], widened by [0, 1] with n = 100, is [0, 100]. Taken whole, an equality could never change an answer.
+None.
 
 The owner has settled these:
 - Quantities are rational. So `2x = 1` isn't empty, and a point that's found outside a region may be a fraction.
 - Every region includes its boundary, so there are no strict inequalities.
 - The widening is the standard one (Halbwachs, 1979), whose answer doesn't depend on how a flat region's limits were written.
 - "A few" dimensions means up to eight. More are still allowed.
+- An equality in widening's list counts as its two inequalities, so [0, 0], widened by [0, 1] with n = 100, is [0, 100].
 
 ## Rules that must always hold
 1. A region's inequalities and its generators describe exactly the same points, and those are the points that I asked for, even if the region is flat, unbounded or empty.
