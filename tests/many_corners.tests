@@ -6,10 +6,10 @@ import polyhedra { Constraint, Direction, Formula, Point, Polyhedron }
 import random { Rng }
 
 // Says that terms . x <= bound.
-data Limit { terms: List<Int>, bound: Int }
+pub data Limit { terms: List<Int>, bound: Int }
 
 // Each term is from -range to range, and each bound is 100.
-fn drawn_limits(dimensions: Size, count: Size, range: Int, seed: Int = 1) -> List<Limit> {
+pub fn drawn_limits(dimensions: Size, count: Size, range: Int, seed: Int = 1) -> List<Limit> {
   var state = seed
   List.filled_by(count, _ => {
     terms = List.filled_by(dimensions, _ => {
@@ -22,14 +22,14 @@ fn drawn_limits(dimensions: Size, count: Size, range: Int, seed: Int = 1) -> Lis
 }
 
 // Moves the region that they describe by this much along each of its first axes.
-fn moved(limits: [Limit], way: [Int]) -> List<Limit> {
+pub fn moved(limits: [Limit], way: [Int]) -> List<Limit> {
   limits.map(limit => {
     shift = List.filled_by(way.size, axis => way[axis] * limit.terms[axis]).sum()
     Limit { ..limit, bound: limit.bound + shift }
   })
 }
 
-fn region(limits: [Limit]) -> Polyhedron {
+pub fn region(limits: [Limit]) -> Polyhedron {
   constraints = limits.map(limit => Constraint.at_most(limit.terms, limit.bound))
   Polyhedron.from_constraints(limits[0].terms.size, constraints)
 }
@@ -42,7 +42,7 @@ fn with_counter(limits: [Limit], value: Int) -> List<Limit> {
 }
 
 // The numbers of constraints, corners and rays.
-fn sizes(shape: Polyhedron) -> (Int, Int, Int) {
+pub fn sizes(shape: Polyhedron) -> (Int, Int, Int) {
   (shape.constraints().size, shape.points().size, shape.rays().size)
 }
 
@@ -85,7 +85,7 @@ test "widening is quick on a loop's first pass, when its counter makes the regio
   expect widened.rays() == [Direction([1, 0, 0, 0, 0, 0, 0, 1])]
 }
 
-type Shape = solid | unbounded | flat
+pub type Shape = solid | unbounded | flat
 
 // The limits of some region in eight dimensions.
 fn limits_of(shape: Shape, count: Size, seed: Int) -> List<Limit> {
@@ -164,7 +164,7 @@ test "the hull of a region and its moved copy is quick, in either order" {
   expect hull == first.sum(segment_to(List.filled_by(Size(dimensions), axis => Int(axis == 0))))
 }
 
-fn segment_to(end: [Int]) -> Polyhedron {
+pub fn segment_to(end: [Int]) -> Polyhedron {
   Polyhedron.from_generators(end.size, [Point(List.filled(end.size, 0)), Point(end)])
 }
 
@@ -223,7 +223,7 @@ test "a region with few corners is quickly made from its thousands of sides" {
 }
 
 // The sum of the quantities on these axes, out of eight.
-fn sum_of(axes: [Int]) -> Formula { Formula(List.filled_by(8, axis => Int(axes.has(axis)))) }
+pub fn sum_of(axes: [Int]) -> Formula { Formula(List.filled_by(8, axis => Int(axes.has(axis)))) }
 
 test "a reversible assignment or step is quick, both ways" {
   original = region(drawn_limits(8, 25, 9))

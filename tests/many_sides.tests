@@ -1,0 +1,65 @@
+// Regions in eight dimensions with thousands of sides, and up to a thousand or so corners. They're
+// quick to make in stages, but finding either description from just the other can take minutes.
+// Stet's limits on a test are what catch a call that does so.
+
+import polyhedra { Constraint, Direction, Formula, Point, Polyhedron }
+import ./many_corners { drawn_limits, region, sizes, sum_of }
+
+fn unit(axis: Int) -> List<Int> { List.filled_by(8, i => Int(i == axis)) }
+
+fn origin() -> Point { Point(List.filled(8, 0)) }
+
+fn hull_of_points(count: Size, seed: Int = 1) -> Polyhedron {
+  Polyhedron.from_generators(8, drawn_limits(8, count, 9, seed).map(row => Point(row.terms)))
+}
+
+// The region where each of the first few quantities is at most this bound.
+fn capped(count: Size, bound: Int) -> Polyhedron {
+  Polyhedron.from_constraints(
+    8,
+    List.filled_by(count, axis => Constraint.at_most(unit(axis), bound)),
+  )
+}
+
+fn cut_hull(cut_count: Size) -> Polyhedron { hull_of_points(25).intersection(capped(cut_count, 0)) }
+
+// Lets every quantity grow without a bound.
+fn opened(shape: Polyhedron) -> Polyhedron {
+  shape.sum(
+    Polyhedron.from_generators(8, [origin()], List.filled_by(8, axis => Direction(unit(axis))))
+  )
+}
+
+fn stepped_to(shape: Polyhedron, axes: [Int]) -> Polyhedron {
+  shape.forward(axes.map(axis => sum_of([axis])))
+}
+
+test "a cut hull's axes are quickly kept, swapped or repeated" {
+  original = cut_hull(3)
+  expect sizes(original) == (2400, 1258, 0)
+  expect original.project([0, 1, 2, 3, 4, 5, 6, 7]) == original
+
+  swapped = [1, 0, 2, 3, 4, 5, 6, 7]
+  expect original.project(swapped) == stepped_to(original, swapped)
+
+  repeated = original.project([0, 1, 2, 3, 4, 5, 6, 7, 0])
+  expect sizes(repeated) == (1 + 2400, 1258, 0)
+  expect "{repeated.constraints().filter(limit => limit.relation() == :equal)}" == "[x0 - x8 = 0]"
+}
+
+test "a cut hull's last axis is quickly dropped" {
+  (original, axes) = (cut_hull(3), [0, 1, 2, 3, 4, 5, 6])
+  shadow = original.project(axes)
+  expect sizes(shadow) == (1089, 860, 0) and shadow == stepped_to(original, axes)
+}
+
+test "an opened region's axes are quickly swapped or dropped" {
+  set_time_limit(120s)
+  original = opened(region(drawn_limits(8, 25, 9)))
+  expect sizes(original) == (6396, 1240, 8)
+
+  (swapped, firsts) = ([1, 0, 2, 3, 4, 5, 6, 7], [0, 1, 2, 3, 4, 5, 6])
+  expect original.project(swapped) == stepped_to(original, swapped)
+  shadow = original.project(firsts)
+  expect sizes(shadow) == (3273, 748, 7) and shadow == stepped_to(original, firsts)
+}
