@@ -3,7 +3,8 @@
 // Stet's limits on a test are what catch a call that does so.
 
 import polyhedra { Constraint, Direction, Formula, Point, Polyhedron }
-import ./many_corners { drawn_limits, region, sizes, sum_of }
+import random
+import ./many_corners { Limit, Shape, drawn_limits, region, sizes, sum_of }
 
 fn unit(axis: Int) -> List<Int> { List.filled_by(8, i => Int(i == axis)) }
 
@@ -62,4 +63,33 @@ test "an opened region's axes are quickly swapped or dropped" {
   expect original.project(swapped) == stepped_to(original, swapped)
   shadow = original.project(firsts)
   expect sizes(shadow) == (3273, 748, 7) and shadow == stepped_to(original, firsts)
+}
+
+// The hull of some points, cut through its middle by three slanted limits.
+fn many_sided(shape: Shape, seed: Int) -> Polyhedron {
+  cuts = region(drawn_limits(8, 3, 2, seed + 100).map(limit => Limit { ..limit, bound: 1 }))
+  few_cornered(shape, if shape == :flat { 27 } else { 22 }, seed).intersection(cuts)
+}
+
+fn few_cornered(shape: Shape, count: Size, seed: Int) -> Polyhedron {
+  rows = drawn_limits(8, count, 9, seed).map(row => row.terms)
+  match shape {
+    :solid => hull_of_points(count, seed)
+    :flat => Polyhedron.from_generators(8, rows.map(row => Point(row[..7] + [2 * row[0] + 1])))
+    :unbounded =>
+      Polyhedron.from_generators(8, rows[1..].map(row => Point(row)), [Direction(rows[0])])
+  }
+}
+
+test "any projection of a region with many sides and corners is quick, and agrees with a step" {
+  set_time_limit(120s)
+  original = many_sided(each(Shape.all), 2)
+  expect original.constraints().size > original.points().size > 800
+
+  var rng = random.new(1), shuffled = List.filled_by(8, axis => Int(axis))
+  for dropped in 0..=4 {
+    rng.shuffle(edit shuffled)
+    axes = shuffled[dropped..] + shuffled[8 - rng.below(3)..]
+    expect original.project(axes) == stepped_to(original, axes)
+  }
 }
