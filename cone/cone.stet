@@ -10,10 +10,11 @@ import ./edges { crossings_are_enough, edge_passes_both_tests, is_crossing, span
 import ./frame { Frame, all_fit, is_orthogonal, echelon_basis }
 import ./incidence { Edge, Incidence, Indexes, are_indexes, first_indexes, has_edge }
 import ./inverse { Inverse, comes_back }
-import ./moves { tells_apart, tilted }
+import ./moves { is_beneath, tells_apart, tilted }
 import ./simplex { RayFinder, needed_first }
 
-part draft, draft_lemmas, image, image_lemmas, inner, search, select, select_lemmas, widening
+part conversion, draft, draft_lemmas, inner, search
+part image, image_lemmas, select, select_lemmas, widening
 
 // Both frames are minimal and canonical, so equal cones are `==`. The width is the size of each
 // vector.
@@ -129,21 +130,12 @@ pub fn Cone.cut(self, constraints: Frame) -> Cone {
   claim @constraints.allows_all(result.generators) and constraints.allows_all(result.generators)
   claim every x: Ideal { result.has(x) == (@has(x) and constraints.allows(x)) }
 
-  // This also sorts the rows. In a random order, the cones along the way can be exponentially
-  // larger than the answer, as they are for a cube's corners.
-  added = constraints.canonical()
-  var draft = Draft.of(self)
-  spec start = draft
-  for at, equality in added.lines {
-    invariant draft.is_cut_from(start, Frame { lines: added.lines[..at] })
-
-    draft.cut(equality)
-    draft.cut(equality.neg())
+  var conversion = Conversion(self, constraints)
+  loop {
+    cone = conversion.take_turn(turn_length) else continue
+    proof duality.generators_stand_for_all(@width, cone.constraints, cone.generators, constraints)
+    return cone
   }
-
-  cone = draft.cut_all(added.rays)
-  proof duality.generators_stand_for_all(@width, cone.constraints, cone.generators, constraints)
-  cone
 }
 
 // Returns the smallest cone that holds this one and these generators.

@@ -34,45 +34,12 @@ fn Draft.of(cone: Cone) -> Draft {
   }
 }
 
-fn Draft.into_cone(take self) -> Cone {
+fn Draft.to_cone(edit self) -> Cone {
   proved require @is_consistent() and @is_exact()
-  claim result.is_cut_from(old self, Frame {})
+  claim result.is_cut_from(old self, Frame {}) and @is_cut_from(old self, Frame {})
 
   @minimize()
   Cone.of_minimal(@width, @constraints, @generators)
-}
-
-// Returns the part of the cone that meets all these inequalities. The cones along the way can have
-// far more rays than that does, so the cuts take turns with a search that doesn't go through them.
-fn Draft.cut_all(take self, rows: [Vector]) -> Cone {
-  proved require @is_consistent() and @is_exact() and all_fit(rows, @width)
-  claim result.is_cut_from(old self, Frame { rays: rows })
-
-  var search = Search(@width, Frame { lines: @constraints.lines, rays: @constraints.rays + rows })
-  var done = 0
-  while done < rows.size and not @has_outgrown(rows.size) {
-    // Whenever this stops, just the rows from `done` on are left.
-    invariant @is_cut_from(old self, Frame { rays: rows[..done] })
-
-    if search.take_turn(self, @cost_of_cut(rows[done])) is some(cone) { return cone }
-    @cut(rows[done])
-    done += 1
-  }
-
-  if done == rows.size { return @into_cone() }
-  if search.take_turn(self, @cost_of_ordering(rows[done..])) is some(cone) { return cone }
-
-  // Rows that later ones make redundant can have far more rays than the answer does.
-  rest = needed_first(rows[done..], @constraints, @width)
-  spec halfway = self
-  for at, row in rest {
-    invariant @is_cut_from(halfway, Frame { rays: rest[..at] })
-
-    if search.take_turn(self, @cost_of_cut(row)) is some(cone) { return cone }
-    @cut(row)
-  }
-
-  @into_cone()
 }
 
 // The cone's dimension, not counting its lines.

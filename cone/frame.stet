@@ -31,6 +31,12 @@ pub fn Frame.add_all(edit self, other: Frame) {
   @rays.extend(other.rays)
 }
 
+pub fn Frame.joined(self, other: Frame) -> Frame {
+  claim every x: Ideal { result.allows(x) == (@allows(x) and other.allows(x)) }
+
+  Frame { lines: @lines + other.lines, rays: @rays + other.rays }
+}
+
 // Returns the rays, and then each line as two opposite rays.
 pub fn Frame.as_rays(self) -> List<Vector> {
   claim every rows: Frame {

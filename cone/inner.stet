@@ -18,7 +18,7 @@ fn Inner.new(width: Size, rows: Frame) -> Inner {
   while ray_off(inner.polar.generators.lines, inner.finder) is some(ray) { inner.add(ray) }
 
   // Each later facet is a mix of two earlier ones, so it's in canonical form if the first ones are.
-  start = inner.polar.into_cone()
+  start = inner.polar.to_cone()
   facets = Frame { lines: start.generators.lines, rays: rows.rays }.canonical().rays
   Inner { ..inner, polar: Draft.of(start), final_facets: Set.of(facets) }
 }
@@ -56,7 +56,8 @@ fn Inner.checked_cone(self, width: Size, rows: Frame) -> Cone? {
   proved require rows.fits(width)
   claim if result is some(cone) { cone.is_described_by(width, rows) }
 
-  cone = (copy @polar).into_cone().polar()
+  var hull = copy @polar
+  cone = hull.to_cone().polar()
   if cone.width != width or not rows.is_met_by(cone.generators) { return none }
 
   proof duality.generators_stand_for_all(width, cone.constraints, cone.generators, rows)
