@@ -13,7 +13,7 @@ import ./inverse { Inverse, comes_back }
 import ./moves { is_beneath, tells_apart, tilted }
 import ./simplex { RayFinder, needed_first }
 
-part conversion, draft, draft_lemmas, inner, search
+part conversion, draft, draft_lemmas, inner, race, search
 part image, image_lemmas, select, select_lemmas, widening
 
 // Both frames are minimal and canonical, so equal cones are `==`. The width is the size of each

@@ -39,7 +39,6 @@ test "the order of cuts doesn't matter, and each description gives the other" (
   expect Cone.origin(3).extend(cone.generators) == cone
 }
 
-// `select` only rearranges cones that are too large for the model in tests/ to judge.
 test "rearranging both descriptions gives the cone that the selected generators do" (seed: u64) {
   var rng = random.new(seed)
   for width in 1..=5 {
@@ -109,5 +108,25 @@ test "carrying both descriptions gives the cone that the generators' images do" 
     freed = Cone.generated_by(width, generators).extend(Frame { lines: inverse.kernel })
     expect freed.carried(matrix, inverse)
       == Cone.generated_by(rows.size, generators.map(generator => matrix.times(generator)))
+  }
+}
+
+// The cones that the model in tests/ can judge are nearly all done in their first turn.
+test "a conversion gives the same cone, however short its turns are" (seed: u64) {
+  var rng = random.new(seed)
+  for width in 0..=6 {
+    (first, second) = (random_rows(edit rng, width), random_rows(edit rng, width))
+    var conversion = Conversion(Cone.space(width).cut(first), second), cone: Cone? = none
+    while cone is none { cone = conversion.take_turn(rng.below(100)) }
+    expect cone == Cone.space(width).cut(first.joined(second))
+  }
+}
+
+test "rebuilding gives the cone that extending does" (seed: u64) {
+  var rng = random.new(seed)
+  for width in 0..=6 {
+    cone = Cone.generated_by(width, random_rows(edit rng, width))
+    more = random_rows(edit rng, width)
+    expect cone.extend_or_rebuild(more) == cone.extend(more)
   }
 }

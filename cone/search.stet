@@ -60,6 +60,15 @@ fn Search.take_turn(edit self, rival: Draft, work: Int) -> Cone? {
 const cost_of_a_new_vector = 30
 const sample_spacing = 32
 
+// Any conversion from this cone checks each row against each ray, and goes through their contacts
+// again to minimize the answer.
+fn Cone.cost_of_starting(self) -> Int {
+  (rows, rays) = (@constraints.rays, @generators.rays)
+  if rows.is_empty() or rays.is_empty() { return 0 }
+  bits = rows[rows.size / 2].bit_length() + rays[rays.size / 2].bit_length()
+  3 * rows.size * rays.size * slowdown(bits)
+}
+
 // A cut looks at every ray. For each that it removes, it looks for neighbors and makes new rays,
 // and a ray that's on more rows has more of those.
 fn Draft.cost_of_cut(self, row: Vector) -> Int {

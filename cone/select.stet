@@ -11,16 +11,16 @@ pub fn Cone.select(self, positions: [Int]) -> Cone {
 
   dropped = first_indexes(@width).filter(axis => not positions.has(axis))
 
-  // Freeing axes lists the facets of a shadow for each, so it doesn't pay if most of them go.
-  kept_count = @width - dropped.size
-  if kept_count <= dropped.size or not @is_slow_to_rebuild(kept_count) {
+  // Freeing axes lists the facets of a shadow for each, so it doesn't pay if most of them go. Up
+  // to a width of 4, a cone has at most twice as many facets as rays.
+  if @width - dropped.size <= max(4, dropped.size) {
     images = @generators.select(positions)
     proof @images_are_spanned(positions, images)
     return Cone.generated_by(positions.size, images)
   }
 
   free = Frame { lines: dropped.map(axis => Vector.unit(@width, axis)) }
-  freed = @extend(free)
+  freed = @extend_or_rebuild(free)
   proof freeing_keeps_images(self, positions, dropped, free, freed)
   freed.rearranged(positions)
 }
