@@ -4,7 +4,7 @@
 
 import polyhedra { Constraint, Direction, Formula, Point, Polyhedron }
 import random
-import ./many_corners { Limit, Shape, drawn_limits, region, sizes, sum_of }
+import ./many_corners { Limit, Shape, drawn_limits, region, segment_to, sizes, sum_of }
 
 fn unit(axis: Int) -> List<Int> { List.filled_by(8, i => Int(i == axis)) }
 
@@ -92,4 +92,33 @@ test "any projection of a region with many sides and corners is quick, and agree
     axes = shuffled[dropped..] + shuffled[8 - rng.below(3)..]
     expect original.project(axes) == stepped_to(original, axes)
   }
+}
+
+fn shifted(shape: Polyhedron) -> Polyhedron { shape.assign([(0, Formula(unit(0), 1))]) }
+
+test "a point is quickly added to a cut hull or an opened region, in either order" {
+  set_time_limit(120s)
+  original = if each(true, false) { cut_hull(3) } else { opened(region(drawn_limits(8, 25, 9))) }
+  point = Polyhedron.from_generators(8, [Point(unit(0))])
+  expect original.sum(point) == shifted(original) and point.sum(original) == shifted(original)
+}
+
+// Adds start + t * way to each point, for each t that meets the limits. It goes through a ninth
+// quantity, and takes no sum.
+fn swept(shape: Polyhedron, start: [Int], way: [Int], limits: [Constraint]) -> Polyhedron {
+  quantities = List.filled_by(9, axis => Formula(unit(axis) + [Int(axis == 8)]))
+  shape.backward(quantities[..8], 9)
+    .intersection(Polyhedron.from_constraints(1, limits).backward(quantities[8..], 9))
+    .forward(List.filled_by(8, axis => Formula(unit(axis) + [way[axis]], start[axis])))
+}
+
+fn zero_to_one() -> List<Constraint> { [Constraint.at_least([1], 0), Constraint.at_most([1], 1)] }
+
+test "a segment is quickly added to a cut hull" {
+  set_time_limit(120s)
+  (cut_count, expected) = each((2, (4547, 1025, 0)), (3, (4121, 2123, 0)))
+  original = cut_hull(Size(cut_count))
+  total = original.sum(segment_to(unit(0)))
+  expect sizes(total) == expected
+  expect total == swept(original, List.filled(8, 0), unit(0), zero_to_one())
 }
