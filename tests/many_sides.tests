@@ -122,3 +122,17 @@ test "a segment is quickly added to a cut hull" {
   expect sizes(total) == expected
   expect total == swept(original, List.filled(8, 0), unit(0), zero_to_one())
 }
+
+test "any point, segment, ray or line is quickly added to a region with many sides and corners" {
+  set_time_limit(120s)
+  original = many_sided(each(Shape.all), 2)
+  rows = drawn_limits(8, 2, 9, 3)
+  (start, way) = (rows[0].terms, rows[1].terms)
+  for count in 0..=3 {
+    // With none of these limits on t it's a line, and with all three it's a point.
+    limits = copy (zero_to_one() + [Constraint.at_most([1], 0)])[..count]
+    small = swept(Polyhedron.from_generators(8, [origin()]), start, way, limits)
+    total = if count % 2 == 0 { original.sum(small) } else { small.sum(original) }
+    expect total == swept(original, start, way, limits)
+  }
+}
