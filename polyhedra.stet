@@ -373,9 +373,11 @@ pub fn Polyhedron.sum(self, other: Polyhedron) -> Polyhedron fails DimensionMism
   spec our_frame = ours
   spec their_frame = theirs
   both = Frame { lines: ours.lines + theirs.lines, rays: ours.rays + theirs.rays }
-  pairs = if @cone.is_slow_to_rebuild(@cone.width) or other.cone.is_slow_to_rebuild(@cone.width) {
+
+  // Up to three dimensions, a region has at most twice as many sides as corners.
+  pairs = if @dimensions() > 3 {
     (first, second) = (@cone.select(our_places), other.cone.select(their_places))
-    hull = first.hull(second)
+    hull = first.hull_or_rebuild(second)
     proof {
       @cone.images_are_spanned(our_places, our_frame)
       other.cone.images_are_spanned(their_places, their_frame)

@@ -34,7 +34,9 @@ pub fn Frame.add_all(edit self, other: Frame) {
 pub fn Frame.joined(self, other: Frame) -> Frame {
   claim every x: Ideal { result.allows(x) == (@allows(x) and other.allows(x)) }
 
-  Frame { lines: @lines + other.lines, rays: @rays + other.rays }
+  var both = copy self
+  both.add_all(other)
+  both
 }
 
 // Returns the rays, and then each line as two opposite rays.

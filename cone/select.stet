@@ -25,14 +25,6 @@ pub fn Cone.select(self, positions: [Int]) -> Cone {
   freed.rearranged(positions)
 }
 
-// Returns true if finding the constraints again, from just the generators, could take far longer
-// than the answer's size suggests. Up to a width of 4, a cone has at most twice as many facets as
-// rays. Beyond that, some of a cone's rays can span many more facets than all of them do, which
-// matters if it has a lot of rays and fewer facets.
-pub fn Cone.is_slow_to_rebuild(self, new_width: Int) -> Bool {
-  new_width > 4 and @generators.rays.size > max(@width * @width, @constraints.rays.size)
-}
-
 // Selects from both descriptions, when no constraint involves a coordinate that's left out.
 fn Cone.rearranged(self, positions: [Int]) -> Cone {
   proved require @only_limits(positions) and every axis in positions { axis < @width }
