@@ -136,3 +136,10 @@ test "any point, segment, ray or line is quickly added to a region with many sid
     expect total == swept(original, start, way, limits)
   }
 }
+
+test "a hull of points is quickly widened to the sides of one with a point more" {
+  (count, expected) = each((20, (1221, 21, 0)), (18, (868, 19, 0)))
+  next = hull_of_points(Size(count + 1))
+  expect sizes(next) == expected
+  expect hull_of_points(Size(count)).widen(next, next.constraints()) == next
+}
