@@ -143,3 +143,53 @@ test "a hull of points is quickly widened to the sides of one with a point more"
   expect sizes(next) == expected
   expect hull_of_points(Size(count)).widen(next, next.constraints()) == next
 }
+
+// Expects just the region that has the list's limits and the unmoved ones. Both regions have to
+// meet the whole list, and have the same equalities as it does.
+fn expect_widening_to_stop(before: Polyhedron, next: Polyhedron, limits: [Constraint]) {
+  var shuffled = copy limits, rng = random.new(1)
+  rng.shuffle(edit shuffled)
+  widened = before.widen(next, shuffled)
+  expected = Set.of(limits + before.constraints().filter(limit => meets(next, limit)))
+  expect expected.has_all(Set.of(widened.constraints()))
+  expect expected.all(limit => meets(widened, limit))
+}
+
+fn meets(shape: Polyhedron, limit: Constraint) -> Bool {
+  Polyhedron.from_constraints(8, [limit]).contains(shape) == :yes
+}
+
+test "widening with a list is quick when only the list keeps its answer small" {
+  set_time_limit(120s)
+  shape = each(Shape.all)
+  (before, next) = (few_cornered(shape, 18, 1), few_cornered(shape, 19, 1))
+  (old_sides, old_corners) = (Set.of(before.constraints()), before.points())
+  new_corner =
+    Polyhedron.from_generators(8, next.points().filter(point => not old_corners.has(point)))
+  expect_widening_to_stop(before, next, next.constraints())
+  expect_widening_to_stop(
+    before,
+    new_corner,
+    next.constraints().filter(side => not old_sides.has(side)),
+  )
+  expect_widening_to_stop(before, next, few_cornered(shape, 20, 1).constraints())
+}
+
+test "a region with many sides and corners is quickly widened to the next one's sides" {
+  set_time_limit(120s)
+  next = many_sided(each(Shape.all), 2)
+  expect next.intersection(capped(1, 0)).widen(next, next.constraints()) == next
+}
+
+test "widening is quick whether a hull's many sides are in the list, or are the unmoved ones" {
+  set_time_limit(120s)
+  hull = hull_of_points(25)
+  if each(true, false) {
+    cuts = capped(3, 0)
+    (before, next) = (hull_of_points(10).intersection(cuts), hull_of_points(14).intersection(cuts))
+    expect_widening_to_stop(before, next, hull.constraints())
+  } else {
+    (before, next) = (hull.intersection(capped(8, 6)), hull.intersection(capped(8, 7)))
+    expect_widening_to_stop(before, next, capped(8, 8).constraints())
+  }
+}
