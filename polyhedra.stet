@@ -494,14 +494,19 @@ pub fn Polyhedron.widen(self, next: Polyhedron, limits: [Constraint] = []) -> Po
   check_dimensions(@dimensions(), next.dimensions())
   for limit in limits { check_dimensions(@dimensions(), limit.dimensions()) }
 
-  widened = @standard_widening(next)
-  if limits.is_empty() { return widened }
+  // If the widening is one of the two regions, no limit that both meet can cut it.
+  if limits.is_empty() or @is_empty() or @contains(next) is :yes { return @standard_widening(next) }
 
   inequalities = limits.flat_map(limit => limit.inequalities())
   stops = @cone.stops(next.cone, inequalities)
   proof stops_keep_out_what_lies_beyond(self, next, limits, inequalities, stops)
   proof shared_limits_are_stops(self, next, limits)
-  Polyhedron.of_cone(widened.cone.cut(stops))
+  stable = @cone.stable_rows(@facets(), next.cone)
+  space = Polyhedron.universe(@dimensions()).cone
+
+  // `next` meets all these rows, so it's the answer if its own sides are among them.
+  if space.constraints.joined(stable).joined(stops).lists_all(next.cone.constraints) { return next }
+  Polyhedron.of_cone(space.cut_by_both(stable, stops))
 }
 
 // The widening without a list of limits.

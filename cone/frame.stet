@@ -78,6 +78,18 @@ pub fn Frame.is_met_by(self, generators: Frame) -> Bool {
   generators.as_rays().all(ray => @broken_row(ray) is none)
 }
 
+// Reads both frames as constraints, and returns true if each of the other's is one of this one's.
+// That can only be seen if the other is canonical.
+pub fn Frame.lists_all(self, other: Frame) -> Bool {
+  claim every x: Ideal {
+    if result and @allows(x) { other.allows(x) }
+  }
+
+  ours = @canonical()
+  inequalities = Set.of(ours.rays)
+  ours.lines == other.lines and other.rays.all(row => inequalities.has(row))
+}
+
 // Returns a frame for the same cone. If two frames for one cone have no redundant rays, and none
 // that should be lines, then their canonical forms are equal.
 pub fn Frame.canonical(self) -> Frame {

@@ -21,11 +21,8 @@ fn Cone.extend_or_rebuild(self, generators: Frame) -> Cone {
   var rebuild = Conversion(Cone.space(@width), @generators.joined(generators))
   if rebuild.take_turn(turn_length + @cost_of_starting()) is some(cone) { return cone.polar() }
 
-  var extension = Conversion((copy self).polar(), generators)
-  loop {
-    if extension.take_turn(turn_length) is some(cone) { return cone.polar() }
-    if rebuild.take_turn(turn_length) is some(cone) { return cone.polar() }
-  }
+  extension = Conversion((copy self).polar(), generators)
+  first_to_finish(Stages { conversion: extension }, Stages { conversion: rebuild }).polar()
 }
 
 // The same, for `hull`.
@@ -39,4 +36,74 @@ pub fn Cone.hull_or_rebuild(self, other: Cone) -> Cone {
   } else {
     other.extend_or_rebuild(@generators)
   }
+}
+
+// Cuts by both sets of rows. Either set alone may leave vastly more rays than both do, or vastly
+// fewer. So while this takes them in order, it searches from the inside for the answer, and for a
+// start on the other order.
+pub fn Cone.cut_by_both(self, first: Frame, second: Frame) -> Cone {
+  proved require first.fits(@width) and second.fits(@width)
+  claim result.width == @width
+  claim every x: Ideal {
+    result.has(x) == (@has(x) and first.allows(x) and second.allows(x))
+  }
+
+  var in_order = Stages { conversion: Conversion(self, first), rest: second }
+  if in_order.take_turn() is some(cone) { return cone }
+
+  second_rows = @constraints.joined(second)
+  var answer = Search(@width, second_rows.joined(first).canonical())
+  var start = Search(@width, second_rows)
+  loop {
+    if in_order.take_turn() is some(cone) { return cone }
+
+    // The last stage has a search for the answer of its own.
+    draft = in_order.conversion.draft
+    if not in_order.is_at_last() and answer.take_turn(draft, turn_length) is some(cone) {
+      return cone
+    }
+
+    // Each row costs a cut, so the other order is only worth trying if it has fewer left.
+    if start.take_turn(draft, turn_length) is some(cone)
+        and cone.constraints.rays.size > first.rays.size {
+      return first_to_finish(Stages { conversion: Conversion(cone, first) }, in_order)
+    }
+  }
+}
+
+// A conversion, and any more rows to cut its cone by afterward.
+type Stages { conversion: Conversion, rest: Frame = Frame {} }
+  claim @rest.fits(@conversion.search.width)
+
+fn Stages.is_at_last(self) -> Bool { @rest == Frame {} }
+
+fn Stages.take_turn(edit self) -> Cone? {
+  claim @conversion.search.width == old @conversion.search.width
+  claim every x: Ideal { @leads_to(x) == (old self).leads_to(x) }
+  claim if result is some(cone) { (old self).ends_with(cone) }
+
+  while @conversion.take_turn(turn_length) is some(cone) {
+    if @is_at_last() { return cone }
+    self = Stages { conversion: Conversion(cone, @rest) }
+  }
+
+  none
+}
+
+fn first_to_finish(take ours: Stages, take theirs: Stages) -> Cone {
+  claim (old ours).ends_with(result) or (old theirs).ends_with(result)
+
+  loop {
+    if ours.take_turn() is some(cone) { return cone }
+    if theirs.take_turn() is some(cone) { return cone }
+  }
+}
+
+// Whether x is left after the last stage.
+spec fn Stages.leads_to(self, x: Ideal) -> Bool {
+  x.fits(@conversion.search.width) and @conversion.search.rows.allows(x) and @rest.allows(x)
+}
+
+spec fn Stages.ends_with(self, cone: Cone) -> Bool {
+  cone.width == @conversion.search.width and every x: Ideal { cone.has(x) == @leads_to(x) }
 }
