@@ -76,6 +76,38 @@ test "widening is quick when its list has a thousand bounds for each quantity" {
   expect sizes(region(limits).widen(region(moved(limits, [1])), bounds)) == (29, 1181, 0)
 }
 
+// For each k from `first` to `last`, keeps each of eight quantities within 1000 + 1/k of 0.
+fn fractional_boxes(first: Int, last: Int) -> List<Constraint> {
+  var limits = List<Constraint>()
+  for k in first..=last {
+    for axis in 0..8 {
+      terms = List.filled_by(8, i => k * Int(i == axis))
+      limits.push(Constraint.at_most(terms, 1000 * k + 1))
+      limits.push(Constraint.at_least(terms, -1000 * k - 1))
+    }
+  }
+
+  limits
+}
+
+test "widening is quick when its list has thousands of bounds that are fractions" {
+  (limits, count) = (drawn_limits(8, 25, 9), each(500, 2000))
+  (before, next) = (region(limits), region(moved(limits, [1])))
+  widened = before.widen(next, fractional_boxes(1, count))
+  expect sizes(widened) == (29, 1181, 0)
+  expect widened == before.widen(next, fractional_boxes(count, count))
+}
+
+test "a region is quickly made from thousands of bounds that are fractions" {
+  limits = drawn_limits(8, 25, 9)
+  unmoved = limits
+    .filter(limit => limit.terms[0] <= 0)
+    .map(limit => Constraint.at_most(limit.terms, limit.bound))
+  expect unmoved.size == 17
+  expect Polyhedron.from_constraints(8, fractional_boxes(1, 500) + unmoved)
+    == region(limits).widen(region(moved(limits, [1])), fractional_boxes(500, 500))
+}
+
 test "widening is quick on a loop's first pass, when its counter makes the region flat" {
   limits = drawn_limits(7, 24, 9)
   widened = region(with_counter(limits, 0)).widen(region(with_counter(moved(limits, [1]), 1)))
