@@ -152,6 +152,36 @@ test "widening quickly keeps just the limits that still hold, whatever the next 
   expect before.widen(next) == Polyhedron.from_constraints(8, unmoved)
 }
 
+// Keeps eight slanted sums within 10^6 + 1/k of 0. The tilt is added to each last coefficient.
+fn slanted_box(k: Int, tilt: Int) -> List<Constraint> {
+  drawn_limits(8, 8, 9, 5).flat_map(limit => {
+    var terms = limit.terms.map(term => k * term)
+    terms[7] += tilt
+    [Constraint.at_most(terms, 1_000_000 * k + 1), Constraint.at_least(terms, -1_000_000 * k - 1)]
+  })
+}
+
+test "parallel limits cost no more than their tightest, however they're written" {
+  set_time_limit(120s)
+  shape = each(Shape.all)
+  limits = limits_of(shape, 25, 2)
+  (before, next) = (region(limits), region(moved(limits, [1])))
+
+  // A flat region's last quantity is 0, so limits that only differ there are parallel within it.
+  var boxes = List
+    .filled_by(1000, at => slanted_box(at + 1, if shape == :flat { at % 100 } else { 0 }))
+    .flat_map(box => box)
+  var rng = random.new(1)
+  rng.shuffle(edit boxes)
+  if each(true, false) {
+    expect before.widen(next, boxes) == before.widen(next, slanted_box(1000, 0))
+  } else {
+    unmoved = before.widen(next).constraints()
+    expect Polyhedron.from_constraints(8, boxes + unmoved)
+      == Polyhedron.from_constraints(8, slanted_box(1000, 0) + unmoved)
+  }
+}
+
 test "widening quickly tilts a flat region's sides until they touch any next region" {
   seed = each(2, 3)
   var rng = random.new(u64(seed))
