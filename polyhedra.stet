@@ -17,6 +17,7 @@ import ./cone/cone { Cone, Source, implies_those_met }
 import ./cone/duality { spans }
 import ./cone/frame { Frame, all_fit, is_cleared, is_echelon, is_orthogonal }
 import ./cone/moves { is_beneath, outweighed, sum_through, tells_apart }
+import ./cone/parallel { tightest }
 import ./constraint
 import ./coordinates { check_dimensions, is_direction, is_point }
 import ./exact/farkas { is_combination }
@@ -152,7 +153,7 @@ fn Polyhedron.constrained_by(dimensions: Size, rows: Frame) -> Polyhedron {
     result.includes(x) == (is_position(x, dimensions) and rows.allows(x))
   }
 
-  Polyhedron.of_cone(Polyhedron.universe(dimensions).cone.cut(rows))
+  Polyhedron.of_cone(Polyhedron.universe(dimensions).cone.cut(tightest(rows, dimensions + 1)))
 }
 
 fn Polyhedron.generated_by(dimensions: Size, generators: Frame) -> Polyhedron {
@@ -506,7 +507,9 @@ pub fn Polyhedron.widen(self, next: Polyhedron, limits: [Constraint] = []) -> Po
 
   // `next` meets all these rows, so it's the answer if its own sides are among them.
   if space.constraints.joined(stable).joined(stops).lists_all(next.cone.constraints) { return next }
-  Polyhedron.of_cone(space.cut_by_both(stable, stops))
+
+  needed = tightest(Frame { lines: stable.lines, rays: stops.rays }, @cone.width)
+  Polyhedron.of_cone(space.cut_by_both(stable, needed))
 }
 
 // The widening without a list of limits.

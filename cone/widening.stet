@@ -45,8 +45,7 @@ pub fn Cone.stable_rows(self, facets: [Vector], next: Cone) -> Frame {
 }
 
 // Returns those of the inequalities that both cones meet. Any other would cut off a point of one.
-// A verifier's list has many that differ only in their bound, and each would cost a cut, so this
-// takes the tightest first and leaves out the rest.
+// Of those that are parallel, it keeps just the tightest.
 pub fn Cone.stops(self, next: Cone, inequalities: [Vector]) -> Frame {
   proved require @width > 0 and next.width == @width and all_fit(inequalities, @width)
   claim result.lines.is_empty() and is_met_by_both(result, self, next)
@@ -56,8 +55,8 @@ pub fn Cone.stops(self, next: Cone, inequalities: [Vector]) -> Frame {
 
   claim implies_those_met(result.rays, inequalities, self, next)
 
-  var rows = copy inequalities, kept = List<Vector>()
-  rows.sort_with((a, b) => b.is_before(a))
+  rows = tightest_first(inequalities)
+  var kept = List<Vector>()
   for at, row in rows {
     invariant implies_those_met(kept, rows[..at], self, next)
 
@@ -68,21 +67,6 @@ pub fn Cone.stops(self, next: Cone, inequalities: [Vector]) -> Frame {
   }
 
   Frame { rays: kept }
-}
-
-// Returns true if the row is the original, or that with a higher bound. A row ends with its bound,
-// negated.
-fn is_loosened(row: Vector, original: Vector) -> Bool {
-  proved require row.entries.size == original.entries.size > 0
-  claim every x: Ideal {
-    if result and x.at(row.entries.size - 1) >= 0 { product(row, x) <= product(original, x) }
-  } by {
-    ideal.dot_ends_by(row.ideal(), x, row.entries.size)
-  }
-
-  last = row.entries.size - 1
-  row.entries[..last] == original.entries[..last]
-    and not original.entries[last].is_less_than(row.entries[last])
 }
 
 // Returns the hull's constraints. `rank` is its dimension, not counting this cone's lines. Adding
