@@ -85,6 +85,19 @@ fn main() {
 
 A limit that either region breaks is passed over, so a wrong guess can't lose a point. An equality counts as its two inequalities. Give the same list at every pass, since a list that keeps changing can keep the calculation from settling.
 
+To keep a widening of two regions in a variable, write `Polyhedron.widen(_, _)`. A plain `Polyhedron.widen` there needs the list at each call, since a stored function has no defaults.
+
+```stet
+import geometry/polyhedra { Point, Polyhedron }
+
+fn main() {
+  widen = Polyhedron.widen(_, _)
+  start = Polyhedron.from_generators(1, [Point([0])])
+  next = Polyhedron.from_generators(1, [Point([0]), Point([1])])
+  Console.print("{widen(start, next)}")  // {x0 >= 0}
+}
+```
+
 demo/main.stet is a small verifier, which uses widening to find a loop's invariant.
 
 | Call | What it gives |

@@ -107,3 +107,9 @@ test "an equality stops a widening from either side" {
   expect interval(200, 200).widen(interval(199, 200), [hundred]) == interval(100, 200)
   expect "{interval(99, 100).widen(interval(99, 101), [hundred])}" == "\{x0 >= 99}"
 }
+
+test "widening can be kept in a variable, with or without a list" {
+  (plain, with_list) = (Polyhedron.widen(_, _), Polyhedron.widen)
+  expect "{plain(interval(0, 0), interval(0, 1))}" == "\{x0 >= 0}"
+  expect with_list(interval(0, 0), interval(0, 1), [up_to(100)]) == interval(0, 100)
+}
