@@ -153,7 +153,9 @@ fn Polyhedron.constrained_by(dimensions: Size, rows: Frame) -> Polyhedron {
     result.includes(x) == (is_position(x, dimensions) and rows.allows(x))
   }
 
-  Polyhedron.of_cone(Polyhedron.universe(dimensions).cone.cut(tightest(rows, dimensions + 1)))
+  cone = Polyhedron.universe(dimensions).cone.cut(tightest(rows, dimensions + 1))
+  proof duality.generators_stand_for_all(cone.width, cone.constraints, cone.generators, rows)
+  Polyhedron.of_cone(cone)
 }
 
 fn Polyhedron.generated_by(dimensions: Size, generators: Frame) -> Polyhedron {
@@ -483,17 +485,21 @@ pub fn Polyhedron.widen(self, next: Polyhedron, limits: [Constraint] = []) -> Po
 
   // A list takes away just the points that lie beyond one of its limits, and adds none.
   claim if succeeds and limits.is_empty() { result == @standard_widening(next) }
-  claim if succeeds { @standard_widening(next).includes_all(result) }
   claim if succeeds {
-    every x: Ideal {
-      result.includes(x)
-        == (@standard_widening(next).includes(x)
-          and every limit in limits { not lies_beyond(x, limit, self, next) })
+    if @standard_widening(next) returns widened {
+      widened.includes_all(result) and every x: Ideal {
+        result.includes(x)
+          == (widened.includes(x)
+            and every limit in limits { not lies_beyond(x, limit, self, next) })
+      }
     }
   }
 
   check_dimensions(@dimensions(), next.dimensions())
   for limit in limits { check_dimensions(@dimensions(), limit.dimensions()) }
+
+  proof shared_limits_are_stops(self, next, limits)
+  proof neither_region_lies_beyond(self, next, limits)
 
   // If the widening is one of the two regions, no limit that both meet can cut it.
   if limits.is_empty() or @is_empty() or @contains(next) is :yes { return @standard_widening(next) }
@@ -501,12 +507,23 @@ pub fn Polyhedron.widen(self, next: Polyhedron, limits: [Constraint] = []) -> Po
   inequalities = limits.flat_map(limit => limit.inequalities())
   stops = @cone.stops(next.cone, inequalities)
   proof stops_keep_out_what_lies_beyond(self, next, limits, inequalities, stops)
-  proof shared_limits_are_stops(self, next, limits)
-  stable = @cone.stable_rows(@facets(), next.cone)
-  space = Polyhedron.universe(@dimensions()).cone
+  next.grown_to(@cone.stable_rows(@facets(), next.cone), stops)
+}
 
-  // `next` meets all these rows, so it's the answer if its own sides are among them.
-  if space.constraints.joined(stable).joined(stops).lists_all(next.cone.constraints) { return next }
+// Returns the region that a widening's stable rows and its stops leave. This one meets them all.
+fn Polyhedron.grown_to(self, stable: Frame, stops: Frame) -> Polyhedron {
+  proved require stable.fits(@cone.width) and stops.fits(@cone.width) and stops.lines.is_empty()
+  proved require every x: Ideal {
+    if @cone.has(x) { stable.allows(x) and stops.allows(x) }
+  }
+
+  claim result.dimensions() == @dimensions()
+  claim every x: Ideal {
+    result.includes(x) == (is_position(x, @dimensions()) and stable.allows(x) and stops.allows(x))
+  }
+
+  space = Polyhedron.universe(@dimensions()).cone
+  if space.constraints.joined(stable).joined(stops).lists_all(@cone.constraints) { return self }
 
   needed = tightest(Frame { lines: stable.lines, rays: stops.rays }, @cone.width)
   Polyhedron.of_cone(space.cut_by_both(stable, needed))
@@ -522,6 +539,16 @@ fn Polyhedron.standard_widening(self, next: Polyhedron) -> Polyhedron fails Dime
       if @has_limit(limit) and next.stays_within(limit) { result.implies(limit) }
     }
   }
+
+  claim if succeeds and not @is_empty() and not @covers(next) {
+    every x: Ideal {
+      result.includes(x)
+        == (is_position(x, @dimensions()) and @cone.stable_rows(@facets(), next.cone).allows(x))
+    }
+  }
+
+  claim if succeeds and @covers(next) { result == self }
+  claim if succeeds and @is_empty() and not @covers(next) { result == next }
 
   if @contains(next) is :yes { return self }
   if @is_empty() { return next }

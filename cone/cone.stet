@@ -250,5 +250,9 @@ proof fn merging_keeps_agreement(section: Cone, rows: Frame, generators: Frame) 
 
 // The polar cone's constraints are this one's generators, and the other way around.
 fn Cone.polar(take self) -> Cone {
+  claim result.width == (old self).width
+  claim result.constraints == (old self).generators and result.generators == (old self).constraints
+
+  proof duality.agreeing_is_mutual(@width, @constraints, @generators)
   Cone { width: @width, constraints: @generators, generators: @constraints }
 }

@@ -15,6 +15,7 @@ type Draft {
 
 fn Draft.of(cone: Cone) -> Draft {
   claim result.is_consistent() and result.is_exact()
+  claim result.width == cone.width and result.constraints == cone.constraints
 
   rows = cone.constraints.rays
   rays = cone.generators.rays

@@ -33,6 +33,9 @@ pub fn Frame.add_all(edit self, other: Frame) {
 
 pub fn Frame.joined(self, other: Frame) -> Frame {
   claim every x: Ideal { result.allows(x) == (@allows(x) and other.allows(x)) }
+  claim every width: Size {
+    if @fits(width) and other.fits(width) { result.fits(width) }
+  }
 
   var both = copy self
   both.add_all(other)

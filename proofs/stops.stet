@@ -60,3 +60,15 @@ proof fn shared_limits_are_stops(a: Polyhedron, b: Polyhedron, limits: [Constrai
     }
   }
 }
+
+proof fn neither_region_lies_beyond(a: Polyhedron, b: Polyhedron, limits: [Constraint]) {
+  require b.dimensions() == a.dimensions()
+  claim every limit in limits {
+    every x: Ideal {
+      if a.includes(x) or b.includes(x) { not lies_beyond(x, limit, a, b) }
+    }
+  }
+
+  a.cone.has_what_it_spans()
+  b.cone.has_what_it_spans()
+}
