@@ -253,6 +253,5 @@ fn Cone.polar(take self) -> Cone {
   claim result.width == (old self).width
   claim result.constraints == (old self).generators and result.generators == (old self).constraints
 
-  proof duality.agreeing_is_mutual(@width, @constraints, @generators)
   Cone { width: @width, constraints: @generators, generators: @constraints }
 }

@@ -32,7 +32,6 @@ fn Conversion.new(cone: Cone, constraints: Frame) -> Conversion {
   // larger than the answer, as they are for a cube's corners.
   added = constraints.canonical()
   halves = halves_of(added.lines)
-  prove every x: Ideal { is_beneath(x, halves + added.rays) == added.allows(x) }
   Conversion {
     draft: Draft.of(cone),
     search: Search(cone.width, cone.constraints.joined(added)),

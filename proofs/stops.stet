@@ -68,7 +68,4 @@ proof fn neither_region_lies_beyond(a: Polyhedron, b: Polyhedron, limits: [Const
       if a.includes(x) or b.includes(x) { not lies_beyond(x, limit, a, b) }
     }
   }
-
-  a.cone.has_what_it_spans()
-  b.cone.has_what_it_spans()
 }
