@@ -1,6 +1,6 @@
 // Builds large regions whose numbers of sides and corners are known, and prints how long each took.
 
-import polyhedra { Constraint, Formula, Point, Polyhedron }
+import polyhedra { Constraint, Direction, Formula, Point, Polyhedron }
 import random
 
 fn main() {
@@ -30,8 +30,19 @@ fn main() {
   check("a bowl in a box", 30 * 30 + 5, 31 * 31, () => cube(3, 1000).intersection(shape))
   check("a bowl with a box", 6, 8, () => shape.hull(cube(3, 1000)))
   check_shadow_of_many_sides()
+  check_sum_that_hides_sides()
   check_steps()
   check_limits()
+  check_many_sides()
+}
+
+fn check_many_sides() {
+  (smaller, curved) = (cyclic(8, 29), cyclic(8, 30))
+  (point, sides) = (Polyhedron.from_generators(8, [Point(List.filled(8, 1))]), curved.constraints())
+  check("cyclic in 8, plus a point", 17_250, 30, () => curved.sum(point))
+  check("cyclic in 8, reversed", 17_250, 30, () => curved.project([7, 6, 5, 4, 3, 2, 1, 0]))
+  check("cyclic in 8, projected to 6", 3250, 30, () => curved.project([0, 1, 2, 3, 4, 5]))
+  check("cyclic in 8, widened to its sides", 17_250, 30, () => smaller.widen(curved, sides))
 }
 
 // Each widening drops every side that moved, so the answer's sides come from the list.
@@ -39,6 +50,7 @@ fn check_limits() {
   (small, larger) = (cube(12, 1), cube(12, 2))
   boxes = List.filled_by(5000, radius => cube_sides(12, radius)).flat_map(sides => sides)
   check("12-cube widened with 120,000 limits", 24, 4096, () => small.widen(larger, boxes))
+  check("12-cube from 120,000 limits", 24, 4096, () => Polyhedron.from_constraints(12, boxes[24..]))
 
   polygon = cyclic(2, 5000)
   (corner, sides) = (cyclic(2, 1), polygon.constraints())
@@ -77,6 +89,20 @@ fn check_shadow_of_many_sides() {
   if shadow != Polyhedron.from_generators(4, points.map(x => Point(x[..4]))) {
     panic("the shadow of many sides is wrong")
   }
+}
+
+// These rays hide nearly all of the region's sides, so its sum with them comes from the corners
+// too.
+fn check_sum_that_hides_sides() {
+  rays = [Direction([5, 6, 2, 8]), Direction([-9, -2, 2, 1])]
+  opening = Polyhedron.from_generators(4, [Point([0, 0, 0, 0])], rays)
+  start = Clock.monotonic()
+  region = cyclic(4, 300)
+  built = Clock.monotonic()
+  total = region.sum(opening)
+  taken = Clock.monotonic() - built
+  Console.print("a sum that leaves {total.constraints().size} sides: {taken.ms()} ms")
+  if taken > built - start { panic("the sum that hides sides was slow") }
 }
 
 fn check<E>(name: Str, constraints: Int, corners: Int, build: fn() -> Polyhedron fails E) fails E {
