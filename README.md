@@ -156,7 +156,7 @@ Three parts aren't proved, and are checked on every call that uses them, so they
 - That the three parts above pass their checks.
 - That every call ends, how long it takes, and that none panics.
 
-The tests compare random regions with a separate model that uses Fourier–Motzkin elimination. In up to four dimensions, it judges both descriptions. In five to eight, it judges the constraints of each intersection, hull, sum, projection, step and widening, and the generators only have to give the same region back. Best values and settling are tested in up to eight. test/large.stet checks larger regions, whose numbers of sides and corners are known, and tests/speed.tests and tests/many_corners.tests have the cases that a poor order of work makes very slow. test/readme.sh runs the examples above.
+The tests compare random regions with a separate model that uses Fourier–Motzkin elimination. In up to four dimensions, it judges both descriptions. In five to eight, it judges the constraints of each intersection, hull, sum, projection, step and widening, and the generators only have to give the same region back. Best values and settling are tested in up to eight. test/large.stet checks larger regions, whose numbers of sides and corners are known, and tests/speed.tests, tests/many_corners.tests and tests/many_sides.tests have the cases that a poor order of work makes very slow. test/readme.sh runs the examples above.
 
 ## Speed
 On one core, converting 5,000 corners in two dimensions or 3,700 in three takes about 0.2 s, as does finding 17,000 sides in eight. The sum of two rounded solids with 1,000 and 2,000 corners takes 3 s.
@@ -168,12 +168,25 @@ These times are for regions with 20 to 25 random sides in seven or eight dimensi
 | Making one from its sides | 0.02 s |
 | Making one from its corners, in any order | 0.15 s |
 | Widening one by another, even if a loop's counter makes it flat | Up to 0.05 s |
-| Widening one by a moved copy, with a box of limits, even with 500 bounds for each side of the box | 0.05 s |
+| Widening one by a moved copy, with a box of limits, even with 2,000 whole or fractional bounds for each side of the box | 0.1 s |
+| Making that answer from its sides and all those bounds | 0.1 s |
 | Projecting one, or adding a segment to it | Up to 0.2 s |
 | A reversible step or assignment, either way | Up to 0.01 s |
 | Any other step or assignment | Up to 0.2 s |
 | A best value | 0.001 s |
-| The hull of one and a moved copy, even with slightly different bounds (80 to 220 sides) | 0.5 to 3 s |
+| The hull of one and a moved copy, even with slightly different bounds (80 to 220 sides) | 0.5 to 9 s |
+
+These are for regions with thousands of sides in eight dimensions, and up to about 1,300 corners, such as the hull of 25 points that a few limits have cut.
+
+| Call | Time |
+|-|-|
+| Reordering or repeating its axes | Up to 0.01 s |
+| Dropping some of its axes | Up to 2 s |
+| Adding a point or a segment to it | Up to 2 s |
+| Adding a ray or a line to it | Up to 4 s |
+| Widening one by a larger one, with that one's sides as the list | 0.01 to 1 s |
+
+Where counting sides and corners doesn't tell which way to an answer is the quick one, the ways take turns until one finishes (cone/race.stet and cone/search.stet).
 
 ### What can still be slow
 The package sets no limits, and one description can be exponentially larger than the other: a cube has 2n sides and 2^n corners. So limit the size of any input from outside.
@@ -183,6 +196,7 @@ A call is slow if its answer is huge, or has both many hundreds of sides and tho
 | Call | Sides | Corners | Time |
 |-|-|-|-|
 | Making a region from 90 random points | 50,000 | 88 | 8 s |
+| Adding a point to a region that has the most sides that 30 corners can | 17,250 | 30 | 7 s |
 | The hull of a 20-sided region and a moved copy that one more limit cuts into | 440 | 2,100 | 6 s |
 | The same, with a deeper cut | 680 | 2,100 | 17 s |
 | The same, deeper still | 2,100 | 2,300 | 4 minutes |
@@ -191,4 +205,4 @@ A call is slow if its answer is huge, or has both many hundreds of sides and tho
 | Widening a polygon by a 25-sided solid that doesn't contain it | 340 | 19,000 | 45 s |
 | Widening a five-dimensional slice of such a solid by the solid's moved copy | Unknown | Unknown | Over 8 minutes |
 
-A widening can only gain sides like that when `next` adds two or more dimensions at once. A list of limits can add sides too, and each way that its limits face takes time: widening a 25-sided region took 2 s with 200 random limits, which left 14,000 corners, and 4 s with a box and 3,000 that missed it. Long numbers cost more too: a hull takes three times as long with coefficients of nine digits as with one. A step that loses a dimension takes 0.3 s if all its coefficients have 100 digits, and up to 11 s if they have 1,000.
+A widening can only gain sides like that when `next` adds two or more dimensions at once. A list of limits can add sides too, and each way that its limits face takes time: widening a 25-sided region took 2 s with 200 random limits, which left 14,000 corners, and 4 s with a box and 3,000 that missed it. Widening a region that has a thousand sides can take minutes unless its list keeps the answer to a few corners. With a third region's sides as the list, it took 1.5 s to leave 450 corners, and 3 to 19 s to leave 1,000 to 1,500. Long numbers cost more too: a hull takes three times as long with coefficients of nine digits as with one. A step that loses a dimension takes 0.3 s if all its coefficients have 100 digits, and up to 11 s if they have 1,000.
