@@ -1,6 +1,7 @@
 // Small cases that were worked out by hand.
 
 import polyhedra { Constraint, DimensionMismatch, Direction, NoSuchAxis, Point, Polyhedron }
+import ./samples
 
 fn polygon(corners: [[Int; 2]], rays: [[Int; 2]] = [], lines: [[Int; 2]] = []) -> Polyhedron {
   Polyhedron.from_generators(
@@ -43,6 +44,11 @@ test "an unbounded region has rays or lines" {
   half_plane = Polyhedron.from_constraints(2, [Constraint.at_most([1, 1], 3)])
   expect generators(half_plane) == "[(0, 3)] [(0, -1)] [(1, -1)]"
   expect not wedge.is_bounded() and not half_plane.is_bounded()
+}
+
+test "a direction of all zeros adds nothing" {
+  point = polygon([[1, 2]], rays: [[0, 0]], lines: [[0, 0]])
+  expect "{point}" == "\{x0 = 1, x1 = 2}" and generators(point) == "[(1, 2)] [] []"
 }
 
 test "the whole space has no constraints" {
@@ -122,6 +128,11 @@ test "half of a line misses the other half" {
   expect half.contains(polygon([[0, 0]], lines: [[1, 0]])) == :misses(Point([-way, 0]))
 }
 
+test "a missed point is looked for along every line before it's looked for against one" {
+  quarter = polygon([[0, 0]], rays: [[1, 0], [0, -1]])
+  expect quarter.contains(Polyhedron.universe(2)) == :misses(Point([0, 1]))
+}
+
 test "a gap that no float could hold is still seen" {
   n = Int.max_value()
   smaller = Polyhedron.from_constraints(1, [Constraint.at_most([n - 1], n - 2)])
@@ -136,6 +147,12 @@ test "a triangle plus its mirror image is a hexagon" {
   expect triangle.sum(polygon([[0, 0], [-1, 0], [0, -1]])) == hexagon
   expect triangle.sum(polygon([[5, 7]])) == polygon([[5, 7], [6, 7], [5, 8]])
   expect Polyhedron.universe(2).sum(Polyhedron.empty(2)).is_empty()
+}
+
+test "opposite rays add up to a line, in either order" {
+  (right, left) = (polygon([[1, 2]], rays: [[1, 0]]), polygon([[3, 4]], rays: [[-1, 0]]))
+  line = each(right.sum(left), left.sum(right))
+  expect "{line}" == "\{x1 = 6}" and generators(line) == "[(0, 6)] [] [(1, 0)]"
 }
 
 test "a projection keeps what the lost quantity implied about the others" {
@@ -157,6 +174,12 @@ test "a projection can have more axes than the region" {
   expect generators(doubled) == "[(0, 0, 0, 0), (0, 0, 2, 2), (1, 1, 0, 0)] [] []"
   expect triangle.forget([1, 1, 1]) == polygon([[0, 0], [2, 0]], lines: [[0, 1]])
   expect Polyhedron.empty(2).project([1, 1, 0, 0]) == Polyhedron.empty(4)
+}
+
+test "forgetting no axes changes nothing, and forgetting all leaves everything or nothing" {
+  expect samples.triangle().forget([]) == samples.triangle()
+  expect samples.triangle().forget([0, 1]) == Polyhedron.universe(2)
+  expect Polyhedron.empty(2).forget([0, 1]) == Polyhedron.empty(2)
 }
 
 test "an axis that doesn't exist is refused" {

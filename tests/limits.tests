@@ -1,6 +1,7 @@
 // Widenings with a list of limits that were worked out by hand.
 
 import polyhedra { Constraint, DimensionMismatch, Formula, Point, Polyhedron }
+import ./samples { triangle }
 
 fn up_to(n: Int) -> Constraint { Constraint.at_most([1], n) }
 
@@ -33,6 +34,20 @@ test "a queue's calculation settles at its limit" {
   expect "{start.widen(interval(0, 1), [])}" == "\{x0 >= 0}"
 }
 
+fn settled_queue(limits: [Constraint]) -> Polyhedron {
+  var queue = interval(0, 0)
+  while queue.contains(after_a_pass(queue)) != :yes {
+    queue = queue.widen(after_a_pass(queue), limits)
+  }
+
+  queue
+}
+
+test "a queue's list needs the bound that holds after a step" {
+  expect "{settled_queue([up_to(99)])}" == "\{x0 >= 0}"
+  expect "{settled_queue([up_to(99), up_to(100)])}" == "\{x0 >= 0, x0 <= 100}"
+}
+
 test "only the tightest limit is reported, in whatever order they come" {
   limits: List<Constraint> = [up_to(1000), up_to(100), Constraint.at_most([2], 200)]
   order = each([0, 1, 2], [0, 2, 1], [1, 0, 2], [1, 2, 0], [2, 0, 1], [2, 1, 0])
@@ -53,6 +68,16 @@ test "a limit on one quantity also stops those that grow with it" {
   segment = origin.widen(polygon([[1, 2]]), [limit])
   expect segment == polygon([[0, 0], [100, 200]])
   expect segment.constraints().has(Constraint.equal([2, -1], 0))
+}
+
+test "a flat region stops at the tightest limit that both regions meet, whichever way it faces" {
+  limits: List<Constraint> = [
+    Constraint.at_most([1, 0], 10),
+    Constraint.at_most([0, 2], 15),
+    Constraint.at_most([1, 1], 3),
+  ]
+  expect "{polygon([[0, 0], [1, 1]]).widen(polygon([[2, 2]]), limits)}"
+    == "\{x0 - x1 = 0, x1 >= 0, 2*x1 <= 15}"
 }
 
 test "a limit needn't be a side of either region, and changes nothing unless it cuts" {
@@ -82,6 +107,11 @@ test "a limit over the wrong number of quantities is refused, even if there's no
   expect first.widen(next, [up_to(100), wrong]) fails DimensionMismatch { expected: 1, found: 2 }
   expect first.widen(next, [wrong]) fails DimensionMismatch { expected: 1, found: 2 }
   expect first.widen(Polyhedron.empty(3), [wrong]) fails DimensionMismatch { expected: 1, found: 3 }
+}
+
+test "the first limit over the wrong number of quantities is the one that's reported" {
+  limits = [2, 3, 1].map(count => Constraint.at_most(List.filled(Size(count), 1), 100))
+  expect triangle().widen(triangle(), limits) fails DimensionMismatch { expected: 2, found: 3 }
 }
 
 test "a limit that either region breaks is passed over" {

@@ -136,6 +136,13 @@ test "an assignment that doesn't fit is refused, even by an empty region" {
   expect run(region, is_forward, [(0, y), (0, y), (1, too_long)]) fails DimensionMismatch { .. }
 }
 
+test "an assignment's failure describes the first pair that has the fault" {
+  (y, is_forward) = (Formula([0, 1]), each(true, false))
+  repeats = [0, 1, 1, 0].map(axis => (axis, y))
+  expect run(triangle(), is_forward, repeats) fails AxisAssignedTwice { axis: 1 }
+  expect run(triangle(), is_forward, [(7, y), (5, y)]) fails NoSuchAxis { axis: 7, dimensions: 2 }
+}
+
 fn run(region: Polyhedron, is_forward: Bool, pairs: [(Int, Formula)]) -> Polyhedron {
   if is_forward { region.assign(pairs) } else { region.assign_backward(pairs) }
 }
