@@ -2,6 +2,7 @@
 
 import polyhedra { Constraint, Direction, Formula, Point, Polyhedron }
 import random
+import ../tests/shapes { cube_sides, unit, units }
 
 fn main() {
   check("12-cube", 24, 4096, () => cube(12, 1))
@@ -64,7 +65,7 @@ fn check_steps() {
   check("cyclic in 8, assigned", 17_250, 30, () => curved.assign(shear))
   check("cyclic in 8, assigned backward", 17_250, 30, () => curved.assign_backward(shear))
 
-  firsts = List.filled_by(6, axis => Formula(List.filled_by(8, i => Int(i == axis))))
+  firsts = List.filled_by(6, axis => Formula(unit(8, axis)))
   check("cyclic in 8, sent to 6", 3250, 30, () => curved.forward(firsts))
 
   sum = [(0, Formula(List.filled_by(12, axis => Int(axis > 0))))]
@@ -119,16 +120,6 @@ fn cube(dimensions: Size, radius: Int) -> Polyhedron {
   Polyhedron.from_constraints(dimensions, cube_sides(dimensions, radius))
 }
 
-fn cube_sides(dimensions: Size, radius: Int) -> List<Constraint> {
-  var sides = List<Constraint>()
-  for axis in 0..dimensions {
-    normal = List.filled_by(dimensions, i => Int(i == axis))
-    sides.extend([Constraint.at_least(normal, -radius), Constraint.at_most(normal, radius)])
-  }
-
-  sides
-}
-
 fn filled_cube(dimensions: Size, count: Size) -> Polyhedron {
   radius = 1_000_000
   var rng = random.new(1)
@@ -158,11 +149,11 @@ fn bowl(radius: Int) -> Polyhedron {
 // The sum of the segments between each two unit points. It's flat, with n! corners and 2^n - 2
 // sides.
 fn permutohedron(n: Size) -> Polyhedron {
-  units = List.filled_by(n, axis => Point(List.filled_by(n, i => Int(i == axis))))
-  var total = Polyhedron.from_generators(n, [units[0]])
+  points = units(n).map(x => Point(x))
+  var total = Polyhedron.from_generators(n, [points[0]])
   for i in 0..n {
     for j in 0..i {
-      total = total.sum(Polyhedron.from_generators(n, [units[i], units[j]]))
+      total = total.sum(Polyhedron.from_generators(n, [points[i], points[j]]))
     }
   }
 
@@ -172,10 +163,7 @@ fn permutohedron(n: Size) -> Polyhedron {
 // Nonnegative n by n matrices whose rows and columns each add up to 1. The corners are
 // permutations.
 fn doubly_stochastic(n: Size) -> Polyhedron {
-  var limits = List.filled_by(
-    n * n,
-    cell => Constraint.at_least(List.filled_by(n * n, i => Int(i == cell)), 0),
-  )
+  var limits = units(n * n).map(cell => Constraint.at_least(cell, 0))
   for k in 0..n {
     limits.push(Constraint.equal(List.filled_by(n * n, i => Int(i / n == k)), 1))
     limits.push(Constraint.equal(List.filled_by(n * n, i => Int(i % n == k)), 1))

@@ -4,7 +4,8 @@ import big { Integer }
 import polyhedra { Best, Constraint, DimensionMismatch, Formula, Point, Polyhedron }
 import random
 import ./model { Expression, Limit, Region, zero }
-import ./samples { Sample, expression, formula_of, generator_of, quadrant, sample, triangle }
+import ./samples { Sample, expression, formula_of, generator_of, sample }
+import ./shapes { quadrant, triangle }
 
 fn summary(best: Best) -> Text {
   match best {

@@ -1,18 +1,7 @@
 // Small cases that were worked out by hand.
 
 import polyhedra { Constraint, DimensionMismatch, Direction, NoSuchAxis, Point, Polyhedron }
-import ./samples
-
-fn polygon(corners: [[Int; 2]], rays: [[Int; 2]] = [], lines: [[Int; 2]] = []) -> Polyhedron {
-  Polyhedron.from_generators(
-    2,
-    corners.map(corner => Point(corner)),
-    rays.map(ray => Direction(ray)),
-    lines.map(line => Direction(line)),
-  )
-}
-
-fn generators(region: Polyhedron) -> Text { "{region.points()} {region.rays()} {region.lines()}" }
+import ./shapes { generators, polygon }
 
 test "inequalities give exact corners, and the redundant ones are dropped" {
   triangle = Polyhedron.from_constraints(2, [
@@ -177,8 +166,8 @@ test "a projection can have more axes than the region" {
 }
 
 test "forgetting no axes changes nothing, and forgetting all leaves everything or nothing" {
-  expect samples.triangle().forget([]) == samples.triangle()
-  expect samples.triangle().forget([0, 1]) == Polyhedron.universe(2)
+  expect shapes.triangle().forget([]) == shapes.triangle()
+  expect shapes.triangle().forget([0, 1]) == Polyhedron.universe(2)
   expect Polyhedron.empty(2).forget([0, 1]) == Polyhedron.empty(2)
 }
 

@@ -1,7 +1,7 @@
 // Widenings with a list of limits that were worked out by hand.
 
 import polyhedra { Constraint, DimensionMismatch, Formula, Point, Polyhedron }
-import ./samples { triangle }
+import ./shapes { polygon, triangle }
 
 fn up_to(n: Int) -> Constraint { Constraint.at_most([1], n) }
 
@@ -9,10 +9,6 @@ fn down_to(n: Int) -> Constraint { Constraint.at_least([1], n) }
 
 fn interval(low: Int, high: Int) -> Polyhedron {
   Polyhedron.from_constraints(1, [down_to(low), up_to(high)])
-}
-
-fn polygon(corners: [[Int; 2]]) -> Polyhedron {
-  Polyhedron.from_generators(2, corners.map(corner => Point(corner)))
 }
 
 // The queue may gain an item if n <= 99, lose one if n >= 1, or stay as it is.

@@ -4,6 +4,7 @@
 
 import polyhedra { Constraint, Direction, Formula, Point, Polyhedron }
 import random { Rng }
+import ./shapes { cube_sides, segment_to, unit }
 
 // Says that terms . x <= bound.
 pub data Limit { terms: List<Int>, bound: Int }
@@ -55,22 +56,15 @@ test "widening by a moved copy quickly keeps the limits that it moved away from"
   expect sizes(widened) == expected
 }
 
-// Keeps each of eight quantities between -radius and radius.
-fn box_limits(radius: Int) -> List<Constraint> {
-  normals = List.filled_by(8, axis => List.filled_by(8, i => Int(i == axis)))
-  normals.map(normal => Constraint.at_least(normal, -radius))
-    + normals.map(normal => Constraint.at_most(normal, radius))
-}
-
 test "widening by a moved copy quickly stops at a box" {
   limits = drawn_limits(8, 25, 9)
-  widened = region(limits).widen(region(moved(limits, [1])), box_limits(1000))
+  widened = region(limits).widen(region(moved(limits, [1])), cube_sides(8, 1000))
   expect widened.is_bounded() and sizes(widened) == (29, 1181, 0)
 }
 
 test "widening is quick when its list has a thousand bounds for each quantity" {
   limits = drawn_limits(8, 25, 9)
-  var bounds = List.filled_by(1000, at => box_limits(1000 + at)).flat_map(box => box)
+  var bounds = List.filled_by(1000, at => cube_sides(8, 1000 + at)).flat_map(box => box)
   var rng = random.new(1)
   rng.shuffle(edit bounds)
   expect sizes(region(limits).widen(region(moved(limits, [1])), bounds)) == (29, 1181, 0)
@@ -81,7 +75,7 @@ fn fractional_boxes(first: Int, last: Int) -> List<Constraint> {
   var limits = List<Constraint>()
   for k in first..=last {
     for axis in 0..8 {
-      terms = List.filled_by(8, i => k * Int(i == axis))
+      terms = unit(8, axis).map(term => k * term)
       limits.push(Constraint.at_most(terms, 1000 * k + 1))
       limits.push(Constraint.at_least(terms, -1000 * k - 1))
     }
@@ -189,7 +183,7 @@ test "widening quickly tilts a flat region's sides until they touch any next reg
   others = each(shaken(edit rng, moved(limits, small_step(edit rng))), drawn_limits(7, 24, 9))
   (before, next) = (region(with_counter(limits, 0)), region(with_counter(others, 1)))
   widened = before.widen(next)
-  counter = [0, 0, 0, 0, 0, 0, 0, 1]
+  counter = unit(8, 7)
   expect widened.intersection(Polyhedron.from_constraints(8, [Constraint.at_most(counter, 0)]))
     == before
   expect widened.contains(next) == :yes
@@ -223,11 +217,7 @@ test "the hull of a region and its moved copy is quick, in either order" {
   (first, second) = (region(limits), region(moved(limits, [1])))
   hull = if each(true, false) { first.hull(second) } else { second.hull(first) }
   expect sizes(hull) == expected
-  expect hull == first.sum(segment_to(List.filled_by(Size(dimensions), axis => Int(axis == 0))))
-}
-
-pub fn segment_to(end: [Int]) -> Polyhedron {
-  Polyhedron.from_generators(end.size, [Point(List.filled(end.size, 0)), Point(end)])
+  expect hull == first.sum(segment_to(unit(Size(dimensions), 0)))
 }
 
 test "a region with 56 sides in six dimensions is quickly made from its corners" {
@@ -334,9 +324,7 @@ test "a step that loses any number of dimensions is quick, and agrees with a pro
 test "a step is quick on a region with thousands of both sides and corners" {
   set_time_limit(120s)
   var original = region(drawn_limits(8, 17, 9))
-  for axis in 0..4 {
-    original = original.sum(segment_to(List.filled_by(8, i => Int(i == axis))))
-  }
+  for axis in 0..4 { original = original.sum(segment_to(unit(8, axis))) }
 
   expect sizes(original) == (2195, 7084, 0)
 

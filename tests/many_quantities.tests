@@ -4,6 +4,7 @@ import polyhedra { Constraint, Point, Polyhedron }
 import random { Rng }
 import ./model { Region }
 import ./samples { expression, formula_of, limit_list, region_of, sample }
+import ./shapes { Interval, box_sides, origin, units }
 
 type Dimensions = Size where 5 <= it <= 8
 
@@ -91,23 +92,13 @@ test "widening of many quantities stops at its limits" (seed: u64, dimensions: D
 
 // The samples above are nearly all flat or unbounded. Boxes are neither, and their answers can be
 // worked out an axis at a time.
-data Interval { low: Int, high: Int }
-
 fn intervals(edit rng: Rng, dimensions: Size) -> List<Interval> {
   List.filled_by(dimensions, _ => Interval { low: -rng.below(3), high: 1 + rng.below(3) })
 }
 
-fn sides(ranges: [Interval]) -> List<Constraint> {
-  var limits = List<Constraint>()
-  for axis, range in ranges {
-    normal = List.filled_by(ranges.size, i => Int(i == axis))
-    limits.extend([Constraint.at_least(normal, range.low), Constraint.at_most(normal, range.high)])
-  }
-
-  limits
+fn box(ranges: [Interval]) -> Polyhedron {
+  Polyhedron.from_constraints(ranges.size, box_sides(ranges))
 }
-
-fn box(ranges: [Interval]) -> Polyhedron { Polyhedron.from_constraints(ranges.size, sides(ranges)) }
 
 test "boxes combine an axis at a time" {
   dimensions = each(5..=8)
@@ -128,7 +119,7 @@ test "boxes combine an axis at a time" {
     high: max(a[i].high, b[i].high),
   })
 
-  unmoved = sides(a).filter(side => sides(spans).has(side))
+  unmoved = box_sides(a).filter(side => box_sides(spans).has(side))
 
   expect box(a).intersection(box(b)) == box(overlaps)
   expect box(a).sum(box(b)) == box(sums)
@@ -138,12 +129,13 @@ test "boxes combine an axis at a time" {
 
 test "a loop that adds 1 to any of its counters settles" {
   dimensions = each(5..=8)
-  units = List.filled_by(dimensions, axis => List.filled_by(dimensions, i => Int(i == axis)))
-  step = Polyhedron.from_generators(dimensions, units.map(unit => Point(unit)))
-  var reached = Polyhedron.from_generators(dimensions, [Point(List.filled(dimensions, 0))])
+  step = Polyhedron.from_generators(dimensions, units(dimensions).map(unit => Point(unit)))
+  var reached = Polyhedron.from_generators(dimensions, [origin(dimensions)])
   for _ in 0..2 { reached = reached.widen(reached.sum(step)) }
 
   expect reached.contains(reached.sum(step)) == :yes
-  expect reached
-    == Polyhedron.from_constraints(dimensions, units.map(unit => Constraint.at_least(unit, 0)))
+  expect reached == Polyhedron.from_constraints(
+    dimensions,
+    units(dimensions).map(unit => Constraint.at_least(unit, 0)),
+  )
 }

@@ -4,11 +4,8 @@
 
 import polyhedra { Constraint, Direction, Formula, Point, Polyhedron }
 import random
-import ./many_corners { Limit, Shape, drawn_limits, region, segment_to, sizes, sum_of }
-
-fn unit(axis: Int) -> List<Int> { List.filled_by(8, i => Int(i == axis)) }
-
-fn origin() -> Point { Point(List.filled(8, 0)) }
+import ./many_corners { Limit, Shape, drawn_limits, region, sizes, sum_of }
+import ./shapes { origin, segment_to, unit }
 
 fn hull_of_points(count: Size, seed: Int = 1) -> Polyhedron {
   Polyhedron.from_generators(8, drawn_limits(8, count, 9, seed).map(row => Point(row.terms)))
@@ -18,7 +15,7 @@ fn hull_of_points(count: Size, seed: Int = 1) -> Polyhedron {
 fn capped(count: Size, bound: Int) -> Polyhedron {
   Polyhedron.from_constraints(
     8,
-    List.filled_by(count, axis => Constraint.at_most(unit(axis), bound)),
+    List.filled_by(count, axis => Constraint.at_most(unit(8, axis), bound)),
   )
 }
 
@@ -27,7 +24,7 @@ fn cut_hull(cut_count: Size) -> Polyhedron { hull_of_points(25).intersection(cap
 // Lets every quantity grow without a bound.
 fn opened(shape: Polyhedron) -> Polyhedron {
   shape.sum(
-    Polyhedron.from_generators(8, [origin()], List.filled_by(8, axis => Direction(unit(axis))))
+    Polyhedron.from_generators(8, [origin(8)], List.filled_by(8, axis => Direction(unit(8, axis))))
   )
 }
 
@@ -94,22 +91,22 @@ test "any projection of a region with many sides and corners is quick, and agree
   }
 }
 
-fn shifted(shape: Polyhedron) -> Polyhedron { shape.assign([(0, Formula(unit(0), 1))]) }
+fn shifted(shape: Polyhedron) -> Polyhedron { shape.assign([(0, Formula(unit(8, 0), 1))]) }
 
 test "a point is quickly added to a cut hull or an opened region, in either order" {
   set_time_limit(120s)
   original = if each(true, false) { cut_hull(3) } else { opened(region(drawn_limits(8, 25, 9))) }
-  point = Polyhedron.from_generators(8, [Point(unit(0))])
+  point = Polyhedron.from_generators(8, [Point(unit(8, 0))])
   expect original.sum(point) == shifted(original) and point.sum(original) == shifted(original)
 }
 
 // Adds start + t * way to each point, for each t that meets the limits. It goes through a ninth
 // quantity, and takes no sum.
 fn swept(shape: Polyhedron, start: [Int], way: [Int], limits: [Constraint]) -> Polyhedron {
-  quantities = List.filled_by(9, axis => Formula(unit(axis) + [Int(axis == 8)]))
+  quantities = List.filled_by(9, axis => Formula(unit(9, axis)))
   shape.backward(quantities[..8], 9)
     .intersection(Polyhedron.from_constraints(1, limits).backward(quantities[8..], 9))
-    .forward(List.filled_by(8, axis => Formula(unit(axis) + [way[axis]], start[axis])))
+    .forward(List.filled_by(8, axis => Formula(unit(8, axis) + [way[axis]], start[axis])))
 }
 
 fn zero_to_one() -> List<Constraint> { [Constraint.at_least([1], 0), Constraint.at_most([1], 1)] }
@@ -118,9 +115,9 @@ test "a segment is quickly added to a cut hull" {
   set_time_limit(120s)
   (cut_count, expected) = each((2, (4547, 1025, 0)), (3, (4121, 2123, 0)))
   original = cut_hull(Size(cut_count))
-  total = original.sum(segment_to(unit(0)))
+  total = original.sum(segment_to(unit(8, 0)))
   expect sizes(total) == expected
-  expect total == swept(original, List.filled(8, 0), unit(0), zero_to_one())
+  expect total == swept(original, List.filled(8, 0), unit(8, 0), zero_to_one())
 }
 
 test "any point, segment, ray or line is quickly added to a region with many sides and corners" {
@@ -131,7 +128,7 @@ test "any point, segment, ray or line is quickly added to a region with many sid
   for count in 0..=3 {
     // With none of these limits on t it's a line, and with all three it's a point.
     limits = copy (zero_to_one() + [Constraint.at_most([1], 0)])[..count]
-    small = swept(Polyhedron.from_generators(8, [origin()]), start, way, limits)
+    small = swept(Polyhedron.from_generators(8, [origin(8)]), start, way, limits)
     total = if count % 2 == 0 { original.sum(small) } else { small.sum(original) }
     expect total == swept(original, start, way, limits)
   }

@@ -1,5 +1,4 @@
-// Random regions and formulas, each made both by the package and by the model, and two fixed
-// regions.
+// Random regions and formulas, each made both by the package and by the model.
 
 import big { Integer }
 import polyhedra { Constraint, Direction, Formula, Point, Polyhedron, Relation }
@@ -7,16 +6,6 @@ import random { Rng }
 import ./model { Expression, Generator, Limit, Region, negated, zero }
 
 pub data Sample { actual: Polyhedron, expected: Region }
-
-// x >= 0 and y >= 0.
-pub fn quadrant() -> Polyhedron {
-  Polyhedron.from_constraints(2, [Constraint.at_least([1, 0], 0), Constraint.at_least([0, 1], 0)])
-}
-
-// The part of the quadrant where 2x + y <= 5.
-pub fn triangle() -> Polyhedron {
-  Polyhedron.from_constraints(2, quadrant().constraints() + [Constraint.at_most([2, 1], 5)])
-}
 
 // Makes a region from up to `size` constraints or generators. The numbers are usually tiny, so that
 // corners and sides often coincide, but sometimes they nearly fill an Int.

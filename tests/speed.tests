@@ -3,30 +3,21 @@
 
 import polyhedra { Constraint, Direction, Formula, Point, Polyhedron }
 import random { Rng }
-
-fn unit(dimensions: Size, axis: Size) -> List<Int> {
-  List.filled_by(dimensions, i => Int(i == axis))
-}
-
-// Keeps each quantity between -1 and 1.
-fn cube_sides(dimensions: Size) -> List<Constraint> {
-  List.filled_by(dimensions, axis => Constraint.at_least(unit(dimensions, axis), -1))
-    + List.filled_by(dimensions, axis => Constraint.at_most(unit(dimensions, axis), 1))
-}
+import ./shapes { cube_sides, origin, segment_to, unit }
 
 fn numbers(edit rng: Rng, count: Size) -> List<Int> {
   List.filled_by(count, _ => rng.below(201) - 100)
 }
 
-// Limits that face every way, and all pass well clear of that cube.
+// Limits that face every way, and all pass well clear of the cube of radius 1.
 fn loose_limits(edit rng: Rng, dimensions: Size, count: Size) -> List<Constraint> {
   List.filled_by(count, _ => Constraint.at_most(numbers(edit rng, dimensions), 10_000))
 }
 
 test "a cube is found quickly among 300 limits that don't touch it" {
   var rng = random.new(1)
-  region = Polyhedron.from_constraints(8, cube_sides(8) + loose_limits(edit rng, 8, 300))
-  expect Set.of(region.constraints()) == Set.of(cube_sides(8))
+  region = Polyhedron.from_constraints(8, cube_sides(8, 1) + loose_limits(edit rng, 8, 300))
+  expect Set.of(region.constraints()) == Set.of(cube_sides(8, 1))
 }
 
 test "redundant limits cost little, whether the answer is solid, flat or empty" {
@@ -34,7 +25,7 @@ test "redundant limits cost little, whether the answer is solid, flat or empty" 
   slope = numbers(edit rng, 8)
   last =
     each(Constraint.at_most(slope, 0), Constraint.equal(slope, 0), Constraint.at_least(slope, 801))
-  needed = cube_sides(8) + [last]
+  needed = cube_sides(8, 1) + [last]
   expect Polyhedron.from_constraints(8, loose_limits(edit rng, 8, 400) + needed)
     == Polyhedron.from_constraints(8, needed)
 }
@@ -42,14 +33,13 @@ test "redundant limits cost little, whether the answer is solid, flat or empty" 
 test "redundant points and rays cost little" {
   var rng = random.new(each(2, 3))
   inside = List.filled_by(1000, _ => numbers(edit rng, 8).map(n => n + 101))
-  origin = Point(List.filled(8, 0))
   far = List.filled_by(8, axis => unit(8, axis).map(n => n * 10_000))
   if each(true, false) {
-    expect Polyhedron.from_generators(8, (inside + far).map(x => Point(x)) + [origin])
-      == Polyhedron.from_generators(8, far.map(x => Point(x)) + [origin])
+    expect Polyhedron.from_generators(8, (inside + far).map(x => Point(x)) + [origin(8)])
+      == Polyhedron.from_generators(8, far.map(x => Point(x)) + [origin(8)])
   } else {
-    expect Polyhedron.from_generators(8, [origin], (inside + far).map(x => Direction(x)))
-      == Polyhedron.from_generators(8, [origin], far.map(x => Direction(x)))
+    expect Polyhedron.from_generators(8, [origin(8)], (inside + far).map(x => Direction(x)))
+      == Polyhedron.from_generators(8, [origin(8)], far.map(x => Direction(x)))
   }
 }
 
@@ -116,11 +106,11 @@ test "a projection is quick, however its axes are ordered, repeated or left out"
 test "a sum is quick when one region is a point, a segment or a ray" {
   var rng = random.new(each(2, 3))
   region = many_cornered(edit rng, 8)
-  (origin, way) = (Point(List.filled(8, 0)), numbers(edit rng, 8))
+  way = numbers(edit rng, 8)
   step = each(
     Polyhedron.from_generators(8, [Point(way)]),
-    Polyhedron.from_generators(8, [origin, Point(way)]),
-    Polyhedron.from_generators(8, [origin], [Direction(way)]),
+    segment_to(way),
+    Polyhedron.from_generators(8, [origin(8)], [Direction(way)]),
   )
   moved = region.sum(step)
   expect step.sum(region) == moved

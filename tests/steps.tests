@@ -4,9 +4,7 @@ import big { Integer }
 import polyhedra {
   AxisAssignedTwice, Constraint, DimensionMismatch, Formula, NoSuchAxis, Point, Polyhedron,
 }
-import ./samples { quadrant, triangle }
-
-fn generators(region: Polyhedron) -> Text { "{region.points()} {region.rays()} {region.lines()}" }
+import ./shapes { generators, quadrant, triangle }
 
 test "a step forward can add a dimension or lose one" {
   raised = triangle().forward([Formula([1, 0]), Formula([0, 1]), Formula([1, 1])])
