@@ -156,7 +156,7 @@ Three parts aren't proved, and are checked on every call that uses them, so they
 - That the three parts above pass their checks.
 - That every call ends, how long it takes, and that none panics.
 
-The tests compare random regions with a separate model that uses Fourier–Motzkin elimination. In up to four dimensions, it judges both descriptions. In five to eight, it judges the constraints of each intersection, hull, sum, projection, step and widening, and the generators only have to give the same region back. Best values and settling are tested in up to eight. test/large.stet checks larger regions, whose numbers of sides and corners are known, and tests/speed.tests, tests/many_corners.tests and tests/many_sides.tests have the cases that a poor order of work makes very slow. test/readme.sh runs the examples above.
+The tests compare random regions with a separate model that uses Fourier–Motzkin elimination. In up to four dimensions, it judges both descriptions. In five to eight, it judges the constraints of each intersection, hull, sum, projection, step and widening, and the generators only have to give the same region back. Best values and settling are tested in up to eight. test/large.stet checks larger regions, whose numbers of sides and corners are known, and tests/speed/ has the cases that a poor order of work makes very slow. test/readme.sh runs the examples above.
 
 ## Speed
 On one core, converting 5,000 corners in two dimensions or 3,700 in three takes about 0.2 s, as does finding 17,000 sides in eight. The sum of two rounded solids with 1,000 and 2,000 corners takes 3 s.

@@ -1,11 +1,10 @@
 // Regions in eight dimensions with thousands of sides, and up to a thousand or so corners. They're
 // quick to make in stages, but finding either description from just the other can take minutes.
-// Stet's limits on a test are what catch a call that does so.
 
 import polyhedra { Constraint, Direction, Formula, Point, Polyhedron }
 import random
-import ./many_corners { Limit, Shape, drawn_limits, region, sizes, sum_of }
-import ./shapes { origin, segment_to, unit }
+import ../shapes { origin, segment_to, unit }
+import ./helpers { Inequality, Shape, drawn_limits, numbers, region, sizes, sum_of }
 
 fn hull_of_points(count: Size, seed: Int = 1) -> Polyhedron {
   Polyhedron.from_generators(8, drawn_limits(8, count, 9, seed).map(row => Point(row.terms)))
@@ -64,7 +63,7 @@ test "an opened region's axes are quickly swapped or dropped" {
 
 // The hull of some points, cut through its middle by three slanted limits.
 fn many_sided(shape: Shape, seed: Int) -> Polyhedron {
-  cuts = region(drawn_limits(8, 3, 2, seed + 100).map(limit => Limit { ..limit, bound: 1 }))
+  cuts = region(drawn_limits(8, 3, 2, seed + 100).map(limit => Inequality { ..limit, bound: 1 }))
   few_cornered(shape, if shape == :flat { 27 } else { 22 }, seed).intersection(cuts)
 }
 
@@ -189,4 +188,18 @@ test "widening is quick whether a hull's many sides are in the list, or are the 
     (before, next) = (hull.intersection(capped(8, 6)), hull.intersection(capped(8, 7)))
     expect_widening_to_stop(before, next, capped(8, 8).constraints())
   }
+}
+
+// The hull of these points and their opposites, made smaller by some factor.
+fn centered_hull(corners: [List<Int>], factor: Int) -> Polyhedron {
+  points =
+    corners.map(x => Point.fraction(x, factor)) + corners.map(x => Point.fraction(x, -factor))
+  Polyhedron.from_generators(8, points)
+}
+
+test "an intersection is quick when one region is inside the other" {
+  var rng = random.new(each(2, 3))
+  corners = List.filled_by(13, _ => numbers(edit rng, 8))
+  (outer, inner) = (centered_hull(corners, 1), centered_hull(corners, 2))
+  expect outer.intersection(inner) == inner and inner.intersection(outer) == inner
 }

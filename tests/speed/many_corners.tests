@@ -1,50 +1,27 @@
 // Regions with a few dozen sides and a few thousand corners, as a verifier with eight variables
 // has. The hull of just some of their corners can have vastly more sides, so a call that goes
-// through one takes minutes. Stet's limits on a test are what catch that.
+// through one takes minutes.
 
 import polyhedra { Constraint, Direction, Formula, Point, Polyhedron }
 import random { Rng }
-import ./shapes { cube_sides, segment_to, unit }
-
-// Says that terms . x <= bound.
-pub data Limit { terms: List<Int>, bound: Int }
-
-// Each term is from -range to range, and each bound is 100.
-pub fn drawn_limits(dimensions: Size, count: Size, range: Int, seed: Int = 1) -> List<Limit> {
-  var state = seed
-  List.filled_by(count, _ => {
-    terms = List.filled_by(dimensions, _ => {
-      state = 48_271 * state % 2_147_483_647
-      state % (2 * range + 1) - range
-    })
-
-    Limit { terms, bound: 100 }
-  })
-}
+import ../shapes { cube_sides, origin, segment_to, unit }
+import ./helpers { Inequality, Shape, drawn_limits, loose_limits, numbers, region, sizes, sum_of }
 
 // Moves the region that they describe by this much along each of its first axes.
-pub fn moved(limits: [Limit], way: [Int]) -> List<Limit> {
+fn moved(limits: [Inequality], way: [Int]) -> List<Inequality> {
   limits.map(limit => {
     shift = List.filled_by(way.size, axis => way[axis] * limit.terms[axis]).sum()
-    Limit { ..limit, bound: limit.bound + shift }
+    Inequality { ..limit, bound: limit.bound + shift }
   })
-}
-
-pub fn region(limits: [Limit]) -> Polyhedron {
-  constraints = limits.map(limit => Constraint.at_most(limit.terms, limit.bound))
-  Polyhedron.from_constraints(limits[0].terms.size, constraints)
 }
 
 // Adds a last quantity, which has this value.
-fn with_counter(limits: [Limit], value: Int) -> List<Limit> {
+fn with_counter(limits: [Inequality], value: Int) -> List<Inequality> {
   zeros = List.filled(limits[0].terms.size, 0)
-  limits.map(limit => Limit { ..limit, terms: limit.terms + [0] })
-    + [Limit { terms: zeros + [1], bound: value }, Limit { terms: zeros + [-1], bound: -value }]
-}
-
-// The numbers of constraints, corners and rays.
-pub fn sizes(shape: Polyhedron) -> (Int, Int, Int) {
-  (shape.constraints().size, shape.points().size, shape.rays().size)
+  limits.map(limit => Inequality { ..limit, terms: limit.terms + [0] }) + [
+    Inequality { terms: zeros + [1], bound: value },
+    Inequality { terms: zeros + [-1], bound: -value },
+  ]
 }
 
 test "widening by a moved copy quickly keeps the limits that it moved away from" {
@@ -105,16 +82,14 @@ test "a region is quickly made from thousands of bounds that are fractions" {
 test "widening is quick on a loop's first pass, when its counter makes the region flat" {
   limits = drawn_limits(7, 24, 9)
   widened = region(with_counter(limits, 0)).widen(region(with_counter(moved(limits, [1]), 1)))
-  tilted = limits.map(limit => Limit { ..limit, terms: limit.terms + [-limit.terms[0]] })
-  expect widened == region(tilted + [Limit { terms: [0, 0, 0, 0, 0, 0, 0, -1], bound: 0 }])
+  tilted = limits.map(limit => Inequality { ..limit, terms: limit.terms + [-limit.terms[0]] })
+  expect widened == region(tilted + [Inequality { terms: [0, 0, 0, 0, 0, 0, 0, -1], bound: 0 }])
   expect sizes(widened) == (25, 1072, 1)
   expect widened.rays() == [Direction([1, 0, 0, 0, 0, 0, 0, 1])]
 }
 
-pub type Shape = solid | unbounded | flat
-
 // The limits of some region in eight dimensions.
-fn limits_of(shape: Shape, count: Size, seed: Int) -> List<Limit> {
+fn limits_of(shape: Shape, count: Size, seed: Int) -> List<Inequality> {
   match shape {
     :solid => drawn_limits(8, count, 1000, seed)
     :flat => with_counter(drawn_limits(7, count, 20, seed), 0)
@@ -127,8 +102,8 @@ fn limits_of(shape: Shape, count: Size, seed: Int) -> List<Limit> {
 }
 
 // Moves each limit on its own, so that the region changes its shape.
-fn shaken(edit rng: Rng, limits: [Limit]) -> List<Limit> {
-  limits.map(limit => Limit { ..limit, bound: limit.bound + rng.below(2) })
+fn shaken(edit rng: Rng, limits: [Inequality]) -> List<Inequality> {
+  limits.map(limit => Inequality { ..limit, bound: limit.bound + rng.below(2) })
 }
 
 fn small_step(edit rng: Rng) -> List<Int> { List.filled_by(7, _ => rng.below(5) - 2) }
@@ -274,9 +249,6 @@ test "a region with few corners is quickly made from its thousands of sides" {
   expect Polyhedron.from_constraints(8, original.constraints()) == original
 }
 
-// The sum of the quantities on these axes, out of eight.
-pub fn sum_of(axes: [Int]) -> Formula { Formula(List.filled_by(8, axis => Int(axes.has(axis)))) }
-
 test "a reversible assignment or step is quick, both ways" {
   original = region(drawn_limits(8, 25, 9))
   pairs = [(0, Formula([1, 2, -1, 0, 0, 0, 0, 0], 3))]
@@ -333,4 +305,78 @@ test "a step is quick on a region with thousands of both sides and corners" {
 
   reset = [(7, Formula(List.filled(8, 0)))]
   expect original.assign(reset).assign_backward(reset) == original.forget([7])
+}
+
+// With 25 sides in eight dimensions, this has about 2,000 corners. Finding those is quick, but the
+// hull of just some of them can have far more sides.
+fn many_cornered(edit rng: Rng, dimensions: Size) -> Polyhedron {
+  Polyhedron.from_constraints(dimensions, loose_limits(edit rng, dimensions, 25))
+}
+
+fn with_bounds_raised(shape: Polyhedron) -> Polyhedron {
+  limits = shape.constraints()
+    .map(limit => Constraint.from_big(limit.coefficients(), :at_most, limit.bound().add_int(1000)))
+  Polyhedron.from_constraints(shape.dimensions(), limits)
+}
+
+test "widening is quick when all 25 limits have moved outward" {
+  var rng = random.new(1)
+  original = many_cornered(edit rng, 8)
+  expect original.widen(with_bounds_raised(original)) == Polyhedron.universe(8)
+}
+
+test "a hull is quick when one region is inside the other" {
+  var rng = random.new(each(2, 3))
+  inner = many_cornered(edit rng, each(7, 8))
+  outer = with_bounds_raised(inner)
+  expect inner.hull(outer) == outer and outer.hull(inner) == outer
+}
+
+test "dropping one of eight quantities is quick" {
+  var rng = random.new(1)
+  original = many_cornered(edit rng, 8)
+  expect "{original.project([0, 1, 2, 3, 4, 5, 6])}" == "{original.forget([7])}"
+}
+
+test "a projection is quick, however its axes are ordered, repeated or left out" {
+  var rng = random.new(each(2..8))
+  original = many_cornered(edit rng, 8)
+  var shuffled = List.filled_by(8, axis => Int(axis))
+  rng.shuffle(edit shuffled)
+  axes = shuffled[rng.below(4)..] + List.filled_by(rng.below(3), _ => rng.below(8))
+  shadow = original.project(axes)
+  images = Set.of(
+    original.points()
+      .map(point => Point.from_big(axes.map(axis => point.numerators()[axis]), point.denominator()))
+  )
+  expect shadow.points().all(corner => images.has(corner))
+  expect images.all(image => shadow.has(image))
+}
+
+test "a sum is quick when one region is a point, a segment or a ray" {
+  var rng = random.new(each(2, 3))
+  original = many_cornered(edit rng, 8)
+  way = numbers(edit rng, 8)
+  step = each(
+    Polyhedron.from_generators(8, [Point(way)]),
+    segment_to(way),
+    Polyhedron.from_generators(8, [origin(8)], [Direction(way)]),
+  )
+  total = original.sum(step)
+  expect step.sum(original) == total
+  expect total.project([5, 2]) == original.project([5, 2]).sum(step.project([5, 2]))
+  expect original.sum(Polyhedron.empty(8)).is_empty()
+}
+
+test "a projection is quick when it keeps only a few of many axes" {
+  var rng = random.new(1)
+  original = Polyhedron.from_constraints(22, loose_limits(edit rng, 22, 25))
+  expect original.project([0, 1, 2, 3]).project([0, 3]) == original.project([0, 3])
+}
+
+test "a step is quick when it keeps only a few of many quantities" {
+  var rng = random.new(1)
+  original = Polyhedron.from_constraints(22, loose_limits(edit rng, 22, 25))
+  expect original.forward(List.filled_by(4, axis => Formula(unit(22, axis))))
+    == original.project([0, 1, 2, 3])
 }

@@ -1,0 +1,36 @@
+// Small regions that are made from hundreds of limits, points or rays that they don't need. The
+// region that just those describe can be huge, so a call that takes them first takes minutes.
+
+import polyhedra { Constraint, Direction, Point, Polyhedron }
+import random
+import ../shapes { cube_sides, origin, unit }
+import ./helpers { loose_limits, numbers }
+
+test "a cube is found quickly among 300 limits that don't touch it" {
+  var rng = random.new(1)
+  region = Polyhedron.from_constraints(8, cube_sides(8, 1) + loose_limits(edit rng, 8, 300))
+  expect Set.of(region.constraints()) == Set.of(cube_sides(8, 1))
+}
+
+test "redundant limits cost little, whether the answer is solid, flat or empty" {
+  var rng = random.new(each(2, 3))
+  slope = numbers(edit rng, 8)
+  last =
+    each(Constraint.at_most(slope, 0), Constraint.equal(slope, 0), Constraint.at_least(slope, 801))
+  needed = cube_sides(8, 1) + [last]
+  expect Polyhedron.from_constraints(8, loose_limits(edit rng, 8, 400) + needed)
+    == Polyhedron.from_constraints(8, needed)
+}
+
+test "redundant points and rays cost little" {
+  var rng = random.new(each(2, 3))
+  inside = List.filled_by(1000, _ => numbers(edit rng, 8).map(n => n + 101))
+  far = List.filled_by(8, axis => unit(8, axis).map(n => n * 10_000))
+  if each(true, false) {
+    expect Polyhedron.from_generators(8, (inside + far).map(x => Point(x)) + [origin(8)])
+      == Polyhedron.from_generators(8, far.map(x => Point(x)) + [origin(8)])
+  } else {
+    expect Polyhedron.from_generators(8, [origin(8)], (inside + far).map(x => Direction(x)))
+      == Polyhedron.from_generators(8, [origin(8)], far.map(x => Direction(x)))
+  }
+}
