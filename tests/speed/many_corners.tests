@@ -130,25 +130,32 @@ fn slanted_box(k: Int, tilt: Int) -> List<Constraint> {
   })
 }
 
-test "parallel limits cost no more than their tightest, however they're written" {
-  set_time_limit(120s)
-  shape = each(Shape.all)
-  limits = limits_of(shape, 25, 2)
-  (before, next) = (region(limits), region(moved(limits, [1])))
-
+// A thousand of those boxes, in a random order.
+fn slanted_boxes(shape: Shape) -> List<Constraint> {
   // A flat region's last quantity is 0, so limits that only differ there are parallel within it.
   var boxes = List
     .filled_by(1000, at => slanted_box(at + 1, if shape == :flat { at % 100 } else { 0 }))
     .flat_map(box => box)
   var rng = random.new(1)
   rng.shuffle(edit boxes)
-  if each(true, false) {
-    expect before.widen(next, boxes) == before.widen(next, slanted_box(1000, 0))
-  } else {
-    unmoved = before.widen(next).constraints()
-    expect Polyhedron.from_constraints(8, boxes + unmoved)
-      == Polyhedron.from_constraints(8, slanted_box(1000, 0) + unmoved)
-  }
+  boxes
+}
+
+test "parallel limits cost a widening no more than their tightest, however they're written" {
+  set_time_limit(120s)
+  shape = each(Shape.all)
+  limits = limits_of(shape, 25, 2)
+  (before, next) = (region(limits), region(moved(limits, [1])))
+  expect before.widen(next, slanted_boxes(shape)) == before.widen(next, slanted_box(1000, 0))
+}
+
+test "parallel limits cost a new region no more than their tightest, however they're written" {
+  set_time_limit(120s)
+  shape = each(Shape.all)
+  limits = limits_of(shape, 25, 2)
+  unmoved = region(limits).widen(region(moved(limits, [1]))).constraints()
+  expect Polyhedron.from_constraints(8, slanted_boxes(shape) + unmoved)
+    == Polyhedron.from_constraints(8, slanted_box(1000, 0) + unmoved)
 }
 
 test "widening quickly tilts a flat region's sides until they touch any next region" {
@@ -189,10 +196,11 @@ test "a slice of a region is quickly widened to those of the region's sides that
 test "the hull of a region and its moved copy is quick, in either order" {
   (dimensions, count, expected) = each((7, 24, (145, 2073, 0)), (8, 20, (88, 1999, 0)))
   limits = drawn_limits(Size(dimensions), Size(count), 9)
-  (first, second) = (region(limits), region(moved(limits, [1])))
-  hull = if each(true, false) { first.hull(second) } else { second.hull(first) }
+  (original, shifted) = (region(limits), region(moved(limits, [1])))
+  (first, second) = each((original, shifted), (shifted, original))
+  hull = first.hull(second)
   expect sizes(hull) == expected
-  expect hull == first.sum(segment_to(unit(Size(dimensions), 0)))
+  expect hull == original.sum(segment_to(unit(Size(dimensions), 0)))
 }
 
 test "a region with 56 sides in six dimensions is quickly made from its corners" {

@@ -90,13 +90,20 @@ test "any projection of a region with many sides and corners is quick, and agree
   }
 }
 
-fn shifted(shape: Polyhedron) -> Polyhedron { shape.assign([(0, Formula(unit(8, 0), 1))]) }
-
-test "a point is quickly added to a cut hull or an opened region, in either order" {
-  set_time_limit(120s)
-  original = if each(true, false) { cut_hull(3) } else { opened(region(drawn_limits(8, 25, 9))) }
+fn expect_point_to_shift(original: Polyhedron) {
   point = Polyhedron.from_generators(8, [Point(unit(8, 0))])
-  expect original.sum(point) == shifted(original) and point.sum(original) == shifted(original)
+  shifted = original.assign([(0, Formula(unit(8, 0), 1))])
+  expect original.sum(point) == shifted and point.sum(original) == shifted
+}
+
+test "a point is quickly added to a cut hull, in either order" {
+  set_time_limit(120s)
+  expect_point_to_shift(cut_hull(3))
+}
+
+test "a point is quickly added to an opened region, in either order" {
+  set_time_limit(120s)
+  expect_point_to_shift(opened(region(drawn_limits(8, 25, 9))))
 }
 
 // Adds start + t * way to each point, for each t that meets the limits. It goes through a ninth
@@ -177,17 +184,18 @@ test "a region with many sides and corners is quickly widened to the next one's 
   expect next.intersection(capped(1, 0)).widen(next, next.constraints()) == next
 }
 
-test "widening is quick whether a hull's many sides are in the list, or are the unmoved ones" {
+test "widening is quick when a hull's many sides are in the list" {
+  set_time_limit(120s)
+  cuts = capped(3, 0)
+  (before, next) = (hull_of_points(10).intersection(cuts), hull_of_points(14).intersection(cuts))
+  expect_widening_to_stop(before, next, hull_of_points(25).constraints())
+}
+
+test "widening with a list is quick when a hull's many sides are the unmoved ones" {
   set_time_limit(120s)
   hull = hull_of_points(25)
-  if each(true, false) {
-    cuts = capped(3, 0)
-    (before, next) = (hull_of_points(10).intersection(cuts), hull_of_points(14).intersection(cuts))
-    expect_widening_to_stop(before, next, hull.constraints())
-  } else {
-    (before, next) = (hull.intersection(capped(8, 6)), hull.intersection(capped(8, 7)))
-    expect_widening_to_stop(before, next, capped(8, 8).constraints())
-  }
+  (before, next) = (hull.intersection(capped(8, 6)), hull.intersection(capped(8, 7)))
+  expect_widening_to_stop(before, next, capped(8, 8).constraints())
 }
 
 // The hull of these points and their opposites, made smaller by some factor.

@@ -3,7 +3,7 @@
 
 import polyhedra { Constraint, Direction, Point, Polyhedron }
 import random
-import ../shapes { cube_sides, origin, unit }
+import ../shapes { cube_sides, origin, units }
 import ./helpers { loose_limits, numbers }
 
 test "a cube is found quickly among 300 limits that don't touch it" {
@@ -22,15 +22,24 @@ test "redundant limits cost little, whether the answer is solid, flat or empty" 
     == Polyhedron.from_constraints(8, needed)
 }
 
-test "redundant points and rays cost little" {
-  var rng = random.new(each(2, 3))
-  inside = List.filled_by(1000, _ => numbers(edit rng, 8).map(n => n + 101))
-  far = List.filled_by(8, axis => unit(8, axis).map(n => n * 10_000))
-  if each(true, false) {
-    expect Polyhedron.from_generators(8, (inside + far).map(x => Point(x)) + [origin(8)])
-      == Polyhedron.from_generators(8, far.map(x => Point(x)) + [origin(8)])
-  } else {
-    expect Polyhedron.from_generators(8, [origin(8)], (inside + far).map(x => Direction(x)))
-      == Polyhedron.from_generators(8, [origin(8)], far.map(x => Direction(x)))
-  }
+// A vector that goes far out along each axis.
+fn far_vectors() -> List<List<Int>> { units(8).map(unit => unit.map(n => n * 10_000)) }
+
+// A thousand short vectors that lie between those.
+fn inner_vectors(seed: u64) -> List<List<Int>> {
+  var rng = random.new(seed)
+  List.filled_by(1000, _ => numbers(edit rng, 8).map(n => n + 101))
+}
+
+test "redundant points cost little" {
+  inside = inner_vectors(each(2, 3)).map(x => Point(x))
+  needed = far_vectors().map(x => Point(x)) + [origin(8)]
+  expect Polyhedron.from_generators(8, inside + needed) == Polyhedron.from_generators(8, needed)
+}
+
+test "redundant rays cost little" {
+  inside = inner_vectors(each(2, 3)).map(x => Direction(x))
+  needed = far_vectors().map(x => Direction(x))
+  expect Polyhedron.from_generators(8, [origin(8)], inside + needed)
+    == Polyhedron.from_generators(8, [origin(8)], needed)
 }
