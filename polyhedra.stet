@@ -13,7 +13,7 @@
 pub module
 
 import ./cone/combinations { is_selection, parts_of, source_through }
-import ./cone/cone { Cone, Source, implies_those_met }
+import ./cone/cone { Cone, Source, are_lifted, implies_those_met, with_gap_at }
 import ./cone/duality { spans }
 import ./cone/frame { Frame, all_fit, is_cleared, is_echelon, is_orthogonal }
 import ./cone/moves { is_beneath, outweighed, sum_through, tells_apart }
@@ -365,54 +365,9 @@ pub fn Polyhedron.sum(self, other: Polyhedron) -> Polyhedron fails DimensionMism
   }
 
   check_dimensions(@dimensions(), other.dimensions())
-
-  // The Cayley trick avoids trying every pair of corners. Each region gets a denominator of its
-  // own, so the two generate each (a + b, a's denominator, b's), and the sum is where those are
-  // equal.
-  our_places = places_around(@cone.width, @cone.width)
-  their_places = places_around(@dimensions(), @cone.width)
-  ours = @cone.generators.select(our_places)
-  theirs = other.cone.generators.select(their_places)
-  spec our_frame = ours
-  spec their_frame = theirs
-  both = Frame { lines: ours.lines + theirs.lines, rays: ours.rays + theirs.rays }
-
-  // Up to three dimensions, a region has at most twice as many sides as corners.
-  pairs = if @dimensions() > 3 {
-    (first, second) = (@cone.select(our_places), other.cone.select(their_places))
-    hull = first.hull_or_rebuild(second)
-    proof {
-      @cone.images_are_spanned(our_places, our_frame)
-      other.cone.images_are_spanned(their_places, their_frame)
-      first.meets_what_spans_it(our_frame)
-      second.meets_what_spans_it(their_frame)
-    }
-
-    hull
-  } else {
-    Cone.generated_by(@cone.width + 1, both)
-  }
-
-  prove every row: Ideal {
-    pairs.meets(row) == (row.fits(pairs.width) and both.allows(row))
-  }
-
-  prove every x: Ideal { pairs.has(x) == spans(both, pairs.width, x) } by {
-    pairs.has_what_it_spans()
-  }
-
-  prove is_upright(both, @dimensions())
-  proof pairs.meets_what_its_points_do(Ideal.unit(@dimensions()).neg())
-  proof diagonal_is_the_sum(self, other, our_frame, their_frame, both)
-  Polyhedron.of_cone(pairs.diagonal())
-}
-
-// Returns the positions to select in order to insert a 0 into a vector of this width.
-fn places_around(gap: Size, width: Size) -> List<Int> {
-  proved require gap <= width
-  claim result == with_gap_at(gap, width)
-
-  List.filled_by(width + 1, i => if i == gap { -1 } else { i - Int(i > gap) })
+  cone = @cone.sum_of_slices(other.cone)
+  proof diagonal_is_the_sum(self, other, cone)
+  Polyhedron.of_cone(cone)
 }
 
 // Returns the region's shadow on these axes, which are numbered from 0. It has one dimension for

@@ -15,7 +15,7 @@ import ./parallel { is_loosened, tightest_first }
 import ./simplex { RayFinder, needed_first }
 
 part conversion, draft, draft_lemmas, inner, race, search
-part image, image_lemmas, select, select_lemmas, widening
+part image, image_lemmas, select, select_lemmas, sum, sum_lemmas, widening
 
 // Both frames are minimal and canonical, so equal cones are `==`. The width is the size of each
 // vector.
@@ -189,63 +189,6 @@ fn is_better_start(our_rows: Frame, our_rays: Frame, their_rows: Frame, their_ra
   } else {
     their_rows.is_met_by(our_rays)
   }
-}
-
-// Returns the part of the cone where the last two coordinates are equal, with one in place of both.
-pub fn Cone.diagonal(self) -> Cone {
-  require @width >= 2
-  claim result.width == @width - 1
-  claim every x: Ideal {
-    if x.fits(result.width) { result.has(x) == @has(x.with_last_repeated(result.width)) }
-  }
-
-  difference = weighted_sum(
-    Number(1),
-    Vector.unit(@width, @width - 2),
-    Number(-1),
-    Vector.unit(@width, @width - 1),
-  )
-  section = @cut(Frame { lines: [difference] })
-  prove every x: Ideal {
-    section.has(x) == (@has(x) and x.at(@width - 2) == x.at(@width - 1))
-  }
-
-  rows = section.constraints.map(row => row.with_last_two_added(@width))
-  generators = section.generators.map(generator => generator.with_last_two_merged(@width))
-  proof merging_keeps_agreement(section, rows, generators)
-  Cone.of_minimal(@width - 1, rows, generators)
-}
-
-proof fn merging_keeps_agreement(section: Cone, rows: Frame, generators: Frame) {
-  require section.width >= 2
-  require rows.matches(section.constraints, (short, long) => is_added(short, long, section.width))
-  require generators.matches(
-    section.generators,
-    (short, long) => is_merged(short, long, section.width),
-  )
-  claim agree(section.width - 1, rows, generators) and are_minimal(rows, generators)
-  claim every x: Ideal {
-    if x.fits(section.width - 1) {
-      rows.allows(x) == section.has(x.with_last_repeated(section.width - 1))
-    }
-  }
-
-  width = section.width - 1
-
-  prove every x: Ideal {
-    every y: Ideal {
-      if x.fits(width) and y.fits(width) and rows.allows(x) and generators.allows(y) {
-        x.dot(y) <= 0
-      }
-    }
-  }
-
-  duality.same_contacts_are_extreme(
-    generators.rays, rows.rays, section.generators.rays, section.constraints.rays,
-  )
-  duality.same_contacts_are_extreme(
-    rows.rays, generators.rays, section.constraints.rays, section.generators.rays,
-  )
 }
 
 // The polar cone's constraints are this one's generators, and the other way around.

@@ -2,48 +2,52 @@
 
 part of polyhedra
 
-// The positions that insert a 0 into a vector of this width.
-spec fn with_gap_at(gap: Int, width: Int) -> [Int] {
-  opaque
-
-  require 0 <= gap <= width
-  claim result.size == width + 1
-  claim every i in 0..=width {
-    result[i] == if i < gap { i } else if i == gap { -1 } else { i - 1 }
+proof fn diagonal_is_the_sum(a: Polyhedron, b: Polyhedron, cone: Cone) {
+  require cone.is_diagonal_of(a.cone, b.cone)
+  claim stays_upright(cone)
+  claim every x: Ideal {
+    a.adds_up_to(x, b) == (is_position(x, a.dimensions()) and cone.has(x))
   }
 
-  range_list(0, width + 1).map(i => if i < gap { i } else if i == gap { -1 } else { i - 1 })
+  prove every pairs: Cone {
+    every ours: Frame {
+      every theirs: Frame {
+        if pairs.is_generated_by_both(a.cone, b.cone, ours, theirs) { has_the_sum(pairs, a, b) }
+      }
+    }
+  } by {
+    pairing_has_the_sum(a, b, ours, theirs, pairs)
+  }
 }
 
-// Whether the frames are the two regions' generators, each with a denominator of its own.
-spec fn are_lifted(a: Polyhedron, b: Polyhedron, ours: Frame, theirs: Frame) -> Bool {
-  width = a.cone.width
-  b.cone.width == width
-    and a.cone.selection(with_gap_at(width, width), ours).is_valid()
-    and b.cone.selection(with_gap_at(width - 1, width), theirs).is_valid()
+// Whether the cone's diagonal is upright, and its slice is the sum.
+spec fn has_the_sum(pairs: Cone, a: Polyhedron, b: Polyhedron) -> Bool {
+  (every x: Ideal {
+    if pairs.has(x) { x.at(a.dimensions()) >= 0 }
+  })
+    and every x: Ideal {
+      a.adds_up_to(x, b)
+        == (is_position(x, a.dimensions()) and pairs.has(x.with_last_repeated(a.cone.width)))
+    }
 }
 
-proof fn diagonal_is_the_sum(
+proof fn pairing_has_the_sum(
   a: Polyhedron,
   b: Polyhedron,
   ours: Frame,
   theirs: Frame,
-  both: Frame,
+  pairs: Cone,
 ) {
-  require are_lifted(a, b, ours, theirs)
-  require both.lines == ours.lines + theirs.lines, both.rays == ours.rays + theirs.rays
-  claim every x: Ideal {
-    a.adds_up_to(x, b)
-      == (is_position(x, a.dimensions())
-        and spans(both, a.cone.width + 1, x.with_last_repeated(a.cone.width)))
-  }
+  require pairs.is_generated_by_both(a.cone, b.cone, ours, theirs)
+  claim has_the_sum(pairs, a, b)
 
   width = a.cone.width
+  pairs.has_what_it_spans()
+  prove is_upright(ours, width - 1) and is_upright(theirs, width - 1)
+  pairs.meets_what_its_points_do(Ideal.unit(width - 1).neg())
 
   prove every x: Ideal {
-    if is_position(x, width - 1) and spans(both, width + 1, x.with_last_repeated(width)) {
-      a.adds_up_to(x, b)
-    }
+    if is_position(x, width - 1) and pairs.has(x.with_last_repeated(width)) { a.adds_up_to(x, b) }
   } by {
     diagonal_adds_no_point(a, b, ours, theirs, x)
   }
@@ -52,13 +56,14 @@ proof fn diagonal_is_the_sum(
     every p: Ideal {
       every q: Ideal {
         if a.includes(p) and b.includes(q) and is_sum(x, p, q, width - 1) {
-          is_position(x, width - 1) and spans(both, width + 1, x.with_last_repeated(width))
+          is_position(x, width - 1)
+            and spans(pairs.generators, width + 1, x.with_last_repeated(width))
         }
       }
     }
   } by {
     prove every row: Ideal {
-      if row.fits(width + 1) and both.allows(row) { x.with_last_repeated(width).dot(row) <= 0 }
+      if pairs.meets(row) { x.with_last_repeated(width).dot(row) <= 0 }
     } by {
       diagonal_loses_no_point(a, b, ours, theirs, x, p, q, row)
     }
@@ -72,7 +77,7 @@ proof fn diagonal_adds_no_point(
   theirs: Frame,
   x: Ideal,
 ) {
-  require are_lifted(a, b, ours, theirs), is_position(x, a.dimensions())
+  require are_lifted(a.cone, b.cone, ours, theirs), is_position(x, a.dimensions())
   require every row: Ideal {
     if row.fits(a.cone.width + 1) and ours.allows(row) and theirs.allows(row) {
       x.with_last_repeated(a.cone.width).dot(row) <= 0
@@ -110,7 +115,7 @@ proof fn diagonal_loses_no_point(
   q: Ideal,
   row: Ideal,
 ) {
-  require are_lifted(a, b, ours, theirs), ours.allows(row), theirs.allows(row)
+  require are_lifted(a.cone, b.cone, ours, theirs), ours.allows(row), theirs.allows(row)
   require row.fits(a.cone.width + 1)
   require a.includes(p), b.includes(q), is_sum(x, p, q, a.dimensions())
   claim is_position(x, a.dimensions()) and x.with_last_repeated(a.cone.width).dot(row) <= 0
