@@ -7,7 +7,7 @@ pub fn Cone.image(self, matrix: Matrix) -> Cone {
   proved require matrix.width() == @width
   claim result.is_image_of(self, matrix)
 
-  if @is_quicker_to_rebuild(matrix) {
+  if @should_rebuild_for_image(matrix) {
     images = @generators.through(matrix)
     proof images.allows_what_is_pulled(@generators, matrix)
     return Cone.generated_by(matrix.height(), images)
@@ -21,21 +21,6 @@ pub fn Cone.image(self, matrix: Matrix) -> Cone {
   } else {
     @extend(free).carried(matrix, inverse)
   }
-}
-
-// Says whether to find the image's constraints from just its generators. That can take minutes when
-// there are many, but the other way lists the facets of a shadow for each dimension that's lost.
-fn Cone.is_quicker_to_rebuild(self, matrix: Matrix) -> Bool {
-  // These count the dimensions that the rays span, apart from the lines.
-  (equalities, lines) = (@constraints.lines, @generators.lines)
-  kept = echelon_basis(equalities + matrix.rows).size
-    - equalities.size
-    - echelon_basis(lines.map(line => matrix.times(line))).size
-  lost = @width - equalities.size - lines.size - kept
-
-  // Up to a rank of 4, a cone has at most twice as many facets as rays.
-  has_few_rays = @generators.rays.size <= @constraints.rays.size.isqrt()
-  lost > 0 and (kept <= max(4, lost) or has_few_rays)
 }
 
 // Maps both descriptions, when the cone has the matrix's kernel among its lines.

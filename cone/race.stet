@@ -13,14 +13,7 @@ fn Cone.extend_or_rebuild(self, generators: Frame) -> Cone {
   }
 
   if @constraints.is_met_by(generators) { return self }
-
-  // A few rays that break the cone's equalities seldom cost it a facet, so a rebuild can't save
-  // much.
-  if generators.lines.is_empty()
-      and generators.rays.size <= 3
-      and generators.rays.all(ray => @constraints.lines.any(row => not row.dot(ray).is_zero())) {
-    return @extend(generators)
-  }
+  if not @should_race_a_rebuild(generators) { return @extend(generators) }
 
   // A quick rebuild is over before the other way could even get started.
   var rebuild = Conversion(Cone.space(@width), @generators.joined(generators))

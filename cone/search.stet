@@ -35,8 +35,8 @@ fn Search.take_turn(edit self, rival: Draft, work: Int) -> Cone? {
   claim @width == old @width and @rows == old @rows
   claim if result is some(cone) { cone.is_described_by(@width, @rows) }
 
-  // Up to a rank of 4, a cone has at most twice as many rays as rows, so cutting can't blow up.
-  if rival.rank() <= 4 { return none }
+  // Cutting can't blow up at a low rank, so it needs no rival.
+  if is_low_rank(rival.rank()) { return none }
 
   @credit += work
   if @credit > 0 and @stage is :waiting { @stage = :building(Inner(@width, @rows)) }

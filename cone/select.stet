@@ -10,10 +10,7 @@ pub fn Cone.select(self, positions: [Int]) -> Cone {
   claim every x: Ideal { result.has(x) == @has_image(x, positions) }
 
   dropped = first_indexes(@width).filter(axis => not positions.has(axis))
-
-  // Freeing axes lists the facets of a shadow for each, so it doesn't pay if most of them go. Up
-  // to a width of 4, a cone has at most twice as many facets as rays.
-  if @width - dropped.size <= max(4, dropped.size) {
+  if @should_rebuild_for_select(dropped.size) {
     images = @generators.select(positions)
     proof @images_are_spanned(positions, images)
     return Cone.generated_by(positions.size, images)

@@ -21,9 +21,7 @@ fn Cone.paired_with(self, other: Cone) -> Cone {
   our_places = places_around(@width, @width)
   their_places = places_around(@width - 1, @width)
   (ours, theirs) = (@generators.select(our_places), other.generators.select(their_places))
-
-  // Up to three dimensions, a region has at most twice as many sides as corners.
-  if @width <= 4 {
+  if @should_rebuild_for_sum() {
     pairs = Cone.generated_by(@width + 1, ours.joined(theirs))
     prove pairs.is_generated_by_both(self, other, ours, theirs)
     return pairs

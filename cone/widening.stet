@@ -75,23 +75,15 @@ fn Cone.rows_shared_with(self, other: Cone, rank: Int) -> Frame {
   proved require other.width == @width
   claim is_met_by_both(result, self, other) and implies_shared_rows(result, self, other)
 
-  hull = if other.is_slow_to_rebuild(rank) {
-    other.extend(@generators)
-  } else {
+  hull = if other.should_rebuild_for_widening(rank) {
     @extend_by_sample_first(other.generators)
+  } else {
+    other.extend(@generators)
   }
 
   proof @lies_within(hull)
   proof other.lies_within(hull)
   hull.constraints
-}
-
-// Returns true if finding the constraints again, from just the generators, could take far longer
-// than the answer's size suggests. Up to a width of 4, a cone has at most twice as many facets as
-// rays. Beyond that, some of a cone's rays can span many more facets than all of them do, which
-// matters if it has a lot of rays and fewer facets.
-fn Cone.is_slow_to_rebuild(self, new_width: Int) -> Bool {
-  new_width > 4 and @generators.rays.size > max(@width * @width, @constraints.rays.size)
 }
 
 // This is quicker than `extend` if most rays fall inside the hull of a few, since testing a ray
