@@ -27,7 +27,7 @@ import ./exact/number { Number, common_multiple, sign_of }
 import ./exact/vector { Vector, product, weighted_sum }
 import ./formula
 
-part best_values, steps
+part best_values, steps, widening
 part proofs/slices, proofs/shadows, proofs/sums, proofs/redundancy, proofs/images, proofs/heights
 part proofs/stops
 
@@ -409,108 +409,6 @@ fn Polyhedron.check_axes(self, axes: [Int]) {
   }
 }
 
-// Returns a region that contains this one and `next`, without the limits that moved between them.
-// It stops at each of `limits` that both regions meet, and passes over the others. An equality
-// there counts as its two inequalities.
-//
-// However `next` is chosen, repeating `region = region.widen(next, limits)` with one list only
-// changes the region finitely often. Each change makes it less flat, takes it past one of the
-// limits for good, or leaves it fewer inequalities that aren't from the list.
-pub fn Polyhedron.widen(self, next: Polyhedron, limits: [Constraint] = []) -> Polyhedron
-    fails DimensionMismatch {
-  claim fails
-    == (next.dimensions() != @dimensions()
-      or limits.any(limit => limit.dimensions() != @dimensions()))
-  claim if succeeds { result.dimensions() == @dimensions() }
-  claim if succeeds { result.includes_all(self) and result.includes_all(next) }
-
-  // A limit that hasn't moved is never lost.
-  claim if succeeds {
-    every limit: Constraint {
-      if @has_limit(limit) and next.stays_within(limit) { result.implies(limit) }
-    }
-  }
-
-  // Nor is one from the list that both regions meet.
-  claim if succeeds {
-    every limit in limits {
-      if @stays_within(limit) and next.stays_within(limit) { result.implies(limit) }
-    }
-  }
-
-  // A list takes away just the points that lie beyond one of its limits, and adds none.
-  claim if succeeds and limits.is_empty() { result == @standard_widening(next) }
-  claim if succeeds {
-    if @standard_widening(next) returns widened {
-      widened.includes_all(result) and every x: Ideal {
-        result.includes(x)
-          == (widened.includes(x)
-            and every limit in limits { not lies_beyond(x, limit, self, next) })
-      }
-    }
-  }
-
-  check_dimensions(@dimensions(), next.dimensions())
-  for limit in limits { check_dimensions(@dimensions(), limit.dimensions()) }
-
-  proof shared_limits_are_stops(self, next, limits)
-  proof neither_region_lies_beyond(self, next, limits)
-
-  // If the widening is one of the two regions, no limit that both meet can cut it.
-  if limits.is_empty() or @is_empty() or @contains(next) is :yes { return @standard_widening(next) }
-
-  inequalities = limits.flat_map(limit => limit.inequalities())
-  stops = @cone.stops(next.cone, inequalities)
-  proof stops_keep_out_what_lies_beyond(self, next, limits, inequalities, stops)
-  next.grown_to(@cone.stable_rows(@facets(), next.cone), stops)
-}
-
-// Returns the region that a widening's stable rows and its stops leave. This one meets them all.
-fn Polyhedron.grown_to(self, stable: Frame, stops: Frame) -> Polyhedron {
-  proved require stable.fits(@cone.width) and stops.fits(@cone.width) and stops.lines.is_empty()
-  proved require every x: Ideal {
-    if @cone.has(x) { stable.allows(x) and stops.allows(x) }
-  }
-
-  claim result.dimensions() == @dimensions()
-  claim every x: Ideal {
-    result.includes(x) == (is_position(x, @dimensions()) and stable.allows(x) and stops.allows(x))
-  }
-
-  space = Polyhedron.universe(@dimensions()).cone
-  if space.constraints.joined(stable).joined(stops).lists_all(@cone.constraints) { return self }
-
-  needed = tightest(Frame { lines: stable.lines, rays: stops.rays }, @cone.width)
-  Polyhedron.of_cone(space.cut_by_both(stable, needed))
-}
-
-// The widening without a list of limits.
-fn Polyhedron.standard_widening(self, next: Polyhedron) -> Polyhedron fails DimensionMismatch {
-  claim fails == (next.dimensions() != @dimensions())
-  claim if succeeds { result.dimensions() == @dimensions() }
-  claim if succeeds { result.includes_all(self) and result.includes_all(next) }
-  claim if succeeds {
-    every limit: Constraint {
-      if @has_limit(limit) and next.stays_within(limit) { result.implies(limit) }
-    }
-  }
-
-  claim if succeeds and not @is_empty() and not @covers(next) {
-    every x: Ideal {
-      result.includes(x)
-        == (is_position(x, @dimensions()) and @cone.stable_rows(@facets(), next.cone).allows(x))
-    }
-  }
-
-  claim if succeeds and @covers(next) { result == self }
-  claim if succeeds and @is_empty() and not @covers(next) { result == next }
-
-  if @contains(next) is :yes { return self }
-  if @is_empty() { return next }
-
-  Polyhedron.constrained_by(@dimensions(), @cone.stable_rows(@facets(), next.cone))
-}
-
 // A region prints as its constraints, as in "{x0 >= 0, 2*x0 + x1 <= 5}".
 pub Polyhedron is Shown {
   fn text(self) -> Text { "\{{@constraints().map(limit => "{limit}").join(", ")}}" }
@@ -539,12 +437,6 @@ pub spec fn Polyhedron.includes_all(self, other: Polyhedron) -> Bool {
   }
 }
 
-pub spec fn Polyhedron.implies(self, limit: Constraint) -> Bool {
-  every x: Ideal {
-    if @includes(x) { limit.allows(x) }
-  }
-}
-
 // Whether the region has points, and this is one of its `constraints()`.
 pub spec fn Polyhedron.has_limit(self, limit: Constraint) -> Bool {
   has_point(@cone.generators)
@@ -553,12 +445,6 @@ pub spec fn Polyhedron.has_limit(self, limit: Constraint) -> Bool {
     } else {
       @cone.constraints.rays.has(limit.row) and limit.row.lead() != @dimensions()
     }
-}
-
-// Whether x breaks an inequality that both regions meet, which is the limit or one half of it.
-pub spec fn lies_beyond(x: Ideal, limit: Constraint, a: Polyhedron, b: Polyhedron) -> Bool {
-  row = if product(limit.row, x) > 0 { limit.row.ideal() } else { limit.row.ideal().neg() }
-  not limit.allows(x) and a.cone.meets(row) and b.cone.meets(row)
 }
 
 // Whether it includes both regions, and nothing that any other such region leaves out.
