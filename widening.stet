@@ -82,7 +82,8 @@ fn stopped_widening(stable: Frame, stops: Frame, next: Polyhedron) -> Polyhedron
   space = Polyhedron.universe(next.dimensions()).cone
   if space.constraints.joined(stable).joined(stops).lists_all(next.cone.constraints) { return next }
 
-  // No two stops are parallel in the whole space, but some may be within a flat answer.
+  // `stops` has left no two that are parallel in the whole space. This second pass is for those
+  // that are only parallel within a flat answer.
   needed = tightest(Frame { lines: stable.lines, rays: stops.rays }, space.width)
   Polyhedron.of_cone(space.cut_by_both(stable, needed))
 }

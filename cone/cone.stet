@@ -11,7 +11,7 @@ import ./frame { Frame, all_fit, is_orthogonal, echelon_basis }
 import ./incidence { Edge, Incidence, Indexes, are_indexes, first_indexes, has_edge }
 import ./inverse { Inverse, comes_back }
 import ./moves { is_beneath, tells_apart, tilted }
-import ./parallel { is_loosened, tightest_first }
+import ./parallel { tightest_where }
 import ./simplex { RayFinder, needed_first }
 
 part conversion, draft, draft_lemmas, inner, race, rebuilding, search

@@ -4,7 +4,7 @@
 import ../exact/ideal { Ideal }
 import ../exact/number { Number }
 import ../exact/vector { Vector, product, weighted_sum }
-import ./frame { Frame }
+import ./frame { Frame, all_fit }
 import ./moves { is_beneath }
 
 // Leaves out each inequality that's parallel to a tighter one.
@@ -17,22 +17,46 @@ pub fn tightest(constraints: Frame, width: Size) -> Frame {
 
   // Some are only parallel once they're reduced by the equalities.
   reduced = if constraints.lines.is_empty() { constraints } else { constraints.canonical() }
-  rows = tightest_first(reduced.rays)
+  Frame { lines: reduced.lines, rays: tightest_where(reduced.rays, width, _ => true) }
+}
+
+// For each way that the inequalities face, keeps the tightest that passes the test. It doesn't test
+// the looser ones after that.
+pub fn tightest_where(
+  inequalities: [Vector],
+  width: Size,
+  passes: pure fn(Vector) -> Bool,
+) -> List<Vector> {
+  proved require width > 0 and all_fit(inequalities, width)
+  claim every row in result { inequalities.has(row) and passes(row) }
+  claim every row in inequalities {
+    if passes(row) { is_implied(row, result, width) }
+  }
+
+  rows = tightest_first(inequalities)
   var kept = List<Vector>()
   for at, row in rows {
-    invariant every x: Ideal {
-      if x.at(width - 1) >= 0 { is_beneath(x, kept) == is_beneath(x, rows[..at]) }
+    invariant every done in kept { inequalities.has(done) and passes(done) }
+    invariant every done in rows[..at] {
+      if passes(done) { is_implied(done, kept, width) }
     }
 
     if kept.last() is some(earlier) and is_loosened(row, earlier) { continue }
-    kept.push(row)
+    if passes(row) { kept.push(row) }
   }
 
-  Frame { lines: reduced.lines, rays: kept }
+  kept
+}
+
+// Whether the row follows from the others, wherever the last coordinate isn't negative.
+spec fn is_implied(row: Vector, others: [Vector], width: Int) -> Bool {
+  every x: Ideal {
+    if x.at(width - 1) >= 0 and is_beneath(x, others) { product(row, x) <= 0 }
+  }
 }
 
 // Brings together the inequalities that face the same way, each from the tightest to the loosest.
-pub fn tightest_first(inequalities: [Vector]) -> List<Vector> {
+fn tightest_first(inequalities: [Vector]) -> List<Vector> {
   claim every row in result { inequalities.has(row) }
   claim every row in inequalities { result.has(row) }
 
@@ -53,7 +77,7 @@ fn comes_first(row: Vector, other: Vector) -> Bool {
 }
 
 // Returns true if the row is the original, or that with a higher bound.
-pub fn is_loosened(row: Vector, original: Vector) -> Bool {
+fn is_loosened(row: Vector, original: Vector) -> Bool {
   proved require row.entries.size == original.entries.size > 0
   claim every x: Ideal {
     if result and x.at(row.entries.size - 1) >= 0 and product(original, x) <= 0 {

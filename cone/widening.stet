@@ -45,7 +45,8 @@ pub fn Cone.stable_rows(self, facets: [Vector], next: Cone) -> Frame {
 }
 
 // Returns those of the inequalities that both cones meet. Any other would cut off a point of one.
-// Of those that are parallel, it keeps just the tightest.
+// Of those that are parallel, it keeps just the tightest. That can't be picked beforehand, since
+// the tightest of all may be broken where a looser one holds.
 pub fn Cone.stops(self, next: Cone, inequalities: [Vector]) -> Frame {
   proved require @width > 0 and next.width == @width and all_fit(inequalities, @width)
   claim result.lines.is_empty() and is_met_by_both(result, self, next)
@@ -55,16 +56,9 @@ pub fn Cone.stops(self, next: Cone, inequalities: [Vector]) -> Frame {
 
   claim implies_those_met(result.rays, inequalities, self, next)
 
-  rows = tightest_first(inequalities)
-  var kept = List<Vector>()
-  for at, row in rows {
-    invariant implies_those_met(kept, rows[..at], self, next)
-
-    if kept.last() is some(earlier) and is_loosened(row, earlier) { continue }
-    if @generators.broken_row(row) is none and next.generators.broken_row(row) is none {
-      kept.push(row)
-    }
-  }
+  kept = tightest_where(inequalities, @width, row => {
+    @generators.broken_row(row) is none and next.generators.broken_row(row) is none
+  })
 
   Frame { rays: kept }
 }
