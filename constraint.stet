@@ -93,11 +93,6 @@ pub fn Constraint.is_met_by(self, point: Point) -> Bool fails DimensionMismatch 
   if @is_equality { side == 0 } else { side <= 0 }
 }
 
-// Returns the rows of the one or two inequalities that make up the constraint.
-internal fn Constraint.inequalities(self) -> List<Vector> {
-  if @is_equality { [@row, @row.neg()] } else { [@row] }
-}
-
 // Writes the constraint with a name for each quantity, as in "2*tables + chairs <= 12".
 pub fn Constraint.text_with(self, names: [Str]) -> Text fails DimensionMismatch {
   claim fails == (names.size != @dimensions())

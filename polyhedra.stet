@@ -15,7 +15,9 @@ pub module
 import ./cone/combinations { is_selection, parts_of, source_through }
 import ./cone/cone { Cone, Source, are_lifted, implies_those_met, with_gap_at }
 import ./cone/duality { spans }
-import ./cone/frame { Frame, all_fit, is_cleared, is_echelon, is_orthogonal }
+import ./cone/frame {
+  Frame, all_fit, are_inequalities_of, is_cleared, is_echelon, is_opposite, is_orthogonal,
+}
 import ./cone/moves { is_beneath, outweighed, sum_through, tells_apart }
 import ./cone/parallel { tightest }
 import ./constraint
@@ -96,21 +98,33 @@ pub fn Polyhedron.from_constraints(dimensions: Size, limits: [Constraint]) -> Po
     result.dimensions() == dimensions and result.is_described_by(limits)
   }
 
+  check_limits(limits, dimensions)
+  Polyhedron.constrained_by(dimensions, rows_of(limits))
+}
+
+fn check_limits(limits: [Constraint], dimensions: Size) fails DimensionMismatch {
+  claim fails == limits.any(limit => limit.dimensions() != dimensions)
+
+  for limit in limits { check_dimensions(dimensions, limit.dimensions()) }
+}
+
+fn rows_of(limits: [Constraint]) -> Frame {
+  claim are_rows_of(result, limits)
+  claim every x: Ideal {
+    result.allows(x) == every limit in limits { limit.allows(x) }
+  }
+
   var rows = Frame {}
   for at, limit in limits {
+    invariant are_rows_of(rows, limits[..at])
     invariant every x: Ideal {
       rows.allows(x) == every done in limits[..at] { done.allows(x) }
     }
 
-    invariant every done in limits[..at] {
-      if done.is_equality { rows.lines.has(done.row) } else { rows.rays.has(done.row) }
-    }
-
-    check_dimensions(dimensions, limit.dimensions())
     if limit.is_equality { rows.lines.push(limit.row) } else { rows.rays.push(limit.row) }
   }
 
-  Polyhedron.constrained_by(dimensions, rows)
+  rows
 }
 
 // Returns the smallest region that has these points, and goes on forever along each ray and both
@@ -470,6 +484,19 @@ pub spec fn Polyhedron.is_described_by(self, limits: [Constraint]) -> Bool {
   every x: Ideal {
     @includes(x) == (is_position(x, @dimensions()) and every limit in limits { limit.allows(x) })
   }
+}
+
+// Whether the frame's equalities and inequalities are just those of the limits.
+spec fn are_rows_of(rows: Frame, limits: [Constraint]) -> Bool {
+  (every limit in limits {
+    if limit.is_equality { rows.lines.has(limit.row) } else { rows.rays.has(limit.row) }
+  })
+    and (every row in rows.lines {
+      any limit in limits { limit.is_equality and limit.row == row }
+    })
+    and every row in rows.rays {
+      any limit in limits { limit.row == row }
+    }
 }
 
 // Whether each limit keeps out some point that all the others let in.

@@ -45,7 +45,7 @@ pub fn Polyhedron.widen(self, next: Polyhedron, limits: [Constraint] = []) -> Po
   }
 
   check_dimensions(@dimensions(), next.dimensions())
-  for limit in limits { check_dimensions(@dimensions(), limit.dimensions()) }
+  check_limits(limits, @dimensions())
 
   proof shared_limits_are_stops(self, next, limits)
   proof neither_region_lies_beyond(self, next, limits)
@@ -57,9 +57,11 @@ pub fn Polyhedron.widen(self, next: Polyhedron, limits: [Constraint] = []) -> Po
   stable = @cone.stable_rows(@facets(), next.cone)
   if limits.is_empty() { return Polyhedron.constrained_by(@dimensions(), stable) }
 
-  inequalities = limits.flat_map(limit => limit.inequalities())
+  listed = rows_of(limits)
+  spec rows = listed
+  inequalities = listed.inequalities()
   stops = @cone.stops(next.cone, inequalities)
-  proof stops_keep_out_what_lies_beyond(self, next, limits, inequalities, stops)
+  proof stops_keep_out_what_lies_beyond(self, next, limits, rows, inequalities, stops)
   stopped_widening(stable, stops, next)
 }
 

@@ -31,22 +31,12 @@ fn Conversion.new(cone: Cone, constraints: Frame) -> Conversion {
   // This also sorts the rows. In a random order, the cones along the way can be exponentially
   // larger than the answer, as they are for a cube's corners.
   added = constraints.canonical()
-  halves = halves_of(added.lines)
   Conversion {
     draft: Draft.of(cone),
     search: Search(cone.width, cone.constraints.joined(added)),
-    rows: halves + added.rays,
-    first_inequality: halves.size,
+    first_inequality: 2 * added.lines.size,
+    rows: added.inequalities(),
   }
-}
-
-fn halves_of(equalities: [Vector]) -> List<Vector> {
-  claim every x: Ideal { is_beneath(x, result) == is_orthogonal(equalities, x) }
-  claim every width: Size {
-    if all_fit(equalities, width) { all_fit(result, width) }
-  }
-
-  equalities.flat_map(equality => [equality, equality.neg()])
 }
 
 // A few milliseconds of work.

@@ -42,7 +42,25 @@ pub fn Frame.joined(self, other: Frame) -> Frame {
   both
 }
 
-// Returns the rays, and then each line as two opposite rays.
+// Reads the frame as constraints, and returns both halves of each equality and then the
+// inequalities. The halves come together, so that cutting by them drops a dimension at once.
+pub fn Frame.inequalities(take self) -> List<Vector> {
+  claim are_inequalities_of(result, old self)
+  claim every x: Ideal {
+    (old self).allows(x) == every row in result { product(row, x) <= 0 }
+  }
+
+  claim every width: Size {
+    if (old self).fits(width) { all_fit(result, width) }
+  }
+
+  var rows = @lines.flat_map(equality => [equality, equality.neg()])
+  rows.append(take @rays)
+  rows
+}
+
+// Reads the frame as generators, and returns the rays, the lines and then the lines' opposites.
+// This order decides which point `Polyhedron.contains` gives, so it can't be `inequalities`'s.
 pub fn Frame.as_rays(self) -> List<Vector> {
   claim every rows: Frame {
     rows.allows_all(self) == every ray in result { rows.allows(ray.ideal()) }
@@ -220,6 +238,22 @@ pub spec fn Frame.fits(self, width: Int) -> Bool {
 
 pub spec fn all_fit(vectors: [Vector], width: Int) -> Bool {
   every vector in vectors { vector.entries.size == width }
+}
+
+// Whether the rows are just the frame's own, and the opposites of its equalities.
+pub spec fn are_inequalities_of(rows: [Vector], constraints: Frame) -> Bool {
+  (every ray in constraints.rays { rows.has(ray) })
+    and (every line in constraints.lines {
+      rows.has(line) and any row in rows { is_opposite(row, line) }
+    })
+    and every row in rows {
+      constraints.rays.has(row)
+        or any line in constraints.lines { row == line or is_opposite(row, line) }
+    }
+}
+
+pub spec fn is_opposite(row: Vector, other: Vector) -> Bool {
+  every x: Ideal { product(row, x) == -product(other, x) }
 }
 
 // Whether each vector is related to the one in the same place in the other frame.

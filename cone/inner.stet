@@ -97,7 +97,7 @@ fn follows(row: Vector, width: Size, rows: Frame, finder: RayFinder) -> Bool {
   }
 
   :implied_by(positions) = finder.look_beyond(row) else return false
-  reasons = rows.lines + rows.lines.map(line => line.neg()) + positions.map(at => rows.rays[at])
+  reasons = Frame { lines: rows.lines, rays: positions.map(at => rows.rays[at]) }.inequalities()
   var outer = Draft.of(Cone.space(width))
   for reason in reasons {
     invariant outer.is_consistent() and outer.is_exact() and outer.width == width

@@ -2,32 +2,16 @@
 
 part of polyhedra
 
-spec fn is_opposite(row: Vector, other: Vector) -> Bool {
-  every x: Ideal { product(row, x) == -product(other, x) }
-}
-
-// Whether the rows are just the limits' own, and the opposites of the equalities'.
-spec fn are_inequalities_of(rows: [Vector], limits: [Constraint]) -> Bool {
-  (every limit in limits {
-    rows.has(limit.row)
-      and (not limit.is_equality or any row in rows { is_opposite(row, limit.row) })
-  })
-    and every row in rows {
-      any limit in limits {
-        row == limit.row or (limit.is_equality and is_opposite(row, limit.row))
-      }
-    }
-}
-
 proof fn stops_keep_out_what_lies_beyond(
   a: Polyhedron,
   b: Polyhedron,
   limits: [Constraint],
+  rows: Frame,
   inequalities: [Vector],
   stops: Frame,
 ) {
   require b.dimensions() == a.dimensions(), all_fit(inequalities, a.cone.width)
-  require are_inequalities_of(inequalities, limits), stops.lines.is_empty()
+  require are_rows_of(rows, limits), are_inequalities_of(inequalities, rows), stops.lines.is_empty()
   require every row in stops.rays {
     inequalities.has(row) and a.cone.meets(row.ideal()) and b.cone.meets(row.ideal())
   }
