@@ -359,14 +359,12 @@ pub fn Polyhedron.hull(self, other: Polyhedron) -> Polyhedron fails DimensionMis
   claim if succeeds { result.covers(self) and result.covers(other) }
   claim if succeeds { result.dimensions() == @dimensions() }
   claim if succeeds { result.is_smallest_around(self, other) }
-  claim if succeeds { result.keeps_shared_limits(self, other) }
 
   check_dimensions(@dimensions(), other.dimensions())
   cone = @cone.hull(other.cone)
   proof hull_is_upright(self, other, cone)
   hull = Polyhedron { cone }
   proof hull_is_smallest(self, other, hull)
-  proof hull_keeps_shared_limits(self, other, hull)
   hull
 }
 
@@ -466,15 +464,6 @@ pub spec fn Polyhedron.is_smallest_around(self, a: Polyhedron, b: Polyhedron) ->
   @includes_all(a) and @includes_all(b) and every rival: Polyhedron {
     if rival.dimensions() == @dimensions() and rival.covers(a) and rival.covers(b) {
       rival.includes_all(self)
-    }
-  }
-}
-
-// Whether it stays within every limit that both regions do.
-pub spec fn Polyhedron.keeps_shared_limits(self, a: Polyhedron, b: Polyhedron) -> Bool {
-  every limit: Constraint {
-    if limit.dimensions() == @dimensions() and a.stays_within(limit) and b.stays_within(limit) {
-      @stays_within(limit)
     }
   }
 }

@@ -37,6 +37,11 @@ pub spec fn Cone.has(self, x: Ideal) -> Bool { x.fits(@width) and @constraints.a
 // Whether all of the cone meets the inequality.
 pub spec fn Cone.meets(self, row: Ideal) -> Bool { row.fits(@width) and @generators.allows(row) }
 
+// Whether the cone has just the points of this width that meet the rows.
+spec fn Cone.is_described_by(self, width: Int, rows: Frame) -> Bool {
+  @width == width and every x: Ideal { @has(x) == (x.fits(width) and rows.allows(x)) }
+}
+
 pub proof fn Cone.has_what_it_spans(self) {
   claim every x: Ideal { @has(x) == spans(@generators, @width, x) } by {
     prove every row in @constraints.rays { @meets(row.ideal()) }

@@ -37,7 +37,8 @@ fn Draft.of(cone: Cone) -> Draft {
 
 fn Draft.to_cone(edit self) -> Cone {
   proved require @is_consistent() and @is_exact()
-  claim result.is_cut_from(old self, Frame {}) and @is_cut_from(old self, Frame {})
+  claim result.is_described_by(old @width, old @constraints)
+  claim @is_cut_from(old self, Frame {})
 
   @minimize()
   Cone.of_minimal(@width, @constraints, @generators)

@@ -35,12 +35,6 @@ spec fn Draft.is_cut_from(self, before: Draft, added: Frame) -> Bool {
   }
 }
 
-spec fn Cone.is_cut_from(self, before: Draft, added: Frame) -> Bool {
-  @width == before.width and every x: Ideal {
-    @has(x) == (x.fits(@width) and before.constraints.allows(x) and added.allows(x))
-  }
-}
-
 spec fn Draft.has_only_changed_rays(self, before: Draft) -> Bool {
   @width == before.width
     and @constraints == before.constraints

@@ -110,7 +110,3 @@ fn follows(row: Vector, width: Size, rows: Frame, finder: RayFinder) -> Bool {
 
   outer.generators.broken_row(row) is none
 }
-
-spec fn Cone.is_described_by(self, width: Int, rows: Frame) -> Bool {
-  @width == width and every x: Ideal { @has(x) == (x.fits(width) and rows.allows(x)) }
-}

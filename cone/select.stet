@@ -7,18 +7,18 @@ part of cone
 pub fn Cone.select(self, positions: [Int]) -> Cone {
   proved require every axis in positions { -1 <= axis < @width }
   claim result.width == positions.size
-  claim every x: Ideal { result.has(x) == @has_image(x, positions) }
+  claim every x: Ideal { result.has(x) == @has_selection(x, positions) }
 
   dropped = first_indexes(@width).filter(axis => not positions.has(axis))
   if @should_rebuild_for_select(dropped.size) {
     images = @generators.select(positions)
-    proof @images_are_spanned(positions, images)
+    proof @selections_are_spanned(positions, images)
     return Cone.generated_by(positions.size, images)
   }
 
   free = Frame { lines: dropped.map(axis => Vector.unit(@width, axis)) }
   freed = @extend_or_rebuild(free)
-  proof freeing_keeps_images(self, positions, dropped, free, freed)
+  proof freeing_keeps_selections(self, positions, dropped, free, freed)
   freed.rearranged(positions)
 }
 
@@ -26,7 +26,7 @@ pub fn Cone.select(self, positions: [Int]) -> Cone {
 fn Cone.rearranged(self, positions: [Int]) -> Cone {
   proved require @only_limits(positions) and every axis in positions { axis < @width }
   claim result.width == positions.size
-  claim every x: Ideal { result.has(x) == @has_image(x, positions) }
+  claim every x: Ideal { result.has(x) == @has_selection(x, positions) }
 
   // A coefficient goes to the first copy of its coordinate, and equalities fix the other copies.
   firsts = without_repeats(positions)

@@ -3,7 +3,7 @@
 part of cone
 
 // Whether x is a positive multiple of some point's entries at these positions.
-pub spec fn Cone.has_image(self, x: Ideal, positions: [Int]) -> Bool {
+pub spec fn Cone.has_selection(self, x: Ideal, positions: [Int]) -> Bool {
   opaque
 
   any source: Source { @has(source.point) and source.gives(x, positions) }
@@ -16,22 +16,24 @@ pub spec fn Source.gives(self, x: Ideal, positions: [Int]) -> Bool {
   is_selection(@a, x, @b, @point, positions)
 }
 
-pub proof fn Cone.has_image_of(self, a: Int, x: Ideal, b: Int, point: Ideal, positions: [Int]) {
+pub proof fn Cone.has_selection_of(self, a: Int, x: Ideal, b: Int, point: Ideal, positions: [Int]) {
   require @has(point), is_selection(a, x, b, point, positions)
-  claim @has_image(x, positions)
+  claim @has_selection(x, positions)
 }
 
 pub spec fn Cone.selection(self, positions: [Int], images: Frame) -> Selection {
   Selection { sources: @generators, width: @width, positions, images }
 }
 
-pub proof fn Cone.images_are_spanned(self, positions: [Int], images: Frame) {
+pub proof fn Cone.selections_are_spanned(self, positions: [Int], images: Frame) {
   require @selection(positions, images).is_valid()
-  claim every x: Ideal { @has_image(x, positions) == spans(images, positions.size, x) } by {
+  claim every x: Ideal {
+    @has_selection(x, positions) == spans(images, positions.size, x)
+  } by {
     @has_what_it_spans()
     if spans(images, positions.size, x) {
       (scale, source) = @selection(positions, images).source_of(x)
-      @has_image_of(scale, x, 1, source, positions)
+      @has_selection_of(scale, x, 1, source, positions)
     } else {
       prove every source: Source { not (@has(source.point) and source.gives(x, positions)) } by {
         if @has(source.point) and source.gives(x, positions) {
@@ -52,7 +54,7 @@ spec fn Cone.only_limits(self, positions: [Int]) -> Bool {
   }
 }
 
-proof fn freeing_keeps_images(
+proof fn freeing_keeps_selections(
   cone: Cone,
   positions: [Int],
   dropped: [Size],
@@ -71,7 +73,7 @@ proof fn freeing_keeps_images(
   require every row: Ideal { freed.meets(row) == (cone.meets(row) and free.allows(row)) }
   claim freed.only_limits(positions)
   claim every x: Ideal {
-    freed.has_image(x, positions) == cone.has_image(x, positions)
+    freed.has_selection(x, positions) == cone.has_selection(x, positions)
   }
 
   prove every row: Ideal {
@@ -83,7 +85,7 @@ proof fn freeing_keeps_images(
 
   prove every x: Ideal {
     every source: Source {
-      if freed.has(source.point) and source.gives(x, positions) { cone.has_image(x, positions) }
+      if freed.has(source.point) and source.gives(x, positions) { cone.has_selection(x, positions) }
     }
   } by {
     parts = parts_of(source.point, cone.generators, free, cone.width)
@@ -95,7 +97,7 @@ proof fn freeing_keeps_images(
       }
     }
 
-    cone.has_image_of(source.a * parts.scale, x, source.b, parts.first, positions)
+    cone.has_selection_of(source.a * parts.scale, x, source.b, parts.first, positions)
   }
 }
 
@@ -143,7 +145,7 @@ proof fn rearranging_keeps_agreement(
 
   claim agree(width, rows, generators) and are_minimal(rows, generators)
   claim every x: Ideal {
-    cone.has_image(x, positions) == (x.fits(width) and rows.allows(x))
+    cone.has_selection(x, positions) == (x.fits(width) and rows.allows(x))
   }
 
   prove every i, row in cone.constraints.lines {
@@ -179,13 +181,13 @@ proof fn rearranging_keeps_agreement(
     prove is_selection(1, line.ideal(), 1, cone.generators.lines[i].ideal(), positions)
   }
 
-  cone.images_are_spanned(positions, generators)
+  cone.selections_are_spanned(positions, generators)
   prove every x: Ideal {
     if x.fits(width) and rows.allows(x) { spans(generators, width, x) }
   } by {
     prove is_orthogonal(parts.ties, x)
     source = untied(x, positions, parts.ties, cone.width)
-    cone.has_image_of(1, x, 1, source, positions)
+    cone.has_selection_of(1, x, 1, source, positions)
   }
 
   duality.spanning_makes_agreement(width, rows, generators)

@@ -59,14 +59,14 @@ proof fn hull_of_selections_is_a_pairing(
 
   require are_lifted(a, b, ours, theirs)
   require first.width == a.width + 1, second.width == a.width + 1, pairs.width == a.width + 1
-  require every x: Ideal { first.has(x) == a.has_image(x, our_places) }
-  require every x: Ideal { second.has(x) == b.has_image(x, their_places) }
+  require every x: Ideal { first.has(x) == a.has_selection(x, our_places) }
+  require every x: Ideal { second.has(x) == b.has_selection(x, their_places) }
   require every row: Ideal { pairs.meets(row) == (first.meets(row) and second.meets(row)) }
 
   claim pairs.is_generated_by_both(a, b, ours, theirs)
 
-  a.images_are_spanned(our_places, ours)
-  b.images_are_spanned(their_places, theirs)
+  a.selections_are_spanned(our_places, ours)
+  b.selections_are_spanned(their_places, theirs)
   first.meets_what_spans_it(ours)
   second.meets_what_spans_it(theirs)
 }

@@ -6,7 +6,7 @@ proof fn selecting_gives_the_shadow(region: Polyhedron, axes: [Int], shadow: Con
   spec last = region.dimensions()
 
   require shadow.width == axes.size + 1
-  require every x: Ideal { shadow.has(x) == region.cone.has_image(x, axes + [last]) }
+  require every x: Ideal { shadow.has(x) == region.cone.has_selection(x, axes + [last]) }
 
   claim stays_upright(shadow)
   claim every x: Ideal {
@@ -32,7 +32,7 @@ proof fn selecting_gives_the_shadow(region: Polyhedron, axes: [Int], shadow: Con
       }
     }
   } by {
-    region.cone.has_image_of(point.at(last), x, x.at(axes.size), point, axes + [last])
+    region.cone.has_selection_of(point.at(last), x, x.at(axes.size), point, axes + [last])
   }
 }
 

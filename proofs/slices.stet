@@ -106,20 +106,6 @@ proof fn hull_is_smallest(a: Polyhedron, b: Polyhedron, hull: Polyhedron) {
   }
 }
 
-proof fn hull_keeps_shared_limits(a: Polyhedron, b: Polyhedron, hull: Polyhedron) {
-  require is_hull(hull.cone, a.cone, b.cone)
-  claim hull.keeps_shared_limits(a, b)
-
-  prove every limit: Constraint {
-    if limit.dimensions() == a.dimensions() and a.stays_within(limit) and b.stays_within(limit) {
-      hull.stays_within(limit)
-    }
-  } by {
-    prove hull.cone.meets(limit.row.ideal())
-    prove if limit.is_equality { hull.cone.meets(limit.row.ideal().neg()) }
-  }
-}
-
 proof fn frame_spans_its_combinations(
   frame: Frame,
   width: Int,
