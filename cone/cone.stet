@@ -14,7 +14,7 @@ import ./moves { is_beneath, tells_apart, tilted }
 import ./parallel { tightest_where }
 import ./simplex { RayFinder, needed_first }
 
-part conversion, draft, draft_lemmas, inner, race, rebuilding, search
+part conversion, costs, draft, draft_lemmas, inner, race, rebuilding, search
 part image, image_lemmas, select, select_lemmas, sum, sum_lemmas, widening
 
 // Both frames are minimal and canonical, so equal cones are `==`. The width is the size of each

@@ -2,9 +2,18 @@
 
 part of cone
 
+// What's being computed: the cone of all the points of this width that meet these rows.
+type Goal { width: Size, rows: Frame }
+  claim @rows.fits(@width)
+
+spec fn Goal.has(self, x: Ideal) -> Bool { x.fits(@width) and @rows.allows(x) }
+
+spec fn Goal.is_reached_by(self, cone: Cone) -> Bool { cone.is_described_by(@width, @rows) }
+
 // The cones along the way can have far more rays than the answer does, so the cuts take turns with
 // a search that doesn't go through them.
 type Conversion {
+  goal: ProofOnly<Goal>,
   draft: Draft,
   search: Search,
   rows: List<Vector>,  // Both halves of each equality, and then the inequalities.
@@ -13,39 +22,39 @@ type Conversion {
   is_ordered: Bool = false,
   owed: Int = 0,  // How much of the next step's cost the turns so far haven't covered.
 }
-  claim @draft.is_consistent() and @draft.is_exact() and @draft.width == @search.width
+  claim @draft.is_consistent() and @draft.is_exact()
+  claim @draft.width == @goal.width and @search.goal == @goal
   claim all_fit(@rows, @draft.width) and @done <= @rows.size
   claim every x: Ideal {
     if x.fits(@draft.width) {
-      @search.rows.allows(x) == (@draft.constraints.allows(x) and is_beneath(x, @rows[@done..]))
+      @goal.rows.allows(x) == (@draft.constraints.allows(x) and is_beneath(x, @rows[@done..]))
     }
   }
 
 fn Conversion.new(cone: Cone, constraints: Frame) -> Conversion {
   proved require constraints.fits(cone.width)
-  claim result.search.width == cone.width
+  claim result.goal.width == cone.width
   claim every x: Ideal {
-    result.search.rows.allows(x) == (cone.constraints.allows(x) and constraints.allows(x))
+    result.goal.rows.allows(x) == (cone.constraints.allows(x) and constraints.allows(x))
   }
 
   // This also sorts the rows. In a random order, the cones along the way can be exponentially
   // larger than the answer, as they are for a cube's corners.
   added = constraints.canonical()
+  goal = Goal { width: cone.width, rows: cone.constraints.joined(added) }
   Conversion {
+    goal: proof_only(goal),
     draft: Draft.of(cone),
-    search: Search(cone.width, cone.constraints.joined(added)),
+    search: Search(goal),
     first_inequality: 2 * added.lines.size,
     rows: added.inequalities(),
   }
 }
 
-// A few milliseconds of work.
-const turn_length = 200_000
-
 // Takes the steps that this much more work pays for, and returns the cone if that finishes it.
 fn Conversion.take_turn(edit self, work: Int) -> Cone? {
-  claim @search.width == old @search.width and @search.rows == old @search.rows
-  claim if result is some(cone) { cone.is_described_by(@search.width, @search.rows) }
+  claim @goal == old @goal
+  claim if result is some(cone) { @goal.is_reached_by(cone) }
 
   var left = work
   while @done < @rows.size {
@@ -63,7 +72,7 @@ fn Conversion.take_turn(edit self, work: Int) -> Cone? {
 
 fn Conversion.step(edit self) {
   proved require @done < @rows.size
-  claim @search.width == old @search.width and @search.rows == old @search.rows
+  claim @goal == old @goal
 
   if @should_order() {
     @rows = @rows[..@done] + needed_first(@rows[@done..], @draft.constraints, @draft.width)

@@ -50,8 +50,8 @@ pub fn Cone.cut_by_both(self, first: Frame, second: Frame) -> Cone {
   if in_order.take_turn() is some(cone) { return cone }
 
   second_rows = @constraints.joined(second)
-  var answer = Search(@width, second_rows.joined(first).canonical())
-  var start = Search(@width, second_rows)
+  var answer = Search(Goal { width: @width, rows: second_rows.joined(first).canonical() })
+  var start = Search(Goal { width: @width, rows: second_rows })
   loop {
     if in_order.take_turn() is some(cone) { return cone }
 
@@ -71,12 +71,12 @@ pub fn Cone.cut_by_both(self, first: Frame, second: Frame) -> Cone {
 
 // A conversion, and any more rows to cut its cone by afterward.
 type Stages { conversion: Conversion, rest: Frame = Frame {} }
-  claim @rest.fits(@conversion.search.width)
+  claim @rest.fits(@conversion.goal.width)
 
 fn Stages.is_at_last(self) -> Bool { @rest == Frame {} }
 
 fn Stages.take_turn(edit self) -> Cone? {
-  claim @conversion.search.width == old @conversion.search.width
+  claim @conversion.goal.width == old @conversion.goal.width
   claim every x: Ideal { @leads_to(x) == (old self).leads_to(x) }
   claim if result is some(cone) { (old self).ends_with(cone) }
 
@@ -98,10 +98,8 @@ fn first_to_finish(take ours: Stages, take theirs: Stages) -> Cone {
 }
 
 // Whether x is left after the last stage.
-spec fn Stages.leads_to(self, x: Ideal) -> Bool {
-  x.fits(@conversion.search.width) and @conversion.search.rows.allows(x) and @rest.allows(x)
-}
+spec fn Stages.leads_to(self, x: Ideal) -> Bool { @conversion.goal.has(x) and @rest.allows(x) }
 
 spec fn Stages.ends_with(self, cone: Cone) -> Bool {
-  cone.width == @conversion.search.width and every x: Ideal { cone.has(x) == @leads_to(x) }
+  cone.width == @conversion.goal.width and every x: Ideal { cone.has(x) == @leads_to(x) }
 }
