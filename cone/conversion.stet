@@ -1,4 +1,4 @@
-// Cuts a cone by many rows, a little work at a time.
+// Cuts a cone by many rows, a little work at a time. race.stet says how the turns fit together.
 
 part of cone
 
@@ -62,7 +62,12 @@ fn Conversion.take_turn(edit self, work: Int) -> Cone? {
     paid = min(@owed, left)
     @owed -= paid
     left -= paid
-    if @done >= @first_inequality and @search.take_turn(@draft, paid) is some(cone) { return cone }
+
+    // The search goes first, since it may finish before a costly step has to be taken.
+    if @done >= @first_inequality and @search.take_turn(paid, @draft.rank()) is some(cone) {
+      return cone
+    }
+
     if @owed > 0 { return none }
     @step()
   }

@@ -1,5 +1,15 @@
 // There are often two ways to reach a cone. Either can take thousands of times as long as the
 // other, and counting rows and rays doesn't tell which. So they take turns until one finishes.
+//
+// Three types can stop after some work and carry on later, and each has the next inside it. Each
+// one's `take_turn` is given an amount of work, and returns the cone if that finishes it.
+// - A Route is one or two Conversions in a row. It gives its turn to the one that it's on.
+// - A Conversion cuts a cone by its rows. It spends its turn on cuts, and gives its Search as much
+//   again.
+// - A Search looks for the same cone from the inside. It saves up its turns to pay for each ray.
+//
+// `Cone.cut` runs a single Conversion. The functions here run two Routes against each other, or a
+// Route against Searches of their own.
 
 part of cone
 
@@ -20,7 +30,7 @@ fn Cone.extend_or_rebuild(self, generators: Frame) -> Cone {
   if rebuild.take_turn(turn_length + @cost_of_starting()) is some(cone) { return cone.polar() }
 
   extension = Conversion((copy self).polar(), generators)
-  first_to_finish(Stages { conversion: extension }, Stages { conversion: rebuild }).polar()
+  first_to_finish(Route { current: extension }, Route { current: rebuild }).polar()
 }
 
 // The same, for `hull`.
@@ -37,8 +47,8 @@ pub fn Cone.hull_or_rebuild(self, other: Cone) -> Cone {
 }
 
 // Cuts by both sets of rows. Either set alone may leave vastly more rays than both do, or vastly
-// fewer. So while this takes them in order, it searches from the inside for the answer, and for a
-// start on the other order.
+// fewer. So while this takes them in order, it searches for the answer, and for a way to take them
+// in the other order.
 pub fn Cone.cut_by_both(self, first: Frame, second: Frame) -> Cone {
   proved require first.fits(@width) and second.fits(@width)
   claim result.width == @width
@@ -46,60 +56,90 @@ pub fn Cone.cut_by_both(self, first: Frame, second: Frame) -> Cone {
     result.has(x) == (@has(x) and first.allows(x) and second.allows(x))
   }
 
-  var in_order = Stages { conversion: Conversion(self, first), rest: second }
-  if in_order.take_turn() is some(cone) { return cone }
+  // Most calls end here, without setting up the searches.
+  var in_order = Route { current: Conversion(self, first), rest: second }
+  if in_order.take_turn(turn_length) is some(cone) { return cone }
 
-  second_rows = @constraints.joined(second)
-  var answer = Search(Goal { width: @width, rows: second_rows.joined(first).canonical() })
-  var start = Search(Goal { width: @width, rows: second_rows })
+  rows = @constraints.joined(second)
+  var search_for_both = Search(Goal { width: @width, rows: rows.joined(first).canonical() })
+  var search_for_second = Search(Goal { width: @width, rows })
   loop {
-    if in_order.take_turn() is some(cone) { return cone }
-
-    // The last stage has a search for the answer of its own.
-    draft = in_order.conversion.draft
-    if not in_order.is_at_last() and answer.take_turn(draft, turn_length) is some(cone) {
-      return cone
-    }
-
-    // Each row costs a cut, so the other order is only worth trying if it has fewer left.
-    if start.take_turn(draft, turn_length) is some(cone)
-        and cone.constraints.rays.size > first.rays.size {
-      return first_to_finish(Stages { conversion: Conversion(cone, first) }, in_order)
+    if in_order.take_turn_against(edit search_for_both) is some(cone) { return cone }
+    if look_for_other_order(edit search_for_second, first, in_order.rank()) is some(swapped) {
+      return first_to_finish(swapped, in_order)
     }
   }
 }
 
+// Gives the search a turn. If that finds its cone, returns the route from there through the rest
+// of the rows, unless it's not worth trying.
+fn look_for_other_order(edit search: Search, rest: Frame, rival_rank: Int) -> Route? {
+  proved require rest.fits(search.goal.width)
+  claim search.goal == old search.goal
+  claim if result is some(route) {
+    route.width() == search.goal.width
+      and every x: Ideal { route.leads_to(x) == (search.goal.has(x) and rest.allows(x)) }
+  }
+
+  cone = try search.take_turn(turn_length, rival_rank)
+
+  // Each row costs a cut, so this order only helps if it has fewer rows left than it has skipped.
+  if cone.constraints.rays.size <= rest.rays.size { return none }
+  Route { current: Conversion(cone, rest) }
+}
+
+fn first_to_finish(take ours: Route, take theirs: Route) -> Cone {
+  claim (old ours).ends_with(result) or (old theirs).ends_with(result)
+
+  loop {
+    if ours.take_turn(turn_length) is some(cone) { return cone }
+    if theirs.take_turn(turn_length) is some(cone) { return cone }
+  }
+}
+
 // A conversion, and any more rows to cut its cone by afterward.
-type Stages { conversion: Conversion, rest: Frame = Frame {} }
-  claim @rest.fits(@conversion.goal.width)
+type Route { current: Conversion, rest: Frame = Frame {} }
+  claim @rest.fits(@current.goal.width)
 
-fn Stages.is_at_last(self) -> Bool { @rest == Frame {} }
+fn Route.is_on_last_conversion(self) -> Bool { @rest == Frame {} }
 
-fn Stages.take_turn(edit self) -> Cone? {
-  claim @conversion.goal.width == old @conversion.goal.width
-  claim every x: Ideal { @leads_to(x) == (old self).leads_to(x) }
+fn Route.rank(self) -> Int { @current.draft.rank() }
+
+// A conversion that finishes hands over to the next, which gets a whole turn of its own.
+fn Route.take_turn(edit self, work: Int) -> Cone? {
+  claim @has_same_end_as(old self)
   claim if result is some(cone) { (old self).ends_with(cone) }
 
-  while @conversion.take_turn(turn_length) is some(cone) {
-    if @is_at_last() { return cone }
-    self = Stages { conversion: Conversion(cone, @rest) }
+  while @current.take_turn(work) is some(cone) {
+    if @is_on_last_conversion() { return cone }
+    self = Route { current: Conversion(cone, @rest) }
   }
 
   none
 }
 
-fn first_to_finish(take ours: Stages, take theirs: Stages) -> Cone {
-  claim (old ours).ends_with(result) or (old theirs).ends_with(result)
-
-  loop {
-    if ours.take_turn() is some(cone) { return cone }
-    if theirs.take_turn() is some(cone) { return cone }
+// Takes a turn, and then gives one to a search for the cone at the route's end.
+fn Route.take_turn_against(edit self, edit search: Search) -> Cone? {
+  claim @has_same_end_as(old self) and search.goal == old search.goal
+  claim if result is some(cone) {
+    (old self).ends_with(cone) or search.goal.is_reached_by(cone)
   }
+
+  if @take_turn(turn_length) is some(cone) { return cone }
+
+  // The last conversion has such a search inside it.
+  if @is_on_last_conversion() { none } else { search.take_turn(turn_length, @rank()) }
 }
 
-// Whether x is left after the last stage.
-spec fn Stages.leads_to(self, x: Ideal) -> Bool { @conversion.goal.has(x) and @rest.allows(x) }
+spec fn Route.width(self) -> Int { @current.goal.width }
 
-spec fn Stages.ends_with(self, cone: Cone) -> Bool {
-  cone.width == @conversion.goal.width and every x: Ideal { cone.has(x) == @leads_to(x) }
+// Whether x is left after the last conversion.
+spec fn Route.leads_to(self, x: Ideal) -> Bool { @current.goal.has(x) and @rest.allows(x) }
+
+spec fn Route.ends_with(self, cone: Cone) -> Bool {
+  cone.width == @width() and every x: Ideal { cone.has(x) == @leads_to(x) }
+}
+
+spec fn Route.has_same_end_as(self, other: Route) -> Bool {
+  @width() == other.width() and every x: Ideal { @leads_to(x) == other.leads_to(x) }
 }

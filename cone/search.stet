@@ -1,5 +1,6 @@
 // Cutting by each row and building from the inside can each take thousands of times as long as the
 // other, and only the answer would tell which. So they take turns, and the first to finish wins.
+// race.stet says how the turns fit together.
 
 part of cone
 
@@ -26,13 +27,14 @@ fn Search.new(take goal: Goal) -> Search {
   Search { goal, progress, credit }
 }
 
-// Matches the work that the rival is about to do, and returns the cone if that finishes it.
-fn Search.take_turn(edit self, rival: Draft, work: Int) -> Cone? {
+// Matches the work of the cuts that it's racing, whose cone has this rank so far. Returns the
+// goal's cone if that finishes the search.
+fn Search.take_turn(edit self, work: Int, rival_rank: Int) -> Cone? {
   claim @goal == old @goal
   claim if result is some(cone) { @goal.is_reached_by(cone) }
 
   // Cutting can't blow up at a low rank, so it needs no rival.
-  if is_low_rank(rival.rank()) { return none }
+  if is_low_rank(rival_rank) { return none }
 
   @credit += work
   if @credit > 0 and @progress is :waiting { @progress = :building(Inner(@goal.width, @goal.rows)) }
