@@ -17,7 +17,7 @@ None.
 ## Other rules that a user would notice
 - Quantities are rational. So `2x = 1` isn't empty, and a point that's found outside a region may be a fraction.
 - Every region includes its boundary, so there are no strict inequalities, and the hull of a line and a point beside it is a closed strip.
-- "A few" dimensions means up to eight, and a region may have 0.
+- A region may have 0 dimensions.
 - An empty region reports the one constraint `0 <= -1` and no generators. It counts as bounded, and every region of as many dimensions contains it.
 - Rays or lines with no point make an empty region. A direction of all zeros adds nothing.
 - A flat region's equalities are each solved for their first quantity, which then appears in no other constraint. They're never reported as pairs of inequalities.

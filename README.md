@@ -1,20 +1,25 @@
 # polyhedra
 
-Convex regions in a few dimensions, as exact values. Each is held both as inequalities and as generators (corners, rays and lines), and may be flat, unbounded or empty. Coefficients are integers of any size and coordinates are fractions, so nothing is rounded.
+This Stet package computes with every combination of quantities that meets some linear limits, such as all the (x, y) for which 2x + y <= 5. It's for people who write program verifiers, planners and the like. A verifier can use it to find all the values that a loop's variables can reach, and a planner can use it to find the states from which a goal can be reached.
 
-Add the package with `stet add DIR geometry/polyhedra`, where DIR is this folder.
+Such a set is a convex region, called a Polyhedron. You can describe one by its constraints, which are its sides, or by its generators, which are its corners and the directions in which it goes on forever. The package works out the other description, and keeps both. A region may be flat, unbounded or empty. Coefficients are integers of any size and coordinates are fractions, so nothing is rounded. It's meant for up to eight quantities, though it allows more. Some calls are slow even then, so read [Speed](#speed) before you rely on it for large regions.
+
+## Making and comparing regions
+Add the package with `stet add DIR geometry/polyhedra`, where DIR is this folder. This program makes one region from its limits and another from a corner and a ray, and asks whether the first contains the second. Each comment after a `Console.print` shows what it prints, and quantities are printed as x0, x1 and so on.
 
 ```stet
 import geometry/polyhedra { Constraint, Direction, Point, Polyhedron }
 
 fn main() {
   // x >= 0, y >= 0 and 2x + y <= 5
+  budget = Constraint.at_most([2, 1], 5)
   affordable = Polyhedron.from_constraints(2, [
     Constraint.at_least([1, 0], 0),
     Constraint.at_least([0, 1], 0),
-    Constraint.at_most([2, 1], 5),
+    budget,
   ])
 
+  Console.print("{affordable.dimensions()}")  // 2
   Console.print("{affordable.points()}")  // [(0, 0), (0, 5), (5/2, 0)]
 
   plan = Polyhedron.from_generators(2, [Point([1, 1])], rays: [Direction([1, 1])])
@@ -23,10 +28,13 @@ fn main() {
     :yes => Console.print("all of it is affordable")
     :misses(point) => Console.print("{point} costs too much")  // (2, 2) costs too much
   }
+
+  Console.print("{budget.is_met_by(Point([2, 2]))}")  // false
 }
 ```
 
-Linear formulas run a region forward or backward through a statement, and have a greatest and a least value on it.
+## Steps and best values
+A Formula is a linear expression, such as 3x + y + 1. You can run a region forward or backward through a step, which is a list of formulas, or through an assignment. You can also ask for a formula's greatest or least value on a region.
 
 ```stet
 import geometry/polyhedra { Formula, Point, Polyhedron }
@@ -52,7 +60,10 @@ fn main() {
 }
 ```
 
-Widening drops a bound that moves, unless you give it a list of limits to stop at. This queue starts with no items. At each pass it may gain one if n <= 99, lose one if n >= 1, or stay as it is.
+## Finding what a loop can reach
+If you follow a loop one pass at a time, its region may never stop growing. Widening makes it settle, by dropping each bound that moves. That can lose a bound that you need, so you can give it a list of limits to stop at.
+
+This queue starts with no items. At each pass it may gain one if n <= 99, lose one if n >= 1, or stay as it is.
 
 ```stet
 import geometry/polyhedra { Constraint, Formula, Point, Polyhedron }
@@ -74,6 +85,7 @@ fn lengths(limits: [Constraint]) -> Polyhedron {
 
 fn main() {
   Console.print("{lengths([])}")  // {x0 >= 0}
+  Console.print("{lengths([Constraint.at_most([1], 99)])}")  // {x0 >= 0}
 
   queue = lengths([Constraint.at_most([1], 100)])
   Console.print("{queue}")  // {x0 >= 0, x0 <= 100}
@@ -83,7 +95,9 @@ fn main() {
 }
 ```
 
-A limit that either region breaks is passed over, so a wrong guess can't lose a point. An equality counts as its two inequalities. Give the same list at every pass, since a list that keeps changing can keep the calculation from settling.
+The list needs the bound that holds after a step, which may not be the one in the loop's test. This queue tests n <= 99 and then gains an item, so it needs n <= 100. With just n <= 99, it settles on n >= 0, and nothing tells you that the limit went unused. If you aren't sure which bound you need, list both.
+
+That's because a limit that either region breaks is passed over, so that a wrong guess can't lose a point. An equality counts as its two inequalities, so n = 100 would stop this queue at 100 too. Give the same list at every pass, since a list that keeps changing can keep the calculation from settling.
 
 To keep a widening of two regions in a variable, write `Polyhedron.widen(_, _)`. A plain `Polyhedron.widen` there needs the list at each call, since a stored function has no defaults.
 
@@ -100,27 +114,34 @@ fn main() {
 
 demo/main.stet is a small verifier, which uses widening to find a loop's invariant.
 
-| Call | What it gives |
+## The calls
+A region never changes, so each operation returns a new one. Axes are numbered from 0.
+
+| Call | What it does |
 |-|-|
-| `Polyhedron.from_constraints(n, limits)`, `from_generators(n, points, rays, lines)`, `empty(n)`, `universe(n)` | A region in n dimensions |
-| `constraints()`, `points()`, `rays()`, `lines()` | Its two descriptions, with nothing redundant |
-| `a == b`, `has(point)`, `is_empty()`, `is_bounded()` | A Bool. Regions are equal if they have the same points, and can be a Map's keys |
-| `a.contains(b)` | `:yes`, or `:misses(point)` with a point of b that's outside a |
-| `a.intersection(b)` | The points that are in both |
-| `a.hull(b)` | The smallest region that contains both |
-| `a.sum(b)` | Every point of a added to every point of b |
-| `project(axes)` | The shadow on those axes, with a dimension for each |
-| `forget(axes)` | The same space, with those axes free to take any value |
-| `a.widen(next)` | A region that contains both, without the limits that moved |
-| `a.widen(next, limits)` | The same, cut back by each of these Constraints that both regions meet |
-| `forward(step)` | Every point that a list of formulas sends one of its points to, with a dimension for each formula |
-| `backward(step, n)` | Every point in n dimensions that those formulas send into it |
-| `assign(pairs)`, `assign_backward(pairs)` | The same, for the step in which each pair's axis takes its formula's value and the others keep theirs. All formulas read the old values |
-| `greatest(formula)`, `least(formula)` | `:reached(value, point)` with the first of `points()` that reaches it, `:unbounded(point, direction)` or `:empty` |
+| `Polyhedron.from_constraints(n, limits)`, `from_generators(n, points, rays, lines)`, `empty(n)`, `universe(n)` | These make a region in n dimensions. |
+| `dimensions()` | It says how many quantities the region is over, even if it's flat or empty. |
+| `constraints()`, `points()`, `rays()`, `lines()` | These give its two descriptions, with nothing redundant. |
+| `has(point)`, `is_empty()`, `is_bounded()` | Each gives a Bool. |
+| `a == b` | It says whether they have the same points. A region can also be a Map's key. |
+| `a.contains(b)` | It gives `:yes`, or `:misses(point)` with a point of b that's outside a. |
+| `a.intersection(b)` | It keeps the points that are in both. |
+| `a.hull(b)` | It gives the smallest region that contains both. |
+| `a.sum(b)` | It adds every point of a to every point of b. |
+| `project(axes)` | It gives the shadow on those axes, with a dimension for each. |
+| `forget(axes)` | It keeps the same axes, but lets those take any value. |
+| `a.widen(next)` | It gives a region that contains both, without the limits that moved. `next` needn't contain a. |
+| `a.widen(next, limits)` | It gives the same, cut back by each of these Constraints that both regions meet. |
+| `forward(step)` | It gives every point that the formulas send one of the region's points to, with a dimension for each formula. |
+| `backward(step, n)` | It gives every point in n dimensions that the formulas send into the region. |
+| `assign(pairs)`, `assign_backward(pairs)` | These do the same for the step in which each pair's axis takes its formula's value, and the others keep theirs. All the formulas read the old values. |
+| `greatest(formula)`, `least(formula)` | These give `:reached(value, point)` with the first of `points()` that reaches the value, `:unbounded(point, direction)` or `:empty`. |
 
-A call fails with `DimensionMismatch`, `NoSuchAxis` or `AxisAssignedTwice` if its arguments don't fit together.
+A call fails with `DimensionMismatch`, `NoSuchAxis` or `AxisAssignedTwice` if its arguments don't fit together. NOTES.md has the finer rules, such as what an empty region reports.
 
-Read a Constraint with `coefficients()`, `relation()` and `bound()`, a Point with `numerators()` and `denominator()`, and a Direction with `components()`. The numbers are `big.Integer`s, which each type's `from_big` takes too. `Point.fraction([1, 3], 2)` is (1/2, 3/2), and a Constraint's `text_with(["x", "y"])` prints it with your own names.
+Make a Constraint with `at_most`, `at_least` or `equal`, and use `limit.is_met_by(point)` to test one point against it. Its `text_with(["x", "y"])` prints it with your own names. `Point.fraction([1, 3], 2)` is the point (1/2, 3/2).
+
+Read a Constraint with `coefficients()`, `relation()` and `bound()`, a Point with `numerators()` and `denominator()`, and a Direction with `components()`. The numbers are `big.Integer`s, which each type's `from_big` takes too. These types and Formula also have `dimensions()`.
 
 `Formula([3, 1], 1)` is 3x + y + 1, and `Formula.fraction([3, 1], 1, 2)` is half of that. `Formula.from_big` takes numbers of any size, and a denominator of 0 fails with `ZeroFormulaDenominator`. A best value is a Fraction in lowest terms, which has a `numerator()` and a positive `denominator()`.
 
@@ -137,72 +158,38 @@ These hold for every call that returns, in any number of dimensions and for numb
 - `forward`, `backward`, `assign` and `assign_backward` lose no point and add none.
 - A value that `greatest` or `least` gives is the formula's value at its point, and no point of the region beats it. That point is the first of `points()` that reaches it.
 - If they say `:unbounded`, the point is in the region, which goes on forever in that direction while the formula rises (or for `least`, falls). They say `:empty` exactly when the region has no points.
-- A Constraint, a Point, a Direction or a Formula means the numbers that it was made from, and so do the numbers that you read back. Nothing is rounded.
+- A Constraint, a Point, a Direction or a Formula means the numbers that it was made from, and so do the numbers that you read back. Nothing is rounded. `is_met_by` is true exactly when the point meets the constraint.
 - A region's calls fail exactly when the dimensions differ, an axis doesn't exist or one is assigned twice. Making a Formula fails exactly when its denominator is 0.
 
-The claims are on the public functions, and the terms that they use are at the end of each file. cone/duality.stet, cone/edges.stet and cone/draft_lemmas.stet show why the conversion is right, and proofs/ carries that over to regions. The proofs rely on the claims of Stet's `big` package.
+The claims are on the public functions, except that the lemma `a_list_only_cuts_back` in widening.stet compares widening with and without a list. The terms that they use are at the end of each file. cone/duality.stet, cone/edges.stet and cone/draft_lemmas.stet show why the conversion is right, and proofs/ carries that over to regions. The proofs rely on the claims of Stet's `big` package.
 
 Three parts aren't proved, and are checked on every call that uses them, so they can't give a wrong answer.
-- A second method of conversion, in cone/inner.stet. If its answer fails the check, the first method carries on.
-- Finding a step's inverse, in cone/inverse.stet. A wrong one would panic.
-- Dividing by a common factor. A remainder would panic.
+- cone/inner.stet has a second method of conversion. If its answer fails the check, the first method carries on.
+- cone/inverse.stet finds a step's inverse. A wrong one would panic.
+- Numbers are divided by their common factors. A remainder would panic.
 
 ## What's only tested
-- That widening drops the limits that moved, treats a flat region as the standard widening does, and settles, with or without a list of limits.
-- That widening keeps the half of an equality that hasn't moved, as when n = 0, widened by 0 <= n <= 1, keeps n >= 0.
-- That regions with the same points are `==`, and that common factors are divided out, as from a best value.
-- That no reported corner, ray or line is redundant, and that a flat region reports equalities.
-- How things are printed, which failure a call gives, and which numbers that carries.
-- That the three parts above pass their checks.
-- That every call ends, how long it takes, and that none panics.
+These are tested, and not proved.
+- Widening drops the limits that moved, treats a flat region as the standard widening does, and settles, with or without a list of limits.
+- Widening keeps the half of an equality that hasn't moved, as when n = 0, widened by 0 <= n <= 1, keeps n >= 0.
+- Regions with the same points are `==`, and common factors are divided out, as from a best value.
+- No reported corner, ray or line is redundant, and a flat region reports equalities.
+- Things are printed as shown, and a call that fails gives the right failure, with the right numbers in it.
+- The three parts above pass their checks.
+- Every call ends, none panics, and those that should be quick are.
 
 The tests compare random regions with a separate model that uses Fourier–Motzkin elimination. In up to four dimensions, it judges both descriptions. In five to eight, it judges the constraints of each intersection, hull, sum, projection, step and widening, and the generators only have to give the same region back. Best values and settling are tested in up to eight. test/large.stet checks larger regions, whose numbers of sides and corners are known, and tests/speed/ has the cases that a poor order of work makes very slow. test/readme.sh runs the examples above.
 
 ## Speed
-On one core, converting 5,000 corners in two dimensions or 3,700 in three takes about 0.2 s, as does finding 17,000 sides in eight. The sum of two rounded solids with 1,000 and 2,000 corners takes 3 s.
+The time that a call takes depends mostly on how many sides and corners its regions have, including its answer. One description can be exponentially larger than the other, as a cube has 2n sides and 2^n corners. The package sets no limits, so limit the size of any input from outside. The times here are rough, and are for one core.
 
-These times are for regions with 20 to 25 random sides in seven or eight dimensions, which have 1,000 to 2,500 corners.
+Small regions take a moment. So does a region with 5,000 corners in two dimensions, or 3,700 in three. In eight dimensions, a region with 25 sides has up to about 2,500 corners, and making it, projecting it, taking a step or finding a best value takes well under a second. A projection, or a sum with a point or a segment, takes a few seconds if the region has thousands of sides and about a thousand corners.
 
-| Call | Time |
-|-|-|
-| Making one from its sides | 0.02 s |
-| Making one from its corners, in any order | 0.15 s |
-| Widening one by another, even if a loop's counter makes it flat | Up to 0.05 s |
-| Widening one by a moved copy, with a box of limits, even with 2,000 whole or fractional bounds for each side of the box | 0.1 s |
-| Making that answer from its sides and all those bounds | 0.1 s |
-| Projecting one, or adding a segment to it | Up to 0.2 s |
-| A reversible step or assignment, either way | Up to 0.01 s |
-| Any other step or assignment | Up to 0.2 s |
-| A best value | 0.001 s |
-| The hull of one and a moved copy, even with slightly different bounds (80 to 220 sides) | 0.5 to 9 s |
-
-These are for regions with thousands of sides in eight dimensions, and up to about 1,300 corners, such as the hull of 25 points that a few limits have cut.
-
-| Call | Time |
-|-|-|
-| Reordering or repeating its axes | Up to 0.01 s |
-| Dropping some of its axes | Up to 2 s |
-| Adding a point or a segment to it | Up to 2 s |
-| Adding a ray or a line to it | Up to 4 s |
-| Widening one by a larger one, with that one's sides as the list | 0.01 to 1 s |
-
-Where counting sides and corners doesn't tell which way to an answer is the quick one, the ways take turns until one finishes (cone/race.stet and cone/search.stet).
-
-### What can still be slow
-The package sets no limits, and one description can be exponentially larger than the other: a cube has 2n sides and 2^n corners. So limit the size of any input from outside.
-
-A call is slow if its answer is huge, or has both many hundreds of sides and thousands of corners, since the regions along the way are then larger still. Small inputs can have such answers. In seven dimensions, changing two of a moved copy's coefficients by 1 took a hull from 145 sides to 10,000, and from 1 s to over 2 minutes. The calls below are all in eight dimensions.
-
-| Call | Sides | Corners | Time |
-|-|-|-|-|
-| Making a region from 90 random points | 50,000 | 88 | 8 s |
-| Adding a point to a region that has the most sides that 30 corners can | 17,250 | 30 | 7 s |
-| The hull of a 20-sided region and a moved copy that one more limit cuts into | 440 | 2,100 | 6 s |
-| The same, with a deeper cut | 680 | 2,100 | 17 s |
-| The same, deeper still | 2,100 | 2,300 | 4 minutes |
-| The hull of two unrelated regions with 14 sides each | 14,000 | 350 | 1 minute |
-| The sum of those two | Unknown | Unknown | Over 2 minutes |
-| Widening a polygon by a 25-sided solid that doesn't contain it | 340 | 19,000 | 45 s |
-| Widening a five-dimensional slice of such a solid by the solid's moved copy | Unknown | Unknown | Over 8 minutes |
-
-A widening can only gain sides like that when `next` adds two or more dimensions at once. A list of limits can add sides too, and each way that its limits face takes time: widening a 25-sided region took 2 s with 200 random limits, which left 14,000 corners, and 4 s with a box and 3,000 that missed it. Widening a region that has a thousand sides can take minutes unless its list keeps the answer to a few corners. With a third region's sides as the list, it took 1.5 s to leave 450 corners, and 3 to 19 s to leave 1,000 to 1,500. Long numbers cost more too: a hull takes three times as long with coefficients of nine digits as with one. A step that loses a dimension takes 0.3 s if all its coefficients have 100 digits, and up to 11 s if they have 1,000.
+A call is slow if its answer is huge, or has both many hundreds of sides and thousands of corners. Small inputs can have such answers, so watch for these calls.
+- **Remaking a region from its own constraints or corners** can be far slower than making it was, which matters if you save one. In eight dimensions, the hull of 25 points, cut by two limits, has 2,458 sides and 543 corners. It's made in under a second, but neither way of remaking it had finished after a minute. If you can, save what you made it from instead.
+- **A hull or a sum of two large regions** can have far more sides than either. In eight dimensions, the hull of a 25-sided region and its moved copy takes up to 9 s. The hull of two unrelated regions with 14 sides each took a minute, and their sum took over two. Joining the two halves of a region with 10,000 sides hadn't finished after a minute.
+- **Widening a region with many sides** can leave a huge number of corners. Widening the hull of 18 points in eight dimensions by that of 19, with no list, hadn't finished after a minute. It's quick if its list keeps the answer small, as the second hull's own sides do.
+- **Widening a flat region** can take minutes if the next one adds two or more dimensions at once.
+- **A list of limits that face many ways** adds seconds to a widening in eight dimensions, once it has hundreds of them. Parallel limits cost little more than their tightest.
+- **Tens of thousands of corners or hundreds of dimensions** are slow even in a simple region. Making a polygon with 50,000 corners hadn't finished after a minute, and the whole space in 400 dimensions took 50 s.
+- **Long numbers** cost more. A step that loses a dimension takes 0.3 s if its coefficients have 100 digits, and up to 11 s if they have 1,000.
