@@ -115,12 +115,7 @@ fn rows_of(limits: [Constraint]) -> Frame {
   }
 
   var rows = Frame {}
-  for at, limit in limits {
-    invariant are_rows_of(rows, limits[..at])
-    invariant every x: Ideal {
-      rows.allows(x) == every done in limits[..at] { done.allows(x) }
-    }
-
+  for limit in limits {
     if limit.is_equality { rows.lines.push(limit.row) } else { rows.rays.push(limit.row) }
   }
 

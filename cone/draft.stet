@@ -21,6 +21,7 @@ fn Draft.of(cone: Cone) -> Draft {
   rays = cone.generators.rays
   var incidence = Incidence { row_count: 0, rows_of_ray: List.filled(rays.size, []) }
   for at, row in rows {
+    // It says which rays lie on each row so far.
     invariant records_contacts(incidence, rows[..at], rays)
 
     incidence.add_row(rays.map(ray => ray.dot(row).sign()))

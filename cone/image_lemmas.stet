@@ -58,7 +58,6 @@ proof fn carrying_keeps_agreement(
     source = inverse.back.apply(x)
     duality.is_not_cut_off(cone.width, cone.constraints, cone.generators, source, matrix.pull(y))
     comes_back(inverse.equalities, matrix.rows, inverse.back.rows, scale, x)
-    matrix.moves_across(source, y)
   }
 
   // Each ray still lies on just the rows that it did, so nothing has become redundant.

@@ -31,7 +31,11 @@ pub fn Cone.stable_rows(self, facets: [Vector], next: Cone) -> Frame {
   proof shared_equalities_are_kept(rows, equalities.lines, span, next)
   for at, facet in facets {
     invariant is_met_by_both(rows, self, next)
+
+    // Adding rows never loses an equality that has been kept.
     invariant keeps_unmoved_equalities(rows, @constraints.lines, next)
+
+    // If a facet hasn't moved, the rows that its own pass adds imply it.
     invariant keeps_unmoved_inequalities(rows, facets[..at], next)
 
     // This has a line for each direction in the facet, so it only meets rows that run along it.
