@@ -178,7 +178,7 @@ These are tested, and not proved.
 - The three parts above pass their checks.
 - Every call ends, none panics, and those that should be quick are.
 
-The tests compare random regions with a separate model that uses Fourier–Motzkin elimination. In up to four dimensions, it judges both descriptions. In five to eight, it judges the constraints of each intersection, hull, sum, projection, step and widening, and the generators only have to give the same region back. Best values and settling are tested in up to eight. test/large.stet checks larger regions, whose numbers of sides and corners are known, and tests/speed/ has the cases that a poor order of work makes very slow. test/readme.sh runs the examples above.
+The tests compare random regions with a separate model that uses Fourier–Motzkin elimination. In up to four dimensions, it judges both descriptions. In five to eight, it judges the constraints of each intersection, hull, sum, projection, step and widening, and the generators only have to give the same region back. Best values and settling are tested in up to eight. test/large.stet checks larger regions, whose numbers of sides and corners are known. tests/speed/ and test/from_corners.stet have the cases that a poor order of work makes very slow. test/readme.sh runs the examples above.
 
 ## Speed
 The time that a call takes depends mostly on how many sides and corners its regions have, including its answer. One description can be exponentially larger than the other, as a cube has 2n sides and 2^n corners. The package sets no limits, so limit the size of any input from outside. The times here are rough, and are for one core.

@@ -1,8 +1,8 @@
 // Builds large regions whose numbers of sides and corners are known, and prints how long each took.
 
-import polyhedra { Constraint, Direction, Formula, Point, Polyhedron }
+import polyhedra { Constraint, Formula, Point, Polyhedron }
 import random
-import ../tests/shapes { cube_sides, unit, units }
+import ../tests/shapes { cube_sides, cyclic, unit, units }
 
 fn main() {
   check("12-cube", 24, 4096, () => cube(12, 1))
@@ -30,8 +30,6 @@ fn main() {
   check("a polygon widened", 1999, 1998, () => polygon.widen(cyclic(2, 2001)))
   check("a bowl in a box", 30 * 30 + 5, 31 * 31, () => cube(3, 1000).intersection(shape))
   check("a bowl with a box", 6, 8, () => shape.hull(cube(3, 1000)))
-  check_shadow_of_many_sides()
-  check_sum_that_hides_sides()
   check_steps()
   check_limits()
   check_many_sides()
@@ -75,37 +73,6 @@ fn check_steps() {
   check("12-cube with a sum assigned backward", 24, 2 * 462, () => solid.assign_backward(sum))
 }
 
-// This region has far more sides than corners. Its shadow comes from the corners hundreds of times
-// faster than the region did, but would take about as long if it came from the sides.
-fn check_shadow_of_many_sides() {
-  var rng = random.new(1)
-  points = List.filled_by(90, _ => List.filled_by(8, _ => rng.below(201) - 100))
-  start = Clock.monotonic()
-  region = Polyhedron.from_generators(8, points.map(x => Point(x)))
-  built = Clock.monotonic()
-  shadow = region.project([0, 1, 2, 3])
-  taken = Clock.monotonic() - built
-  Console.print("a shadow of many sides: {taken.ms()} ms")
-  if taken * 10 > built - start { panic("the shadow of many sides was slow") }
-  if shadow != Polyhedron.from_generators(4, points.map(x => Point(x[..4]))) {
-    panic("the shadow of many sides is wrong")
-  }
-}
-
-// These rays hide nearly all of the region's sides, so its sum with them comes from the corners
-// too.
-fn check_sum_that_hides_sides() {
-  rays = [Direction([5, 6, 2, 8]), Direction([-9, -2, 2, 1])]
-  opening = Polyhedron.from_generators(4, [Point([0, 0, 0, 0])], rays)
-  start = Clock.monotonic()
-  region = cyclic(4, 300)
-  built = Clock.monotonic()
-  total = region.sum(opening)
-  taken = Clock.monotonic() - built
-  Console.print("a sum that leaves {total.constraints().size} sides: {taken.ms()} ms")
-  if taken > built - start { panic("the sum that hides sides was slow") }
-}
-
 fn check<E>(name: Str, constraints: Int, corners: Int, build: fn() -> Polyhedron fails E) fails E {
   start = Clock.monotonic()
   region = build()
@@ -128,12 +95,6 @@ fn filled_cube(dimensions: Size, count: Size) -> Polyhedron {
     _ => Point(List.filled_by(dimensions, _ => rng.below(2 * radius) - radius)),
   )
   Polyhedron.from_generators(dimensions, inside + cube(dimensions, radius).points())
-}
-
-// Points on the curve (t, t^2, t^3, …). No region with as many corners has more sides.
-fn cyclic(dimensions: Size, count: Size) -> Polyhedron {
-  points = List.filled_by(count, t => Point(List.filled_by(dimensions, axis => t.pow(axis + 1))))
-  Polyhedron.from_generators(dimensions, points)
 }
 
 // A square grid, lifted onto z = x^2 + y^2.

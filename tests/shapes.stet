@@ -1,5 +1,5 @@
-// Fixed vectors and regions that several tests use. This isn't a .tests file, so that
-// test/large.stet can import it too. The model has helpers of its own.
+// Fixed vectors and regions that several tests use. This isn't a .tests file, so that the
+// scripts in test/ can import it too. The model has helpers of its own.
 
 import polyhedra { Constraint, Direction, Point, Polyhedron }
 
@@ -53,6 +53,12 @@ pub fn box_sides(ranges: [Interval]) -> List<Constraint> {
 // Keeps each quantity between -radius and radius.
 pub fn cube_sides(dimensions: Size, radius: Int) -> List<Constraint> {
   box_sides(List.filled(dimensions, Interval { low: -radius, high: radius }))
+}
+
+// Points on the curve (t, t^2, t^3, …). No region with as many corners has more sides.
+pub fn cyclic(dimensions: Size, count: Size) -> Polyhedron {
+  points = List.filled_by(count, t => Point(List.filled_by(dimensions, axis => t.pow(axis + 1))))
+  Polyhedron.from_generators(dimensions, points)
 }
 
 // Prints a region's points, rays and lines.
